@@ -1,0 +1,136 @@
+// The village's wiring: one generator, a tree of spans, and the houses on their poles.
+
+// These ranges are far beyond any village. They keep the arithmetic exact.
+pub type Watts = Int where 0 <= it <= 10_000_000
+pub type Volts = Int where 1 <= it <= 100_000
+pub type Tenths = Decimal(1)
+pub type Hundredths = Decimal(2)
+pub type TenThousandths = Decimal(4)
+pub type Amps = Tenths where 0.1 <= it <= 100_000
+pub type Metres = Hundredths where 0.01 <= it <= 100_000
+pub type Ohms = TenThousandths where 0.0001 <= it <= 1000
+
+pub table Phase | letter: Str {
+  a             | "A"
+  b             | "B"
+  c             | "C"
+}
+
+// `ohms` is the generator's own impedance during a fault.
+pub data Generator { name: Text, volts: Volts, ohms: Ohms }
+
+// A kind of conductor, and the current that it can carry all evening.
+pub data Wire { name: Text, ohms_per_km: Ohms, amps: Amps }
+
+// The stretch of line that feeds one pole.
+pub data Span {
+  pole: Text,
+  upstream: Size?,  // The span that feeds this one, or none if it starts at the generator.
+  metres: Metres,
+  wire: Wire,
+  neutral: Wire,
+  phases: List<Phase>,
+  fuse: Amps?,  // The rating of the fuse on each phase, at the end nearer the generator.
+}
+
+// A house is connected to the pole at the far end of `span`.
+pub data House { name: Text, span: Size, phase: Phase, watts: Watts }
+
+pub data MissingPhase { phase: Phase }
+
+pub type Network {
+  pub readonly generator: Generator,
+  pub readonly spans: List<Span>,
+  pub readonly houses: List<House>,
+}
+  claim is_outward(@spans)
+  claim gains_no_phase(@spans)
+  claim every house in @houses {
+    house.span < @spans.size and @spans[house.span].phases.has(house.phase)
+  }
+
+// Each span comes after the one that feeds it, so there are no loops.
+pub spec fn is_outward(spans: [Span]) -> Bool {
+  every at in 0..spans.size {
+    if spans[at].upstream is some(upstream) { upstream < at }
+  }
+}
+
+spec fn gains_no_phase(spans: [Span]) -> Bool {
+  every at in 0..spans.size {
+    if spans[at].upstream is some(upstream) and upstream < at {
+      every phase in spans[at].phases { spans[upstream].phases.has(phase) }
+    }
+  }
+}
+
+// Whether power on its way from the generator to the end of span `end` runs through `span`.
+pub spec fn feeds(spans: [Span], span: Int, end: Int) -> Bool {
+  decreases end
+
+  if not 0 <= end < spans.size { return false }
+  if span == end { return true }
+  spans[end].upstream is some(upstream) and upstream < end and feeds(spans, span, upstream)
+}
+
+// A house's phase is on every span between it and the generator.
+pub proof fn supply_is_unbroken(network: Network, house: House, span: Int) {
+  require network.houses.has(house), 0 <= span < network.spans.size
+  require feeds(network.spans, span, house.span)
+  claim network.spans[span].phases.has(house.phase)
+
+  phase_comes_from_upstream(network.spans, span, house.span, house.phase)
+}
+
+proof fn phase_comes_from_upstream(spans: [Span], span: Int, end: Int, phase: Phase) {
+  require gains_no_phase(spans), 0 <= span < spans.size, 0 <= end < spans.size
+  require feeds(spans, span, end), spans[end].phases.has(phase)
+  claim spans[span].phases.has(phase)
+  decreases end
+
+  if span != end and spans[end].upstream is some(upstream) {
+    phase_comes_from_upstream(spans, span, upstream, phase)
+  }
+}
+
+pub fn Network.new(take generator: Generator) -> Network {
+  Network { generator, spans: [], houses: [] }
+}
+
+// Fails if the span has a phase that the one feeding it lacks. The generator has all three.
+pub fn Network.add_span(edit self, take span: Span) {
+  require if span.upstream is some(upstream) { upstream < @spans.size }
+  claim fails
+    == (span.upstream is some(upstream)
+      and span.phases.any(phase => not (old @spans)[upstream].phases.has(phase)))
+  claim @spans == if succeeds { old @spans + [span] } else { old @spans }
+
+  if span.upstream is some(upstream) {
+    for phase in span.phases {
+      if not @spans[upstream].phases.has(phase) { fail MissingPhase { phase } }
+    }
+  }
+
+  @spans.push(span)
+}
+
+// Fails if the house's phase doesn't reach its pole.
+pub fn Network.add_house(edit self, take house: House) {
+  require house.span < @spans.size
+  claim succeeds == @spans[house.span].phases.has(house.phase)
+  claim @houses == if succeeds { old @houses + [house] } else { old @houses }
+
+  if not @spans[house.span].phases.has(house.phase) { fail MissingPhase { phase: house.phase } }
+  @houses.push(house)
+}
+
+// Names a span by its two ends, as in "p1 -> p2".
+pub fn Network.span_name(self, span: Size) -> Text {
+  start = if @spans[span].upstream is some(upstream) {
+    @spans[upstream].pole
+  } else {
+    @generator.name
+  }
+
+  "{start} -> {@spans[span].pole}"
+}
