@@ -1,0 +1,88 @@
+// Totals the evening loads toward the generator.
+part proofs/loads
+
+import ./network { House, Network, Phase, Span, feeds }
+
+// Watts on each phase.
+pub data Load { a: Size, b: Size, c: Size }
+
+pub fn Load.on(self, phase: Phase) -> Size {
+  match phase {
+    :a => @a
+    :b => @b
+    :c => @c
+  }
+}
+
+// The watts of all the houses on `phase` that get their power through `span`.
+pub spec fn watts_beyond(spans: [Span], houses: [House], span: Int, phase: Phase) -> Int {
+  houses.sum(house => if house.phase == phase and feeds(spans, span, house.span) {
+    house.watts
+  } else {
+    0
+  })
+}
+
+// Returns the load on each of the network's spans.
+pub fn span_loads(network: Network) -> List<Load> {
+  claim result.size == network.spans.size
+  claim every span in 0..result.size {
+    result[span].a == watts_beyond(network.spans, network.houses, span, :a)
+      and result[span].b == watts_beyond(network.spans, network.houses, span, :b)
+      and result[span].c == watts_beyond(network.spans, network.houses, span, :c)
+  }
+
+  a = phase_totals(network, :a)
+  b = phase_totals(network, :b)
+  c = phase_totals(network, :c)
+  List.filled_by(network.spans.size, span => Load { a: a[span], b: b[span], c: c[span] })
+}
+
+fn phase_totals(network: Network, phase: Phase) -> List<Size> {
+  claim result.size == network.spans.size
+  claim every span in 0..result.size {
+    result[span] == watts_beyond(network.spans, network.houses, span, phase)
+  }
+
+  spans = network.spans
+  var totals: List<Size> = List.filled(spans.size, 0)
+  for at, house in network.houses {
+    invariant totals.size == spans.size
+    invariant every span in 0..spans.size {
+      totals[span] == gathered(spans, network.houses[..at], span, phase, spans.size)
+    }
+
+    if house.phase == phase { totals[house.span] += house.watts }
+  }
+
+  // A span comes after the one that feeds it, so its total is complete before it's passed on.
+  for at in reverse 0..spans.size {
+    invariant totals.size == spans.size
+    invariant every span in 0..spans.size {
+      totals[span] == gathered(spans, network.houses, span, phase, at)
+    }
+
+    prove every span in 0..spans.size {
+      gathered(spans, network.houses, span, phase, at)
+        == gathered(spans, network.houses, span, phase, at + 1)
+          + if spans[at].upstream is some(upstream) and upstream == span {
+            gathered(spans, network.houses, at, phase, at + 1)
+          } else {
+            0
+          }
+    } by {
+      passing_on(spans, network.houses, span, phase, at)
+    }
+
+    if spans[at].upstream is some(upstream) { totals[upstream] += totals[at] }
+  }
+
+  prove every span in 0..spans.size {
+    gathered(spans, network.houses, span, phase, 0)
+      == watts_beyond(spans, network.houses, span, phase)
+  } by {
+    all_gathered(spans, network.houses, span, phase)
+  }
+
+  totals
+}

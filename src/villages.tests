@@ -1,0 +1,81 @@
+// Builds networks for the tests, from plain values that can be generated.
+import ./network { Amps, Generator, House, Metres, Network, Phase, Span, Wire }
+
+// With few choices, ties are common, and so are networks on each side of every limit.
+pub table Gauge | ohms_per_km: Int | amps: Int {
+  thin          | 4                | 20
+  medium        | 2                | 40
+  thick         | 1                | 80
+}
+
+pub table Length | metres: Metres {
+  short          | 50
+  middling       | 100
+  long           | 400
+}
+
+pub table Rating | amps: Amps {
+  small          | 10
+  matched        | 40
+  large          | 100
+}
+
+pub table Demand | watts: Int {
+  empty          | 0
+  lamps          | 301
+  cooker         | 2300
+  mill           | 9200
+}
+
+pub data Resident { phase: Phase, demand: Demand }
+
+pub data Pole {
+  back: u8,  // Chooses which earlier pole feeds this one, counting back from the latest.
+  length: Length,
+  wire: Gauge,
+  neutral: Gauge,
+  dropped: Phase?,  // A phase that ends before this span, unless it's the only one.
+  fuse: Rating?,
+  residents: List<Resident>,  // Those whose phase doesn't reach the pole are left out.
+}
+
+fn Gauge.wire(self) -> Wire {
+  Wire { name: @name, ohms_per_km: network.Ohms(@ohms_per_km), amps: Amps(@amps) }
+}
+
+pub fn village(poles: [Pole]) -> Network {
+  var built = Network.new(Generator { name: "hydro", volts: 230, ohms: 0.5 })
+  for at, pole in poles {
+    upstream = Size.of(at - 1 - Int(pole.back) % (at + 1))
+    offered: List<Phase> = if upstream is some(up) { built.spans[up].phases } else { [:a, :b, :c] }
+    phases = offered.filter(phase => offered.size == 1 or pole.dropped != phase)
+    built.add_span(Span {
+      pole: "p{at}",
+      upstream,
+      metres: pole.length.metres,
+      wire: pole.wire.wire(),
+      neutral: pole.neutral.wire(),
+      phases,
+      fuse: pole.fuse?.amps,
+    })
+
+    for resident in pole.residents {
+      if not phases.has(resident.phase) { continue }
+      name = "h{built.houses.size}"
+      built.add_house(House { name, span: at, phase: resident.phase, watts: resident.demand.watts })
+    }
+  }
+
+  built
+}
+
+// The spans from the generator out to `end`.
+pub fn route(built: Network, end: Size) -> List<Size> {
+  if built.spans[end].upstream is some(upstream) { route(built, upstream) + [end] } else { [end] }
+}
+
+pub fn model_watts(built: Network, span: Size, phase: Phase) -> Int {
+  built.houses
+    .filter(house => house.phase == phase and route(built, house.span).has(span))
+    .sum(house => house.watts)
+}
