@@ -1,13 +1,9 @@
-import ./villages { Pole, Resident, model_watts, village }
-
-fn pole(back: u8, residents: List<Resident>) -> Pole {
-  Pole { back, length: :short, wire: :thin, neutral: :thin, dropped: none, fuse: none, residents }
-}
+import ./villages { Pole, Resident, model_watts, plain_pole, village }
 
 test "a fork's two branches add up in the span before it" {
   lamps = Resident { phase: :a, demand: :lamps }
   cooker = Resident { phase: :b, demand: :cooker }
-  fork = village([pole(0, [lamps]), pole(0, [lamps, cooker]), pole(1, [lamps])])
+  fork = village([plain_pole(0, [lamps]), plain_pole(0, [lamps, cooker]), plain_pole(1, [lamps])])
   expect span_loads(fork)
     == [Load { a: 903, b: 2300, c: 0 }, Load { a: 301, b: 2300, c: 0 }, Load { a: 301, b: 0, c: 0 }]
 }

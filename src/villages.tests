@@ -39,6 +39,10 @@ pub data Pole {
   residents: List<Resident>,  // Those whose phase doesn't reach the pole are left out.
 }
 
+pub fn plain_pole(back: u8, residents: List<Resident>) -> Pole {
+  Pole { back, length: :short, wire: :thin, neutral: :thin, dropped: none, fuse: none, residents }
+}
+
 fn Gauge.wire(self) -> Wire {
   Wire { name: @name, ohms_per_km: network.Ohms(@ohms_per_km), amps: Amps(@amps) }
 }

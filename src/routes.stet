@@ -1,0 +1,58 @@
+// Adds up an amount, such as resistance, along the route from the generator to each pole.
+import ./network { Network, Span, feeds }
+
+// `largest` is the span that contributes most to `total`, and `largest_part` is what it adds.
+pub data Route { total: i128, largest: Size, largest_part: i128 }
+
+pub spec fn sum_along(spans: [Span], amounts: [i128], end: Int) -> Int {
+  decreases end
+
+  if not (0 <= end < spans.size and end < amounts.size) { return 0 }
+  if spans[end].upstream is some(upstream) and upstream < end {
+    sum_along(spans, amounts, upstream) + amounts[end]
+  } else {
+    amounts[end]
+  }
+}
+
+// Of two spans that contribute the same, the one nearer the generator is named.
+pub spec fn is_largest(spans: [Span], amounts: [i128], span: Int, end: Int) -> Bool {
+  0 <= span < amounts.size and feeds(spans, span, end) and every other in 0..amounts.size {
+    if feeds(spans, other, end) {
+      amounts[other] < amounts[span] or (amounts[other] == amounts[span] and span <= other)
+    }
+  }
+}
+
+// Takes an amount for each span, and returns the route to the end of each span.
+pub fn follow_outward(network: Network, amounts: [i128]) -> List<Route> {
+  require amounts.size == network.spans.size
+  claim result.size == network.spans.size
+  claim every end in 0..result.size {
+    result[end].total == sum_along(network.spans, amounts, end)
+      and is_largest(network.spans, amounts, result[end].largest, end)
+      and result[end].largest_part == amounts[result[end].largest]
+  }
+
+  var routes = List<Route>()
+  for at, span in network.spans {
+    invariant routes.size == at
+    invariant every end in 0..at { routes[end].total == sum_along(network.spans, amounts, end) }
+    invariant every end in 0..at {
+      is_largest(network.spans, amounts, routes[end].largest, end)
+        and routes[end].largest_part == amounts[routes[end].largest]
+    }
+
+    var route = Route { total: amounts[at], largest: at, largest_part: amounts[at] }
+    if span.upstream is some(upstream) {
+      before = routes[upstream]
+      if before.largest_part >= amounts[at] { route = before }
+      route.total = before.total + amounts[at]
+    }
+
+    prove is_largest(network.spans, amounts, route.largest, at)
+    routes.push(route)
+  }
+
+  routes
+}
