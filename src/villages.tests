@@ -83,3 +83,38 @@ pub fn model_watts(built: Network, span: Size, phase: Phase) -> Int {
     .filter(house => house.phase == phase and route(built, house.span).has(span))
     .sum(house => house.watts)
 }
+
+fn model_ohms(span: Span, wire: Wire) -> F64 { F64(wire.ohms_per_km) * F64(span.metres) / 1000 }
+
+// The neutral's current, as the parts in step with `phase` and at right angles to it.
+pub fn model_neutral_amps(built: Network, span: Size, phase: Phase) -> (F64, F64) {
+  var in_step = 0.0, across = 0.0
+  for other in Phase.all {
+    amps = F64(model_watts(built, span, other)) / F64(built.generator.volts)
+    angle = F64(120 * (Int(other) - Int(phase))).to_radians()
+    in_step += amps * angle.cos()
+    across += amps * angle.sin()
+  }
+
+  (in_step, across)
+}
+
+// The volts that `phase` loses in one span.
+pub fn model_span_drop(built: Network, at: Size, phase: Phase) -> F64 {
+  span = built.spans[at]
+  amps = F64(model_watts(built, at, phase)) / F64(built.generator.volts)
+  amps * model_ohms(span, span.wire)
+    + model_neutral_amps(built, at, phase).0 * model_ohms(span, span.neutral)
+}
+
+pub fn model_drop(built: Network, end: Size, phase: Phase) -> F64 {
+  route(built, end).sum(span => model_span_drop(built, span, phase))
+}
+
+pub fn model_span_ohms(span: Span) -> F64 {
+  model_ohms(span, span.wire) + model_ohms(span, span.neutral)
+}
+
+pub fn model_loop_ohms(built: Network, end: Size) -> F64 {
+  F64(built.generator.ohms) + route(built, end).sum(span => model_span_ohms(built.spans[span]))
+}

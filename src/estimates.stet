@@ -1,0 +1,99 @@
+// Estimates voltage and fault current outward from the generator.
+//
+// Each house draws its watts at the generator's voltage, with a power factor of 1, and wires have
+// resistance only. The numbers are scaled to be whole, so no verdict depends on rounding.
+import ./loads { Load, span_loads, watts_beyond }
+import ./network { Generator, Metres, Network, Phase, Span, Wire }
+import ./routes { Route, follow_outward, is_largest, sum_along }
+
+pub const nano_ohms_per_ohm = 1_000_000_000
+
+// Ten-thousandths of an ohm per km, times hundredths of a metre.
+fn nano_ohms(wire: Wire, metres: Metres) -> i128 { i128(wire.ohms_per_km.units) * metres.units }
+
+// A drop is counted in these fractions of a volt, which `span_drop` never has to round.
+pub fn units_per_volt(generator: Generator) -> i128 {
+  claim result == 2_000_000_000 * generator.volts
+
+  i128(generator.volts) * 2 * nano_ohms_per_ohm
+}
+
+// A phase loses voltage in its own wire, and again in the neutral. The other two phases are a third
+// of a cycle away, so half of their current counts against its own in the neutral. That makes the
+// drop negative on a phase that's much lighter than the others.
+fn span_drop(span: Span, load: Load, phase: Phase) -> i128 {
+  own = i128(load.on(phase))
+  others = i128(load.a) + load.b + load.c - own
+  nano_ohms(span.wire, span.metres) * 2 * own
+    + nano_ohms(span.neutral, span.metres) * (2 * own - others)
+}
+
+// With even phases the neutral loses nothing, and with one phase it counts in full.
+pub proof fn drop_matches_the_textbook(span: Span, watts: Size) {
+  spec wire = span.wire.ohms_per_km.units * span.metres.units
+  spec neutral = span.neutral.ohms_per_km.units * span.metres.units
+  claim span_drop(span, Load { a: watts, b: watts, c: watts }, :a) == 2 * wire * watts
+  claim span_drop(span, Load { a: watts, b: 0, c: 0 }, :a) == 2 * (wire + neutral) * watts
+}
+
+// What `phase` loses in one span, worked out from the houses themselves.
+pub spec fn drop_in(network: Network, span: Int, phase: Phase) -> Int {
+  if not 0 <= span < network.spans.size { return 0 }
+  line = network.spans[span]
+  own = watts_beyond(network.spans, network.houses, span, phase)
+  all = watts_beyond(network.spans, network.houses, span, :a)
+    + watts_beyond(network.spans, network.houses, span, :b)
+    + watts_beyond(network.spans, network.houses, span, :c)
+  line.wire.ohms_per_km.units * line.metres.units * 2 * own
+    + line.neutral.ohms_per_km.units * line.metres.units * (3 * own - all)
+}
+
+pub spec fn drops_in(network: Network, phase: Phase) -> [Int] {
+  range_list(0, network.spans.size).map(span => drop_in(network, span, phase))
+}
+
+// Returns what `phase` loses in each span.
+pub fn span_drops(network: Network, phase: Phase) -> List<i128> {
+  claim result.size == network.spans.size
+  claim every span in 0..result.size { result[span] == drop_in(network, span, phase) }
+
+  loads = span_loads(network)
+  List.filled_by(loads.size, span => span_drop(network.spans[span], loads[span], phase))
+}
+
+// Returns what `phase` has lost by the end of each span.
+pub fn drop_routes(network: Network, phase: Phase) -> List<Route> {
+  claim result.size == network.spans.size
+  claim every end in 0..result.size {
+    result[end].total == sum_along(network.spans, drops_in(network, phase), end)
+      and is_largest(network.spans, drops_in(network, phase), result[end].largest, end)
+  }
+
+  follow_outward(network, span_drops(network, phase))
+}
+
+// The nano-ohms of each span, out on a phase and back on the neutral.
+pub spec fn loops_in(network: Network) -> [Int] {
+  network.spans.map(
+    span => (span.wire.ohms_per_km.units + span.neutral.ohms_per_km.units) * span.metres.units
+  )
+}
+
+// Returns the wires' nano-ohms to a short from phase to neutral at the end of each span.
+pub fn fault_routes(network: Network) -> List<Route> {
+  claim result.size == network.spans.size
+  claim every end in 0..result.size {
+    result[end].total == sum_along(network.spans, loops_in(network), end)
+      and is_largest(network.spans, loops_in(network), result[end].largest, end)
+  }
+
+  loops = network.spans.map(
+    span => nano_ohms(span.wire, span.metres) + nano_ohms(span.neutral, span.metres)
+  )
+  follow_outward(network, loops)
+}
+
+// The nano-ohms that limit the current in a fault at the end of `route`.
+pub fn fault_loop(generator: Generator, route: Route) -> i128 {
+  generator.ohms.units * 100_000 + route.total
+}
