@@ -4,7 +4,7 @@ import ./network { Network, Span, feeds }
 // `largest` is the span that contributes most to `total`, and `largest_part` is what it adds.
 pub data Route { total: i128, largest: Size, largest_part: i128 }
 
-pub spec fn sum_along(spans: [Span], amounts: [i128], end: Int) -> Int {
+pub spec fn sum_along(spans: [Span], amounts: [Int], end: Int) -> Int {
   decreases end
 
   if not (0 <= end < spans.size and end < amounts.size) { return 0 }
@@ -16,7 +16,7 @@ pub spec fn sum_along(spans: [Span], amounts: [i128], end: Int) -> Int {
 }
 
 // Of two spans that contribute the same, the one nearer the generator is named.
-pub spec fn is_largest(spans: [Span], amounts: [i128], span: Int, end: Int) -> Bool {
+pub spec fn is_largest(spans: [Span], amounts: [Int], span: Int, end: Int) -> Bool {
   0 <= span < amounts.size and feeds(spans, span, end) and every other in 0..amounts.size {
     if feeds(spans, other, end) {
       amounts[other] < amounts[span] or (amounts[other] == amounts[span] and span <= other)

@@ -1,0 +1,110 @@
+// Finds the dim houses, and groups them by the span where they lose the most.
+import ./estimates { drop_routes, drops_in, units_per_volt }
+import ./limits { Limits }
+import ./network { Network }
+import ./routes { Route, is_largest, sum_along }
+
+// `house` is a position in the network's houses. `route` has what it loses on the way there.
+pub data DimHouse { house: Size, route: Route }
+
+spec fn drop_at(network: Network, house: Int) -> Int {
+  if not 0 <= house < network.houses.size { return 0 }
+  sum_along(
+    network.spans,
+    drops_in(network, network.houses[house].phase),
+    network.houses[house].span,
+  )
+}
+
+spec fn is_dim(network: Network, limits: Limits, house: Int) -> Bool {
+  volts = network.generator.volts
+  drop_at(network, house) * 1000 > limits.drop.units * volts * (2_000_000_000 * volts)
+}
+
+spec fn loses_most_in(network: Network, house: Int, span: Int) -> Bool {
+  0 <= house < network.houses.size
+    and is_largest(
+      network.spans,
+      drops_in(network, network.houses[house].phase),
+      span,
+      network.houses[house].span,
+    )
+}
+
+// Returns the dim houses, in the network's order.
+fn dim_houses(network: Network, limits: Limits) -> List<DimHouse> {
+  claim every house in 0..network.houses.size {
+    result.count(dim => dim.house == house) == if is_dim(network, limits, house) { 1 } else { 0 }
+  }
+
+  claim every dim in result {
+    dim.route.total == drop_at(network, dim.house)
+      and loses_most_in(network, dim.house, dim.route.largest)
+  }
+
+  a = drop_routes(network, :a)
+  b = drop_routes(network, :b)
+  c = drop_routes(network, :c)
+  allowed = units_per_volt(network.generator) * network.generator.volts * limits.drop.units
+  var found = List<DimHouse>()
+  for at, house in network.houses {
+    invariant every dim in found { dim.house < at }
+    invariant every done in 0..at {
+      found.count(dim => dim.house == done) == if is_dim(network, limits, done) { 1 } else { 0 }
+    }
+
+    invariant every dim in found {
+      dim.route.total == drop_at(network, dim.house)
+        and loses_most_in(network, dim.house, dim.route.largest)
+    }
+
+    route = match house.phase {
+      :a => a[house.span]
+      :b => b[house.span]
+      :c => c[house.span]
+    }
+
+    prove route.total == drop_at(network, at) and loses_most_in(network, at, route.largest)
+    prove (route.total * 1000 > allowed) == is_dim(network, limits, at)
+    if route.total * 1000 > allowed { found.push(DimHouse { house: at, route }) }
+  }
+
+  found
+}
+
+// Returns one group for each span: the dim houses that lose more there than anywhere else.
+pub fn dim_houses_by_span(network: Network, limits: Limits) -> List<List<DimHouse>> {
+  claim result.size == network.spans.size
+
+  // A dim house is listed once, under its weak span, and nowhere else. No other house is listed.
+  claim every span in 0..result.size {
+    every house in 0..network.houses.size {
+      result[span].count(dim => dim.house == house)
+        == if is_dim(network, limits, house) and loses_most_in(network, house, span) {
+          1
+        } else {
+          0
+        }
+    }
+  }
+
+  // No dim house goes unreported for want of a span to blame.
+  claim every house in 0..network.houses.size {
+    if is_dim(network, limits, house) {
+      any span in 0..result.size { result[span].any(dim => dim.house == house) }
+    }
+  }
+
+  found = dim_houses(network, limits)
+  var groups = List.filled(network.spans.size, List<DimHouse>())
+  for at, dim in found {
+    invariant groups.size == network.spans.size
+    invariant every span in 0..groups.size {
+      groups[span] == found[..at].filter(each => each.route.largest == span)
+    }
+
+    groups[dim.route.largest].push(dim)
+  }
+
+  groups
+}

@@ -1,0 +1,53 @@
+import ./villages { Pole, Resident, model_drop, model_span_drop, plain_pole, route, village }
+
+fn names(built: Network, limits: Limits) -> List<List<Text>> {
+  dim_houses_by_span(built, limits).map(group => group.map(dim => built.houses[dim.house].name))
+}
+
+const cooker = Resident { phase: :a, demand: :cooker }
+
+test "houses on different branches and phases share the finding for their weak span" {
+  trunk = Pole { ..plain_pole(0, []), length: :long }
+  other_phase = Resident { ..cooker, phase: :b }
+  spur = Pole { ..plain_pole(3, [Resident { ..cooker, phase: :c }]), length: :long }
+  built = village([trunk, plain_pole(0, [cooker]), plain_pole(1, [other_phase]), spur])
+  expect names(built, Limits {}) == [["h0", "h1"], [], [], ["h2"]]
+}
+
+// The mill draws 40 A through 0.575 ohms, which loses 23 V.
+test "a house that's exactly at the limit isn't dim" {
+  var built = Network.new(network.Generator { name: "hydro", volts: 230, ohms: 1 })
+  wire = network.Wire { name: "w", ohms_per_km: 2.875, amps: 50 }
+  built.add_span(network.Span {
+    pole: "p",
+    upstream: none,
+    metres: 100,
+    wire,
+    neutral: wire,
+    phases: [:a],
+    fuse: none,
+  })
+
+  built.add_house(network.House { name: "mill", span: 0, phase: :a, watts: 9200 })
+  expect names(built, Limits { drop: 10 }) == [[]]
+  expect names(built, Limits { drop: 9.9 }) == [["mill"]]
+}
+
+test "an empty house is dim if its neighbours pull the voltage down" {
+  far = Pole { ..plain_pole(0, [cooker, Resident { ..cooker, demand: :empty }]), length: :long }
+  expect names(village([far]), Limits {}) == [["h0", "h1"]]
+}
+
+test "the groups match a model" (poles: List<Pole>) {
+  built = village(poles)
+  var expected = List.filled(built.spans.size, List<Text>())
+  for house in built.houses {
+    if model_drop(built, house.span, house.phase) <= 13.8 + 1e-7 { continue }
+    spans = route(built, house.span)
+    worst = spans.min_by(span => -(model_span_drop(built, span, house.phase) * 1e6).round())
+      else panic("a route has a span")
+    expected[worst].push(house.name)
+  }
+
+  expect names(built, Limits {}) == expected
+}

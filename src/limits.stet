@@ -1,0 +1,8 @@
+// What the cooperative will put up with. A network that's exactly at a limit passes.
+import ./network { Tenths }
+
+pub type Percent = Tenths where 0 <= it <= 100
+
+pub data Limits {
+  drop: Percent = 6,  // How much of the generator's voltage a house may lose.
+}
