@@ -1,0 +1,80 @@
+// Finds the spans that carry more current than their wire is rated for.
+import ./loads { Load, span_loads, watts_beyond }
+import ./network { Amps, Network, Phase, Volts }
+
+// Which of a span's conductors are overloaded.
+pub data Overload { phases: List<Phase>, neutral: Bool }
+
+pub fn draws_more_than(watts: Size, volts: Volts, amps: Amps) -> Bool {
+  i128(watts) * 10 > amps.units * volts
+}
+
+// The neutral carries what the three phases don't cancel. Its square is a whole number.
+pub fn neutral_watts_squared(load: Load) -> i128 {
+  a = i128(load.a)
+  b = i128(load.b)
+  c = i128(load.c)
+  a * a + b * b + c * c - a * b - b * c - c * a
+}
+
+// So a neutral of the phases' own wire is never the only conductor that's overloaded.
+pub proof fn neutral_carries_no_more_than_a_phase(load: Load) {
+  spec heaviest = max(load.a, max(load.b, load.c))
+  claim 0 <= neutral_watts_squared(load) <= heaviest * heaviest
+}
+
+spec fn is_phase_overloaded(network: Network, span: Int, phase: Phase) -> Bool {
+  0 <= span < network.spans.size
+    and watts_beyond(network.spans, network.houses, span, phase) * 10
+      > network.spans[span].wire.amps.units * network.generator.volts
+}
+
+spec fn is_neutral_overloaded(network: Network, span: Int) -> Bool {
+  if not 0 <= span < network.spans.size { return false }
+  a = watts_beyond(network.spans, network.houses, span, :a)
+  b = watts_beyond(network.spans, network.houses, span, :b)
+  c = watts_beyond(network.spans, network.houses, span, :c)
+  limit = network.spans[span].neutral.amps.units * network.generator.volts
+  ((a - b) * (a - b) + (b - c) * (b - c) + (c - a) * (c - a)) * 50 > limit * limit
+}
+
+// Returns an entry for every span.
+pub fn span_overloads(network: Network) -> List<Overload> {
+  claim result.size == network.spans.size
+  claim every span in 0..result.size {
+    every phase: Phase {
+      result[span].phases.has(phase) == is_phase_overloaded(network, span, phase)
+    }
+  }
+
+  claim every span in 0..result.size {
+    result[span].neutral == is_neutral_overloaded(network, span)
+  }
+
+  volts = network.generator.volts
+  loads = span_loads(network)
+  List.filled_by(loads.size, at => {
+    span = network.spans[at]
+    neutral_limit = i128(span.neutral.amps.units) * volts
+    Overload {
+      phases: Phase.all.filter(
+        phase => draws_more_than(loads[at].on(phase), volts, span.wire.amps)
+      ),
+      neutral: neutral_watts_squared(loads[at]) * 100 > neutral_limit * neutral_limit,
+    }
+  })
+}
+
+// For each span, the one leaving its pole that takes the most on `phase`, if any takes something.
+// A tie goes to the earlier span.
+pub fn busiest_branches(network: Network, phase: Phase) -> List<Size?> {
+  loads = span_loads(network)
+  var busiest: List<Size?> = List.filled(loads.size, none)
+  for at, span in network.spans {
+    upstream = span.upstream else continue
+    most = if busiest[upstream] is some(branch) { loads[branch].on(phase) } else { 0 }
+    if loads[at].on(phase) > most { busiest[upstream] = at }
+  }
+
+  busiest
+}

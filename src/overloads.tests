@@ -1,0 +1,40 @@
+import ./villages { Pole, Resident, model_neutral_amps, model_watts, plain_pole, village }
+
+const cooker = Resident { phase: :a, demand: :cooker }
+const fine = Overload { phases: [], neutral: false }
+
+// Two cookers draw 20 A, which is the thin wire's rating.
+test "a span may carry exactly its rating" {
+  expect span_overloads(village([plain_pole(0, [cooker, cooker])])) == [fine]
+  over = village([plain_pole(0, [cooker, cooker, Resident { phase: :a, demand: :lamps }])])
+  expect span_overloads(over) == [Overload { phases: [:a], neutral: true }]
+}
+
+test "a thin neutral is overloaded only by uneven phases" {
+  mills = Phase.all.map(phase => Resident { phase, demand: :mill })
+  expect span_overloads(village([Pole { ..plain_pole(0, mills), wire: :thick }])) == [fine]
+  expect span_overloads(village([Pole { ..plain_pole(0, mills[..2]), wire: :thick }]))
+    == [Overload { phases: [], neutral: true }]
+}
+
+test "the busiest branch depends on the phase" {
+  both = [cooker, Resident { ..cooker, phase: :b }]
+  fork = village([plain_pole(0, []), plain_pole(0, both), plain_pole(1, [cooker, cooker])])
+  expect busiest_branches(fork, :a) == [2, none, none]
+  expect busiest_branches(fork, :b) == [1, none, none]
+  expect busiest_branches(fork, :c) == [none, none, none]
+}
+
+test "overloads match a model" (poles: List<Pole>) {
+  built = village(poles)
+  for at, overload in span_overloads(built) {
+    span = built.spans[at]
+    (in_step, across) = model_neutral_amps(built, at, :a)
+    expect overload == Overload {
+      phases: Phase.all.filter(
+        phase => F64(model_watts(built, at, phase)) / 230 > F64(span.wire.amps)
+      ),
+      neutral: (in_step * in_step + across * across).sqrt() > F64(span.neutral.amps) + 1e-7,
+    }
+  }
+}
