@@ -1,0 +1,95 @@
+// Decides how well each span is protected by the nearest fuse on the way to it.
+import ./estimates { fault_loop, fault_routes, loops_in, nano_ohms_per_ohm }
+import ./limits { Limits }
+import ./network { Amps, Generator, Network, Span, feeds }
+import ./routes { Route, is_largest, sum_along }
+
+// `span` is the one that starts at the fuse.
+pub data Fuse { span: Size, amps: Amps }
+
+pub data Protection {
+  fuse: Fuse,
+  route: Route,  // The wires' resistance to a fault at the span's far end.
+  misses_fault: Bool,
+  exceeds_wire: Bool,
+}
+
+// A fault or a lone phase sends the same current through both conductors, so the weaker one counts.
+pub fn wire_rating(span: Span) -> Amps { min(span.wire.amps, span.neutral.amps) }
+
+spec fn is_nearest(spans: [Span], fuse: Fuse?, end: Int) -> Bool {
+  (if fuse is some(found) {
+    feeds(spans, found.span, end) and spans[found.span].fuse == found.amps
+  })
+    and every span in 0..spans.size {
+      if feeds(spans, span, end) and spans[span].fuse is not none {
+        fuse is some(found) and span <= found.span
+      }
+    }
+}
+
+fn nearest_fuses(network: Network) -> List<Fuse?> {
+  claim result.size == network.spans.size
+  claim every end in 0..result.size { is_nearest(network.spans, result[end], end) }
+
+  var fuses = List<Fuse?>()
+  for at, span in network.spans {
+    invariant fuses.size == at
+    invariant every end in 0..at { is_nearest(network.spans, fuses[end], end) }
+
+    var fuse: Fuse? = none
+    if span.upstream is some(upstream) { fuse = fuses[upstream] }
+    if span.fuse is some(amps) { fuse = Fuse { span: at, amps } }
+    prove is_nearest(network.spans, fuse, at)
+    fuses.push(fuse)
+  }
+
+  fuses
+}
+
+fn misses_fault(generator: Generator, route: Route, fuse: Amps, limits: Limits) -> Bool {
+  // The fuse's amps and the multiple are both in tenths.
+  fault_loop(generator, route) * (fuse.units * limits.fault.units)
+    > generator.volts * nano_ohms_per_ohm * 100
+}
+
+// Whether a fault at the end of a span draws at least this many hundredths of an amp.
+spec fn fault_draws(network: Network, end: Int, hundredths: Int) -> Bool {
+  nano_ohms =
+    network.generator.ohms.units * 100_000 + sum_along(network.spans, loops_in(network), end)
+  nano_ohms * hundredths <= network.generator.volts * 100_000_000_000
+}
+
+// Returns an entry for every span, which is none if there's no fuse on the way to it.
+pub fn span_protection(network: Network, limits: Limits) -> List<Protection?> {
+  claim result.size == network.spans.size
+  claim every end in 0..result.size { is_nearest(network.spans, result[end]?.fuse, end) }
+  claim every end in 0..result.size {
+    if result[end] is some(found) {
+      found.misses_fault
+          == not fault_draws(network, end, found.fuse.amps.units * limits.fault.units)
+        and found.exceeds_wire
+          == (found.fuse.amps > network.spans[end].wire.amps
+            or found.fuse.amps > network.spans[end].neutral.amps)
+        and is_largest(network.spans, loops_in(network), found.route.largest, end)
+    }
+  }
+
+  // Whatever the limits say, a fuse never passes if a fault would draw less than its rating.
+  claim every end in 0..result.size {
+    if result[end] is some(found) and not found.misses_fault {
+      fault_draws(network, end, found.fuse.amps.units * 10)
+    }
+  }
+
+  routes = fault_routes(network)
+  fuses = nearest_fuses(network)
+  List.filled_by(network.spans.size, at => {
+    fuses[at].map(fuse => Protection {
+      fuse,
+      route: routes[at],
+      misses_fault: misses_fault(network.generator, routes[at], fuse.amps, limits),
+      exceeds_wire: fuse.amps > wire_rating(network.spans[at]),
+    })
+  })
+}

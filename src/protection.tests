@@ -1,0 +1,29 @@
+import ./villages { Pole, plain_pole, village }
+
+test "a span belongs to the nearest fuse before it" {
+  bare = plain_pole(0, [])
+  line = village([
+    bare,
+    Pole { ..bare, fuse: :matched },
+    bare,
+    Pole { ..bare, fuse: :small },
+    plain_pole(1, []),
+  ])
+  expect span_protection(line, Limits {}).map(found => found?.fuse.span) == [none, 1, 1, 3, 1]
+}
+
+// The loop has 0.5 ohms in the generator and 1.8 in the wire, so a fault draws 100 A.
+test "a fault that draws exactly the multiple is noticed" {
+  far = Pole { ..plain_pole(0, []), length: :long, wire: :medium, neutral: :medium, fuse: :matched }
+  line = village([far, Pole { ..far, length: :short, fuse: none }])
+  expect span_protection(line, Limits { fault: 2.5 }).map(found => found?.misses_fault)
+    == [false, false]
+  expect span_protection(line, Limits { fault: 2.6 }).map(found => found?.misses_fault)
+    == [false, true]
+}
+
+test "a fuse may match the wire's rating, but not exceed the neutral's" {
+  matched = Pole { ..plain_pole(0, []), wire: :medium, neutral: :medium, fuse: :matched }
+  line = village([matched, Pole { ..matched, neutral: :thin, fuse: none }])
+  expect span_protection(line, Limits {}).map(found => found?.exceeds_wire) == [false, true]
+}
