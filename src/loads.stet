@@ -14,6 +14,13 @@ pub fn Load.on(self, phase: Phase) -> Size {
   }
 }
 
+// A tie goes to the earlier phase.
+pub fn Load.heaviest(self) -> Phase {
+  claim every phase: Phase { @on(phase) <= @on(result) }
+
+  if @a >= @b and @a >= @c { :a } else if @b >= @c { :b } else { :c }
+}
+
 // The watts of all the houses on `phase` that get their power through `span`.
 pub spec fn watts_beyond(spans: [Span], houses: [House], span: Int, phase: Phase) -> Int {
   houses.sum(house => if house.phase == phase and feeds(spans, span, house.span) {
