@@ -21,6 +21,23 @@ pub fn Load.heaviest(self) -> Phase {
   if @a >= @b and @a >= @c { :a } else if @b >= @c { :b } else { :c }
 }
 
+// A tie goes to the earlier phase.
+pub fn Load.lightest(self) -> Phase {
+  claim every phase: Phase { @on(phase) >= @on(result) }
+
+  if @a <= @b and @a <= @c { :a } else if @b <= @c { :b } else { :c }
+}
+
+pub fn Load.total(self) -> Int { @a + @b + @c }
+
+pub fn generator_load(network: Network) -> Load {
+  Load { a: phase_watts(network, :a), b: phase_watts(network, :b), c: phase_watts(network, :c) }
+}
+
+fn phase_watts(network: Network, phase: Phase) -> Size {
+  network.houses.sum(house => if house.phase == phase { house.watts } else { 0 })
+}
+
 // The watts of all the houses on `phase` that get their power through `span`.
 pub spec fn watts_beyond(spans: [Span], houses: [House], span: Int, phase: Phase) -> Int {
   houses.sum(house => if house.phase == phase and feeds(spans, span, house.span) {
