@@ -1,0 +1,222 @@
+// Reads one line of the technician's list, such as "house Ana Quispe pole=p3 phase=A watts=600".
+import printf
+import ./limits { Limits, Multiple, Percent }
+import ./network {
+  Amps, Generator, Hundredths, Metres, Ohms, Phase, TenThousandths, Tenths, Volts, Watts, Wire,
+}
+
+// A pole, and the span that feeds it. Other entries are still referred to by name.
+pub data PoleEntry {
+  name: Text,
+  from: Text,
+  metres: Metres,
+  wire: Text,
+  neutral: Text,
+  phases: List<Phase>,
+  fuse: Amps?,
+}
+
+pub data HouseEntry { name: Text, pole: Text, phase: Phase, watts: Watts }
+
+pub type Entry =
+  | generator(Generator)
+  | wire(Wire)
+  | pole(PoleEntry)
+  | house(HouseEntry)
+  | limits(Limits)
+
+pub data BadEntry { message: Text }
+
+table Kind  | keys: Str {
+  generator | "volts ohms"
+  wire      | "ohms-per-km amps"
+  pole      | "from metres wire neutral phases fuse"
+  house     | "pole phase watts"
+  limits    | "drop fault imbalance gap"
+}
+
+type Line { kind: Kind, name_words: List<Text>, values: Map<Text, Text> }
+
+// Returns none for a line that's blank or only a comment.
+fn split_line(text: Str) -> Line? {
+  var words = List<Text>()
+  for word in text.words() {
+    if word.starts_with("#") { break }
+    words.push(printf.replace_control_chars(word))  // Names are printed in the report.
+  }
+
+  first = try words.first()
+  kind = Kind.from_name(first) else fail BadEntry {
+    message: "a line starts with generator, wire, pole, house or limits, not \"{first}\"",
+  }
+
+  var line = Line { kind, name_words: [], values: Map() }
+  for word in words[1..] {
+    (key, value) = word.cut('=')
+    if value is some(given) {
+      line.set(key, given)
+    } else if line.values.is_empty() and kind != :limits {
+      line.name_words.push(word)
+    } else {
+      fail BadEntry { message: "expected key=value with no spaces, not \"{word}\"" }
+    }
+  }
+
+  line
+}
+
+fn Line.set(edit self, key: Str, value: Str) {
+  if not @kind.keys.words().has(key) {
+    fail BadEntry {
+      message: "\"{key}=\" isn't one of this line's keys: {@kind.keys.replace(" ", ", ")}",
+    }
+  }
+
+  if @values.has(key) { fail BadEntry { message: "{key}= is given twice" } }
+  if value.is_empty() {
+    fail BadEntry { message: "{key}= needs a value, with no space before it" }
+  }
+
+  @values[key] = value
+}
+
+// Only a house's name may have several words, since no other line refers to it.
+fn Line.name(self) -> Text {
+  if @name_words.is_empty() { fail BadEntry { message: "this {@kind.name} needs a name" } }
+  name = @name_words.join(" ")
+  if @name_words.size > 1 and @kind != :house {
+    fail BadEntry { message: "a {@kind.name}'s name is one word, not \"{name}\"" }
+  }
+
+  name
+}
+
+fn Line.text(self, key: Str) -> Text {
+  @values.get(key) else fail BadEntry { message: "this {@kind.name} needs {key}=" }
+}
+
+fn Line.refusal(self, key: Str, wanted: Str) -> BadEntry {
+  BadEntry { message: "{key}={@text(key)} should be {wanted}" }
+}
+
+// Extra places are refused even if they're zeros, since "1.200" may be meant as twelve hundred.
+fn plain_decimal<D: Decimal>(text: Str) -> D? {
+  if not text.bytes.all(byte => byte.is_digit() or byte == '.') { return none }
+  if text.cut('.').1 is some(places) and places.size > D.places { return none }
+  D.read(text)
+}
+
+fn Line.volts(self) -> Volts {
+  if @text("volts").parse_digits(10) is some(number) and Volts.of(number) is some(volts) {
+    return volts
+  }
+
+  fail @refusal("volts", "a whole number from 1 to 100000")
+}
+
+fn Line.watts(self) -> Watts {
+  if @text("watts").parse_digits(10) is some(number) and Watts.of(number) is some(watts) {
+    return watts
+  }
+
+  fail @refusal("watts", "a whole number from 0 to 10000000")
+}
+
+fn Line.metres(self) -> Metres {
+  if plain_decimal<Hundredths>(@text("metres")) is some(number)
+      and Metres.of(number) is some(metres) {
+    return metres
+  }
+
+  fail @refusal("metres", "from 0.01 to 100000, with at most 2 decimal places")
+}
+
+fn Line.ohms(self, key: Str) -> Ohms {
+  if plain_decimal<TenThousandths>(@text(key)) is some(number) and Ohms.of(number) is some(ohms) {
+    return ohms
+  }
+
+  fail @refusal(key, "from 0.0001 to 1000, with at most 4 decimal places")
+}
+
+fn Line.amps(self, key: Str) -> Amps {
+  if plain_decimal<Tenths>(@text(key)) is some(number) and Amps.of(number) is some(amps) {
+    return amps
+  }
+
+  fail @refusal(key, "from 0.1 to 100000, with at most 1 decimal place")
+}
+
+fn Line.percent(self, key: Str) -> Percent {
+  if plain_decimal<Tenths>(@text(key).trim_suffix("%")) is some(number)
+      and Percent.of(number) is some(percent) {
+    return percent
+  }
+
+  fail @refusal(key, "a percentage from 0 to 100, with at most 1 decimal place")
+}
+
+fn Line.multiple(self, key: Str) -> Multiple {
+  if plain_decimal<Tenths>(@text(key)) is some(number) and Multiple.of(number) is some(multiple) {
+    return multiple
+  }
+
+  fail @refusal(key, "from 1 to 100, with at most 1 decimal place")
+}
+
+fn Line.phase(self) -> Phase {
+  Phase.from_name(@text("phase").lower_ascii()) else fail @refusal("phase", "A, B or C")
+}
+
+fn Line.phases(self) -> List<Phase> {
+  letters = @text("phases").upper_ascii()
+  phases = Phase.all.filter(phase => letters.contains(phase.letter))
+  if phases.size != letters.size {
+    fail @refusal("phases", "some of A, B and C, as in ABC or B")
+  }
+
+  phases
+}
+
+fn Line.pole(self) -> PoleEntry {
+  PoleEntry {
+    name: @name(),
+    from: @text("from"),
+    metres: @metres(),
+    wire: @text("wire"),
+    neutral: @text(if @values.has("neutral") { "neutral" } else { "wire" }),
+    phases: @phases(),
+    fuse: if @values.has("fuse") { @amps("fuse") } else { none },
+  }
+}
+
+fn Line.limits(self) -> Limits {
+  var chosen = Limits {}
+  if @values.has("drop") { chosen.drop = @percent("drop") }
+  if @values.has("fault") { chosen.fault = @multiple("fault") }
+  if @values.has("imbalance") { chosen.imbalance = @percent("imbalance") }
+  if @values.has("gap") { chosen.gap = @percent("gap") }
+  chosen
+}
+
+// Returns none for a line that's blank or only a comment.
+pub fn read_entry(text: Str) -> Entry? {
+  line = try split_line(text)
+  match line.kind {
+    :generator =>
+      Entry.generator(Generator { name: line.name(), volts: line.volts(), ohms: line.ohms("ohms") })
+    :wire => Entry.wire(Wire {
+      name: line.name(),
+      ohms_per_km: line.ohms("ohms-per-km"),
+      amps: line.amps("amps"),
+    })
+    :pole => Entry.pole(line.pole())
+    :house => Entry.house(HouseEntry {
+      name: line.name(),
+      pole: line.text("pole"),
+      phase: line.phase(),
+      watts: line.watts(),
+    })
+    :limits => Entry.limits(line.limits())
+  }
+}

@@ -1,0 +1,77 @@
+fn complaint(text: Str) -> Text {
+  _ = read_entry(text) catch e { return e.message }
+  "accepted"
+}
+
+test "each kind of line is read" {
+  expect read_entry("  # a note") is none and read_entry("") is none
+  expect read_entry("generator hydro volts=230 ohms=0.25")
+    == Entry.generator(Generator { name: "hydro", volts: 230, ohms: 0.25 })
+  expect read_entry("wire al16\tamps=70 ohms-per-km=1.91  # overhead")
+    == Entry.wire(Wire { name: "al16", ohms_per_km: 1.91, amps: 70 })
+  expect read_entry("house Ana  Ñusta pole=p#1 phase=b watts=0")
+    == Entry.house(HouseEntry { name: "Ana Ñusta", pole: "p#1", phase: :b, watts: 0 })
+  expect read_entry("limits drop=7.5% gap=4") == Entry.limits(Limits { drop: 7.5, gap: 4 })
+  expect read_entry("limits fault=2.5 imbalance=30")
+    == Entry.limits(Limits { fault: 2.5, imbalance: 30 })
+}
+
+test "a pole's neutral and fuse are optional" {
+  line = "pole p from=g metres=80.5 wire=w phases=Ca"
+  plain = PoleEntry {
+    name: "p",
+    from: "g",
+    metres: 80.5,
+    wire: "w",
+    neutral: "w",
+    phases: [:a, :c],
+    fuse: none,
+  }
+
+  expect read_entry(line) == Entry.pole(plain)
+  expect read_entry("{line} fuse=2.5 neutral=n")
+    == Entry.pole(PoleEntry { ..plain, neutral: "n", fuse: 2.5 })
+}
+
+test "a line of the wrong shape is refused" {
+  expect complaint("hose Ana")
+    == `a line starts with generator, wire, pole, house or limits, not "hose"`
+  expect complaint("house Ana wats=3")
+    == `"wats=" isn't one of this line's keys: pole, phase, watts`
+  expect complaint("house Ana watts=3 watts=4") == "watts= is given twice"
+  expect complaint("house Ana watts= 3") == "watts= needs a value, with no space before it"
+  expect complaint("house Ana watts=3 kW") == `expected key=value with no spaces, not "kW"`
+  expect complaint("limits 5") == `expected key=value with no spaces, not "5"`
+  expect complaint("house Ana pole=p phase=A") == "this house needs watts="
+  expect complaint("house pole=p phase=A watts=1") == "this house needs a name"
+  expect complaint("pole top end from=g") == `a pole's name is one word, not "top end"`
+}
+
+test "watts are whole and in range" {
+  watts = each("-1", "1.5", "1.200", "1,200", "1e3", "10000001", "99999999999999999999999")
+  expect complaint("house Ana pole=p phase=A watts={watts}")
+    == "watts={watts} should be a whole number from 0 to 10000000"
+}
+
+test "a length is a plain number in range" {
+  metres = each("0", "-5", ".", "1.200", "1,5", "1.2.3", "1e2", "80m", "100000.01", "9".repeat(30))
+  expect complaint("pole p from=g wire=w phases=A metres={metres}")
+    == "metres={metres} should be from 0.01 to 100000, with at most 2 decimal places"
+}
+
+test "other values are checked too" {
+  expect complaint("generator g volts=0 ohms=1").starts_with("volts=0 should be")
+  expect complaint("generator g volts=230 ohms=0").starts_with("ohms=0 should be")
+  expect complaint("wire w ohms-per-km=1 amps=0").starts_with("amps=0 should be")
+  expect complaint("limits fault=0.9").starts_with("fault=0.9 should be")
+  expect complaint("limits drop=101").starts_with("drop=101 should be")
+  expect complaint("house Ana pole=p phase=AB watts=1") == "phase=AB should be A, B or C"
+  phases = each("AA", "ABN", "D")
+  expect complaint("pole p from=g metres=1 wire=w phases={phases}")
+    .starts_with("phases={phases} should be")
+}
+
+test "a name can't send commands to the terminal" {
+  expect read_entry("house A\u{1b}[2J pole=p phase=A watts=1") is some(:house(house))
+    and house.name == "A\u{fffd}[2J"
+}
