@@ -118,3 +118,25 @@ pub fn model_span_ohms(span: Span) -> F64 {
 pub fn model_loop_ohms(built: Network, end: Size) -> F64 {
   F64(built.generator.ohms) + route(built, end).sum(span => model_span_ohms(built.spans[span]))
 }
+
+// The lines that a technician would write for a village.
+pub fn listed(built: Network) -> List<Text> {
+  var lines: List<Text> = ["generator hydro volts=230 ohms=0.5"]
+  for gauge in Gauge.all {
+    lines.push("wire {gauge.name} ohms-per-km={gauge.ohms_per_km} amps={gauge.amps}")
+  }
+
+  for span in built.spans {
+    from = if span.upstream is some(upstream) { "p{upstream}" } else { "hydro" }
+    phases = span.phases.map(phase => phase.name).join("")
+    fuse = if span.fuse is some(amps) { "fuse={amps}" } else { "" }
+    wires = "wire={span.wire.name} neutral={span.neutral.name}"
+    lines.push("pole {span.pole} from={from} metres={span.metres} {wires} phases={phases} {fuse}")
+  }
+
+  for house in built.houses {
+    lines.push("house {house.name} pole=p{house.span} phase={house.phase.name} watts={house.watts}")
+  }
+
+  lines
+}
