@@ -49,3 +49,11 @@ pub fn load_amps(generator: Generator, load_watts: Int) -> Text {
 pub fn fault_amps(generator: Generator, loop_nano_ohms: i128, multiple: Tenths = 1) -> Text {
   "{tenths_down(generator.volts * nano_ohms_per_ohm * 10, loop_nano_ohms * multiple.units)} A"
 }
+
+// Like `load_amps`, from the square of the watts.
+pub fn root_load_amps(generator: Generator, watts_squared: i128) -> Text {
+  square = watts_squared * 100
+  var root = i128(F64(square).sqrt().to_int() else panic("a load is far below 2^63 watts"))
+  while root * root < square { root += 1 }
+  "{tenths_up(root, generator.volts * 10)} A"
+}

@@ -1,0 +1,174 @@
+// Runs every check, and puts what it finds into words.
+import ./balance { Gap, is_uneven, triple_deviation, uneven_lines }
+import ./dim { DimHouse, dim_houses_by_span }
+import ./estimates { fault_loop }
+import ./figures { plain }
+import ./fuses { BlindFuse, FuseProblems, fuse_problems }
+import ./limits { Limits }
+import ./loads { generator_load, span_loads }
+import ./network { Hundredths, Network, Phase }
+import ./overloads { busiest_branches, neutral_watts_squared, span_overloads }
+import ./protection { Fuse, wire_rating }
+
+pub data Finding { heading: Text, details: List<Text> }
+
+// What could start a fire comes first.
+pub fn all_findings(network: Network, limits: Limits) -> List<Finding> {
+  fuse_findings(network, limits)
+    + overload_findings(network)
+    + dim_findings(network, limits)
+    + generator_findings(network, limits)
+    + gap_findings(network, limits)
+}
+
+fn stretch(network: Network, at: Size) -> Text {
+  span = network.spans[at]
+  neutral = if span.neutral == span.wire { "" } else { ", neutral {span.neutral.name}" }
+  "{network.span_name(at)} ({plain(span.metres)} m of {span.wire.name}{neutral})"
+}
+
+fn fuse_name(network: Network, fuse: Fuse) -> Text {
+  "{plain(fuse.amps)} A on {network.span_name(fuse.span)}"
+}
+
+fn fuse_findings(network: Network, limits: Limits) -> List<Finding> {
+  FuseProblems { unfused, blind, oversized, undersized } = fuse_problems(network, limits)
+  var found = unfused.map(span => Finding {
+    heading: "No fuse: {stretch(network, span)}",
+    details: ["This line leaves the generator with nothing to cut off a fault."],
+  })
+
+  for problem in blind { found.push(blind_finding(network, limits, problem)) }
+  for problem in oversized {
+    thinnest = stretch(network, problem.thinnest)
+    rating = plain(wire_rating(network.spans[problem.thinnest]))
+    found.push(Finding {
+      heading: "Fuse too large for its wire: {fuse_name(network, problem.fuse)}",
+      details: ["The weakest wire that it guards is {thinnest}, rated {rating} A."],
+    })
+  }
+
+  for problem in undersized {
+    found.push(Finding {
+      heading: "Fuse too small for the evening load: {fuse_name(network, problem.fuse)}",
+      details: ["Phase {problem.phase.letter} draws {current(network, problem.watts)} through it."],
+    })
+  }
+
+  found
+}
+
+fn current(network: Network, watts: Size) -> Text {
+  "{figures.load_amps(network.generator, watts)} ({figures.watts(watts)})"
+}
+
+fn blind_finding(network: Network, limits: Limits, blind: BlindFuse) -> Finding {
+  generator = network.generator
+  whole = fault_loop(generator, blind.route)
+  fault =
+    "A fault at {network.spans[blind.farthest].pole} draws {figures.fault_amps(generator, whole)}"
+  needed = plain(Hundredths.units(blind.fuse.amps.units * limits.fault.units))
+  missed = blind.spans.with_noun("pole", "poles")
+  share = "{figures.ohms(blind.route.largest_part)} of {figures.ohms(whole)}"
+  var details: List<Text> = [
+    "{fault}, and this fuse needs {needed} A. It would miss a fault at {missed}.",
+    "Most resistance: {stretch(network, blind.route.largest)}, with {share}.",
+  ]
+
+  in_generator = whole - blind.route.total
+  if in_generator > blind.route.largest_part {
+    details.push("The generator itself has more than any span, with {figures.ohms(in_generator)}.")
+  }
+
+  largest_fuse = figures.fault_amps(generator, whole, limits.fault)
+  place = network.span_name(blind.first)
+  details.push("A fuse of at most {largest_fuse} on {place} would notice that fault.")
+  Finding {
+    heading: "Fuse too large to notice a far fault: {fuse_name(network, blind.fuse)}",
+    details,
+  }
+}
+
+fn overload_findings(network: Network) -> List<Finding> {
+  loads = span_loads(network)
+  branches = Phase.all.map(phase => busiest_branches(network, phase))
+  var found = List<Finding>()
+  for at, overload in span_overloads(network) {
+    if overload.phases.is_empty() and not overload.neutral { continue }
+    span = network.spans[at]
+    var details = overload.phases.map(phase => {
+      carried = current(network, loads[at].on(phase))
+      "Phase {phase.letter} carries {carried} on wire rated {plain(span.wire.amps)} A."
+    })
+
+    if overload.neutral {
+      amps = figures.root_load_amps(network.generator, neutral_watts_squared(loads[at]))
+      details.push("The neutral carries {amps} on wire rated {plain(span.neutral.amps)} A.")
+    }
+
+    phase = loads[at].heaviest()
+    if branches[Int(phase)][at] is some(branch) {
+      share = "{figures.watts(loads[branch].on(phase))} on phase {phase.letter}"
+      details.push("Busiest onward span: {network.span_name(branch)}, with {share}.")
+    }
+
+    found.push(Finding { heading: "Overloaded span: {stretch(network, at)}", details })
+  }
+
+  found
+}
+
+// The dimmest house comes first in each finding, and its finding comes first among them.
+fn dim_findings(network: Network, limits: Limits) -> List<Finding> {
+  groups = dim_houses_by_span(network, limits)
+    .filter(group => not group.is_empty())
+    .map(group => group.sorted_by(dim => -dim.route.total))
+  groups.sorted_by(group => -group[0].route.total).map(group => {
+    houses = group.size.with_noun("dim house", "dim houses")
+    Finding {
+      heading: "{houses}, losing most in {stretch(network, group[0].route.largest)}",
+      details: group.map(dim => dim_detail(network, dim)),
+    }
+  })
+}
+
+fn dim_detail(network: Network, dim: DimHouse) -> Text {
+  house = network.houses[dim.house]
+  place = "pole {network.spans[house.span].pole}, phase {house.phase.letter}"
+  left = figures.volts_left(network.generator, dim.route.total)
+  part = figures.volts_lost(network.generator, dim.route.largest_part)
+  whole = figures.volts_lost(network.generator, dim.route.total)
+  "{house.name} ({place}) gets {left}, losing {part} of {whole} in that span."
+}
+
+fn generator_findings(network: Network, limits: Limits) -> List<Finding> {
+  load = generator_load(network)
+  if not is_uneven(load, limits) { return [] }
+  heaviest = "{load.heaviest().letter} carries {figures.watts(load.on(load.heaviest()))}"
+  lightest = "{load.lightest().letter} carries {figures.watts(load.on(load.lightest()))}"
+  details: List<Text> = [
+    "One phase is {figures.percent(triple_deviation(load), load.total())} from the average.",
+    "Phase {heaviest}, and phase {lightest}.",
+  ]
+
+  [Finding { heading: "Uneven load at the generator", details }]
+}
+
+fn gap_findings(network: Network, limits: Limits) -> List<Finding> {
+  loads = span_loads(network)
+  uneven_lines(network, limits).map(line => {
+    Gap { end, high, low, route } = line.widest
+    poles = line.poles.with_noun("pole", "poles")
+    whole = figures.volts_lost(network.generator, route.total)
+    part = figures.volts_lost(network.generator, route.largest_part)
+    on_low = "{figures.watts(loads[route.largest].on(low))} on {low.letter}"
+    on_high = "{figures.watts(loads[route.largest].on(high))} on {high.letter}"
+    Finding {
+      heading: "Uneven phases at {poles}, parting most in {stretch(network, route.largest)}",
+      details: [
+        "At {network.spans[end].pole}, phase {low.letter} is {whole} below phase {high.letter}.",
+        "That span opens {part} of the gap, carrying {on_low} and {on_high}.",
+      ],
+    }
+  })
+}

@@ -1,0 +1,97 @@
+import ./listing { read_listing }
+
+// Every number below was worked out by hand. 100 m of thin wire has 0.2 ohms, and 2,300 W is 10 A.
+const start = """
+  generator g volts=230 ohms=0.5
+  wire thin ohms-per-km=2 amps=20
+  wire thick ohms-per-km=0.5 amps=100
+  """
+
+fn found(lines: [Str]) -> List<Text> {
+  listed = read_listing("{start}\n{lines.join("\n")}")
+  all_findings(listed.network, listed.limits)
+    .flat_map(finding => [finding.heading] + finding.details)
+}
+
+test "a line with no fuse" {
+  expect found(["pole p from=g metres=100 wire=thin phases=A"]) == [
+    "No fuse: g -> p (100 m of thin)",
+    "This line leaves the generator with nothing to cut off a fault.",
+  ]
+}
+
+test "a fuse too large for a far fault and for a thin spur" {
+  expect found([
+    "pole p from=g metres=100 wire=thick phases=ABC fuse=63",
+    "pole q from=p metres=300 wire=thin phases=A",
+    "pole r from=q metres=50 wire=thin phases=A",
+  ])
+    == [
+      "Fuse too large to notice a far fault: 63 A on g -> p",
+      "A fault at r draws 115.0 A, and this fuse needs 189 A. It would miss a fault at 2 poles.",
+      "Most resistance: p -> q (300 m of thin), with 1.200 ohms of 2.000 ohms.",
+      "A fuse of at most 38.3 A on p -> q would notice that fault.",
+      "Fuse too large for its wire: 63 A on g -> p",
+      "The weakest wire that it guards is p -> q (300 m of thin), rated 20 A.",
+    ]
+}
+
+test "the generator is blamed when it limits a fault more than any span" {
+  expect found(["limits fault=4", "pole p from=g metres=100 wire=thick phases=A fuse=100"])
+    .has("The generator itself has more than any span, with 0.500 ohms.")
+}
+
+test "an overloaded span, behind a fuse that would blow" {
+  expect found([
+    "pole p from=g metres=10 wire=thin phases=ABC fuse=20",
+    "pole q from=p metres=10 wire=thick phases=B",
+    "house mill pole=q phase=B watts=5750",
+  ])
+    == [
+      "Fuse too small for the evening load: 20 A on g -> p",
+      "Phase B draws 25.0 A (5,750 W) through it.",
+      "Overloaded span: g -> p (10 m of thin)",
+      "Phase B carries 25.0 A (5,750 W) on wire rated 20 A.",
+      "The neutral carries 25.0 A on wire rated 20 A.",
+      "Busiest onward span: p -> q, with 5,750 W on phase B.",
+      "Uneven load at the generator",
+      "One phase is 200.0% from the average.",
+      "Phase B carries 5,750 W, and phase A carries 0 W.",
+    ]
+}
+
+test "a neutral that's overloaded alone" {
+  expect found([
+    "limits imbalance=100",
+    "pole p from=g metres=10 wire=thick neutral=thin phases=AB",
+    "house mill pole=p phase=A watts=6900",
+    "house saw pole=p phase=B watts=6900",
+  ])[2..]
+    == [
+      "Overloaded span: g -> p (10 m of thick, neutral thin)",
+      "The neutral carries 30.0 A on wire rated 20 A.",
+    ]
+}
+
+test "dim houses are grouped by their weak span, dimmest first" {
+  expect found([
+    "pole p from=g metres=400 wire=thin phases=AB fuse=10",
+    "pole q from=p metres=100 wire=thin phases=A",
+    "pole r from=g metres=500 wire=thin phases=C fuse=10",
+    "house Ana pole=p phase=A watts=1150",
+    "house Ben pole=q phase=A watts=1150",
+    "house Cai pole=p phase=B watts=0",
+    "house Dee pole=r phase=C watts=2300",
+    "limits imbalance=100",
+  ])
+    == [
+      "1 dim house, losing most in g -> r (500 m of thin)",
+      "Dee (pole r, phase C) gets 210.0 V, losing 20.0 V of 20.0 V in that span.",
+      "2 dim houses, losing most in g -> p (400 m of thin)",
+      "Ben (pole q, phase A) gets 212.0 V, losing 16.0 V of 18.0 V in that span.",
+      "Ana (pole p, phase A) gets 214.0 V, losing 16.0 V of 16.0 V in that span.",
+      "Uneven phases at 1 pole, parting most in g -> p (400 m of thin)",
+      "At p, phase A is 20.0 V below phase B.",
+      "That span opens 20.0 V of the gap, carrying 2,300 W on A and 0 W on B.",
+    ]
+}
