@@ -1,4 +1,5 @@
 import ./listing { read_listing }
+import ./villages { Pole, village }
 
 // Every number below was worked out by hand. 100 m of thin wire has 0.2 ohms, and 2,300 W is 10 A.
 const start = """
@@ -94,4 +95,30 @@ test "dim houses are grouped by their weak span, dimmest first" {
       "At p, phase A is 20.0 V below phase B.",
       "That span opens 20.0 V of the gap, carrying 2,300 W on A and 0 W on B.",
     ]
+}
+
+test "every problem that a check finds becomes a finding" (poles: List<Pole>) {
+  built = village(poles)
+  limits = Limits {}
+  fuses = fuse_problems(built, limits)
+  groups = dim_houses_by_span(built, limits).filter(group => not group.is_empty())
+  findings = all_findings(built, limits)
+  expect findings.size
+    == fuses.unfused.size
+      + fuses.blind.size
+      + fuses.oversized.size
+      + fuses.undersized.size
+      + span_overloads(built).count(overload => overload.neutral or overload.phases.size > 0)
+      + groups.size
+      + uneven_lines(built, limits).size
+      + if is_uneven(generator_load(built), limits) { 1 } else { 0 }
+
+  for group in groups {
+    span = " in {built.span_name(group[0].route.largest)} ("
+    [finding] = findings.filter(
+      each => each.heading.contains("dim") and each.heading.contains(span)
+    ) else panic("expected one")
+    expect finding.details.map(detail => Text(detail.cut(' ').0)).sorted()
+      == group.map(dim => built.houses[dim.house].name).sorted()
+  }
 }

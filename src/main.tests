@@ -1,0 +1,88 @@
+// These tests run the real main on a simulated machine.
+import tasks
+import server/scenarios { CommandResult, run_command, start_command, write_file }
+
+const hillside: Str = embed "../examples/hillside.txt"
+const hillside_report: Str = embed "../examples/hillside.report"
+
+const sound = """
+  generator g volts=120 ohms=0.2
+  wire w ohms-per-km=1 amps=40
+  pole p from=g metres=100 wire=w phases=ABC fuse=20
+  house Ana pole=p phase=A watts=600
+  house Ben pole=p phase=B watts=600
+  house Cai pole=p phase=C watts=600
+  """
+
+fn with_tool(scene: fn()) {
+  scenarios.run(main, autostart: false, files: [("hillside.txt", hillside)], scene)
+}
+
+test "a network with findings exits with 1" with scenarios {
+  with_tool(() => {
+    expect run_command("hillside.txt") == CommandResult { exit_code: 1, stdout: hillside_report }
+  })
+}
+
+test "a sound network exits with 0" with scenarios {
+  stdout = """
+    g: 120 V, 1 pole, 3 houses
+    Evening load: 600 W on A, 600 W on B, 600 W on C
+    Limits: at least 112.8 V at a house, a fault of 3 times the fuse,
+      each phase's load within 20% of the average, phases within 6 V at a pole
+
+    No findings.
+
+    """
+  with_tool(() => {
+    expect run_command("-", input: sound) == CommandResult { stdout }
+  })
+}
+
+test "a list with mistakes gets no verdict" with scenarios {
+  input = hillside.replace("ridge2 phase=A", "ridge2 phase=B")
+  stderr = """
+    dimlights: line 20: house Rosa Condori needs phase B, but pole ridge2 has only A
+    dimlights: line 21: house Juan Huanca needs phase B, but pole ridge2 has only A
+
+    """
+  with_tool(() => {
+    expect run_command("-", input: input) == CommandResult { exit_code: 2, stderr }
+    expect run_command("-", input: "")
+      == CommandResult { exit_code: 2, stderr: "dimlights: the list has no generator\n" }
+  })
+}
+
+test "a list that can't be read exits with 2" with scenarios {
+  with_tool(() => {
+    expect run_command("x")
+      == CommandResult { exit_code: 2, stderr: "dimlights: \"x\": no such file or folder\n" }
+    write_file("latin1", [u8(0xf1)])
+    expect run_command("latin1")
+      == CommandResult { exit_code: 2, stderr: "dimlights: the list isn't UTF-8 text\n" }
+    expect run_command("").exit_code == 2
+  })
+}
+
+test "a report that's lost exits with 3" with scenarios {
+  with_tool(() => {
+    process = start_command("hillside.txt")
+    process.close_output()
+    expect process.wait_for_exit(1m) == 3
+  })
+}
+
+fn findings_or_mistakes(text: Str) -> Int {
+  listed = read_listing(text) catch refused { return refused.mistakes.size }
+  all_findings(listed.network, listed.limits).size
+}
+
+test "a damaged list doesn't crash or hang the checker" (position: u16, new_byte: u8?) {
+  var input = copy hillside.bytes
+  index = Int(position) % input.size
+  if new_byte is some(byte) { input[index] = byte } else { input.truncate(index) }
+  _ = tasks.isolated(
+    limits: tasks.Limits { cpu: :total(1s), memory: 1 << 28 },
+    () => findings_or_mistakes(input.utf8_lossy()),
+  )
+}
