@@ -17,7 +17,10 @@ import ./report
 //   limits drop=6 fault=3 imbalance=20 gap=5
 //
 // Exits with 0 if all is well, 1 if there are findings, and 2 if the list can't be used.
-data Options { file: cli.FileOrDash }
+data Options {
+  file: cli.FileOrDash,
+  spans: Bool,  // also print each span's load, voltage and fault current
+}
 
 Options is cli.Cli { file as "FILE" }
 
@@ -39,7 +42,9 @@ fn main() -> u8 {
   }
 
   findings = all_findings(listed.network, listed.limits)
-  sections = [report.summary(listed.network, listed.limits), report.verdict(findings)]
+  var sections: List<Text> = [report.summary(listed.network, listed.limits)]
+  if options.spans { sections.push(report.span_table(listed.network)) }
+  sections.push(report.verdict(findings))
   io.write_stdout(sections.join("\n")) catch e {
     return io.report(3, "dimlights: the report is incomplete: {e}")
   }

@@ -39,6 +39,21 @@ test "a sound network exits with 0" with scenarios {
   })
 }
 
+// The spur's 5 A leaves the neutral carrying 5 A too, which raises B and C by a quarter of a volt.
+test "--spans adds a row for each span" with scenarios {
+  input = "{sound}\npole q from=p metres=100 wire=w phases=A\nhouse Dee pole=q phase=A watts=600"
+  rows = """
+    Span     Load A  Load B  Load C  Volts A  Volts B  Volts C    Fault
+    g -> p  1,200 W   600 W   600 W  118.5 V  119.7 V  119.7 V  300.0 A
+    p -> q    600 W       -       -  117.5 V        -        -  200.0 A
+    """
+  with_tool(() => {
+    without = run_command("-", input: input).stdout
+    expect run_command("--spans -", input: input)
+      == CommandResult { exit_code: 1, stdout: without.replace("\n1. ", "\n{rows}\n\n1. ") }
+  })
+}
+
 test "a list with mistakes gets no verdict" with scenarios {
   input = hillside.replace("ridge2 phase=A", "ridge2 phase=B")
   stderr = """

@@ -1,9 +1,11 @@
 // Lays out what the command prints.
+import unicode
+import ./estimates { drop_routes, fault_loop, fault_routes }
 import ./figures { plain }
 import ./findings { Finding }
 import ./limits { Limits }
-import ./loads { generator_load }
-import ./network { Network, Phase }
+import ./loads { generator_load, span_loads }
+import ./network { Network, Phase, Span }
 
 // Says what was checked, and against which limits.
 pub fn summary(network: Network, limits: Limits) -> Text {
@@ -21,6 +23,30 @@ pub fn summary(network: Network, limits: Limits) -> Text {
       each phase's load within {plain(limits.imbalance)}% of the average, phases within {gap} at a pole
 
     """
+}
+
+// A row for each span: its load, and the voltage and fault current at its far end.
+pub fn span_table(network: Network) -> Text {
+  generator = network.generator
+  loads = span_loads(network)
+  drops = Phase.all.map(phase => drop_routes(network, phase))
+  faults = fault_routes(network)
+  headings: List<Text> = [
+    "Span", "Load A", "Load B", "Load C", "Volts A", "Volts B", "Volts C", "Fault",
+  ]
+  var rows = List.filled(1, headings)
+  for at, span in network.spans {
+    watts = phase_cells(span, phase => figures.watts(loads[at].on(phase)))
+    volts = phase_cells(span, phase => figures.volts_left(generator, drops[Int(phase)][at].total))
+    fault = figures.fault_amps(generator, fault_loop(generator, faults[at]))
+    rows.push([network.span_name(at)] + watts + volts + [fault])
+  }
+
+  unicode.format_table(rows, [:left, :right, :right, :right, :right, :right, :right, :right])
+}
+
+fn phase_cells(span: Span, cell: fn(Phase) -> Text) -> List<Text> {
+  Phase.all.map(phase => if span.phases.has(phase) { cell(phase) } else { "-" })
 }
 
 pub fn verdict(findings: [Finding]) -> Text {
