@@ -1,0 +1,44 @@
+#!/bin/sh
+# Runs the built program, $PROGRAM, on networks far larger than a village.
+set -eu
+
+# Checks a list that has findings, leaving the report in the file out.
+check() {
+  code=0
+  "$PROGRAM" --spans list > out || code=$?
+  [ "$code" = 1 ] || { echo "expected exit code 1, but got $code"; exit 1; }
+}
+
+expect_line() {
+  grep -qE -- "$1" out || { echo "expected '$1', but the report begins:"; head out; exit 1; }
+}
+
+# One line of 100,000 poles, listed from the far end, with every number at the end of its range.
+awk 'BEGIN {
+  print "generator p0 volts=1 ohms=1000"
+  print "wire w ohms-per-km=1000 amps=0.1"
+  print "limits drop=0 fault=100 imbalance=0 gap=0"
+  for (i = 100000; i >= 1; i--) {
+    print "pole p" i " from=p" i - 1 " metres=100000 wire=w phases=ABC fuse=100000"
+    print "house h" i " pole=p" i " phase=A watts=10000000"
+  }
+}' > list
+check
+expect_line '^p0 -> p1 +1,000,000,000,000 W +0 W +0 W +no voltage '
+expect_line '^[0-9]+\. 100,000 dim houses, losing most in p0 -> p1 '
+
+# 100,000 spurs from one pole, each with its own weak span.
+awk 'BEGIN {
+  print "generator g volts=100000 ohms=0.0001"
+  print "wire bar ohms-per-km=0.0001 amps=100000"
+  print "wire w ohms-per-km=1000 amps=10"
+  print "pole hub from=g metres=0.01 wire=bar phases=ABC fuse=100000"
+  for (i = 1; i <= 100000; i++) {
+    phase = substr("ABC", i % 3 + 1, 1)
+    print "pole p" i " from=hub metres=100000 wire=w phases=" phase " fuse=0.1"
+    print "house h" i " pole=p" i " phase=" phase " watts=3001"
+  }
+}' > list
+check
+expect_line '^g -> hub +100,032,333 W +100,035,334 W +100,032,333 W '
+expect_line '^100,000 findings\.$'
