@@ -16,3 +16,26 @@
 5. No span is passed as safe if it's overloaded, has no fuse, or has a fuse too large for its wire
    or to notice a fault at its end.
 6. Nothing that the technician wrote is silently left out. A file with a mistake gets no verdict.
+
+## Other rules
+- A network that's exactly at a limit passes. Verdicts use exact arithmetic, and printed figures are
+  rounded toward trouble.
+- If two spans on a route contribute the same, the one nearer the generator is named.
+- A house with no load can still be dim. A voltage that's too high isn't a finding of its own.
+- An estimate below zero is printed as "no voltage".
+- Each fuse is judged by itself, even if a smaller one upstream would blow first. It's compared with
+  the lower of the ratings of the phase wire and the neutral.
+- The generator has three phases, so a village that uses only one is uneven. `imbalance` is at most
+  100, and can't silence that.
+- Findings come in the order of README.md's table. Dim houses come dimmest first. Other findings and
+  the table of spans follow each branch to its end, taking a fork's branches in the list's order.
+- There's one generator, and each pole has one span that feeds it, so rings are refused.
+- A span can't list a phase that the span before it lacks.
+- A house is on a pole, and never on the generator itself. Its service cable counts only if it's
+  listed as a pole.
+- Names are case-sensitive, and phases aren't. Two houses, two poles or two wires can't share a name.
+- Mistakes are reported in stages: single lines and repeats, unknown names, loops, and then missing
+  phases. Mending one stage's may show the next's.
+- Numbers are plain digits with a decimal point, in ranges that keep the arithmetic exact: watts 0
+  to 10,000,000, volts 1 to 100,000, amps 0.1 to 100,000, metres 0.01 to 100,000, and ohms 0.0001 to
+  1,000. A number may have as many decimal places as its lowest value does.

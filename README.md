@@ -2,3 +2,72 @@
 
 Checks a village power network for low voltage, uneven phases and fuses too large to notice a fault
 at the far end.
+
+    stet release -o out/dimlights
+    out/dimlights examples/hillside.txt
+    out/dimlights --spans examples/hillside.txt
+
+`--spans` adds a table of every span's load, voltage and fault current. A file name of `-` reads
+standard input. The exit code is 0 if all is well, 1 if there are findings, 2 if the list can't be
+used, and 3 if the report couldn't be written. Here's one finding from
+[the example's report](examples/hillside.report):
+
+    3. 3 dim houses, losing most in school -> ridge1 (420 m of cu6)
+       Rosa Condori (pole ridge2, phase A) gets 204.3 V, losing 17.5 V of 25.7 V in that span.
+       Juan Huanca (pole ridge2, phase A) gets 204.3 V, losing 17.5 V of 25.7 V in that span.
+       Luis Mamani (pole ridge1, phase A) gets 208.1 V, losing 17.5 V of 21.9 V in that span.
+
+## The list
+It's a text file, with its lines in any order. A word that starts with `#` begins a comment.
+
+    generator hydro volts=230 ohms=0.3
+    wire al25 ohms-per-km=1.2 amps=90
+    pole p1 from=hydro metres=250 wire=al25 phases=ABC fuse=63
+    pole p2 from=p1 metres=80 wire=al25 phases=A
+    house Ana Quispe pole=p2 phase=A watts=450
+    limits drop=6 fault=3 imbalance=20 gap=5   # optional, and these are the defaults
+
+- **generator:** `volts` is from phase to neutral. `ohms` is its own impedance in a fault, which is
+  its volts divided by its sustained short-circuit current.
+- **wire:** the resistance of one conductor, and the current that it's rated for.
+- **pole:** a pole and the span that feeds it. `fuse` is in amps, and stands for a fuse on each
+  phase at the span's start. Add `neutral=WIRE` if the neutral is a different wire.
+- **house:** its evening load, in whole watts. Its name may have several words.
+
+A list with a mistake, such as a house on a phase that doesn't reach its pole, is refused with the
+line's number.
+
+## What it reports
+| Finding | When | It names |
+|-|-|-|
+| No fuse | A line leaves the generator without one | That span |
+| Fuse too large to notice a far fault | A fault before the next fuse would draw less than `fault` times its rating | The span with the most resistance on the way, and a fuse that would do |
+| Fuse too large for its wire | It's above the rating of a wire before the next fuse | The weakest such span |
+| Fuse too small | The evening load is above its rating | The heaviest phase |
+| Overloaded span | A phase or the neutral is above its rating | The span, and the busiest one after it |
+| Dim houses | They lose more than `drop` percent of the voltage | The span where they lose most |
+| Uneven load | A phase at the generator is more than `imbalance` percent from the average | The heaviest and lightest phases |
+| Uneven phases | Two phases at a pole are more than `gap` percent of the voltage apart | The span where they part most |
+
+The figures are estimates. Each house draws its watts at the generator's voltage with a power factor
+of 1, the generator holds that voltage, and wires have only the resistance that's listed. The
+neutral's drop is counted, and a fault is a dead short from phase to neutral. Motors, hot wire and
+bad joints all make things worse than this, so leave a margin.
+
+## What's proved, and what's tested
+These are proved for every network, once it has been read:
+- Each span's load is the exact sum of the watts beyond it on that phase.
+- A house's phase is on every span between it and the generator.
+- A house is put in a group exactly if its estimated drop is over the limit. It's in just one, that
+  of the span where it loses most, and each span has just one group.
+- A phase or a neutral is marked as overloaded exactly if it's over its rating.
+- Each span is judged by the nearest fuse before it. It's marked exactly if there's none, or if that
+  fuse is too large for its wire or for the estimated fault at its end. Whatever the limits, it
+  never passes with a fault current below that fuse's rating.
+- The generator's three totals are called uneven exactly if one is too far from their average.
+
+The rest is only tested: reading the list, adding up the generator's totals, gathering marked spans
+by fuse, finding lines with no fuse, fuses that are too small and gaps between phases, and turning
+all of it into the printed report and the exit code. The estimates are compared with a separate
+model that uses phase angles, and with cases worked out by hand, but not with measurements.
+Overflow is checked at run time.
