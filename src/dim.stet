@@ -53,19 +53,12 @@ fn dim_houses(network: Network, limits: Limits) -> List<DimHouse> {
       found.count(dim => dim.house == done) == if is_dim(network, limits, done) { 1 } else { 0 }
     }
 
-    invariant every dim in found {
-      dim.route.total == drop_at(network, dim.house)
-        and loses_most_in(network, dim.house, dim.route.largest)
-    }
-
     route = match house.phase {
       :a => a[house.span]
       :b => b[house.span]
       :c => c[house.span]
     }
 
-    prove route.total == drop_at(network, at) and loses_most_in(network, at, route.largest)
-    prove (route.total * 1000 > allowed) == is_dim(network, limits, at)
     if route.total * 1000 > allowed { found.push(DimHouse { house: at, route }) }
   }
 

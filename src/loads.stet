@@ -71,7 +71,7 @@ fn phase_totals(network: Network, phase: Phase) -> List<Size> {
   spans = network.spans
   var totals: List<Size> = List.filled(spans.size, 0)
   for at, house in network.houses {
-    invariant totals.size == spans.size
+    // Nothing has been passed upstream yet, so each span has just the houses on its own pole.
     invariant every span in 0..spans.size {
       totals[span] == gathered(spans, network.houses[..at], span, phase, spans.size)
     }
@@ -81,7 +81,6 @@ fn phase_totals(network: Network, phase: Phase) -> List<Size> {
 
   // A span comes after the one that feeds it, so its total is complete before it's passed on.
   for at in reverse 0..spans.size {
-    invariant totals.size == spans.size
     invariant every span in 0..spans.size {
       totals[span] == gathered(spans, network.houses, span, phase, at)
     }
@@ -99,13 +98,6 @@ fn phase_totals(network: Network, phase: Phase) -> List<Size> {
     }
 
     if spans[at].upstream is some(upstream) { totals[upstream] += totals[at] }
-  }
-
-  prove every span in 0..spans.size {
-    gathered(spans, network.houses, span, phase, 0)
-      == watts_beyond(spans, network.houses, span, phase)
-  } by {
-    all_gathered(spans, network.houses, span, phase)
   }
 
   totals

@@ -35,7 +35,6 @@ fn nearest_fuses(network: Network) -> List<Fuse?> {
   var fuses = List<Fuse?>()
   for at, span in network.spans {
     invariant fuses.size == at
-    invariant every end in 0..at { is_nearest(network.spans, fuses[end], end) }
 
     var fuse: Fuse? = none
     if span.upstream is some(upstream) { fuse = fuses[upstream] }

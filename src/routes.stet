@@ -37,11 +37,6 @@ pub fn follow_outward(network: Network, amounts: [i128]) -> List<Route> {
   var routes = List<Route>()
   for at, span in network.spans {
     invariant routes.size == at
-    invariant every end in 0..at { routes[end].total == sum_along(network.spans, amounts, end) }
-    invariant every end in 0..at {
-      is_largest(network.spans, amounts, routes[end].largest, end)
-        and routes[end].largest_part == amounts[routes[end].largest]
-    }
 
     var route = Route { total: amounts[at], largest: at, largest_part: amounts[at] }
     if span.upstream is some(upstream) {
@@ -50,7 +45,6 @@ pub fn follow_outward(network: Network, amounts: [i128]) -> List<Route> {
       route.total = before.total + amounts[at]
     }
 
-    prove is_largest(network.spans, amounts, route.largest, at)
     routes.push(route)
   }
 

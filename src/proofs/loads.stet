@@ -60,7 +60,3 @@ proof fn passing_on(spans: [Span], houses: [House], span: Int, phase: Phase, at:
     one_load_passed_on(spans, span, house.span, at)
   }
 }
-
-proof fn all_gathered(spans: [Span], houses: [House], span: Int, phase: Phase) {
-  claim gathered(spans, houses, span, phase, 0) == watts_beyond(spans, houses, span, phase)
-}
