@@ -41,13 +41,17 @@ line's number.
 | Finding | When | It names |
 |-|-|-|
 | No fuse | A line leaves the generator without one | That span |
-| Fuse too large to notice a far fault | A fault before the next fuse would draw less than `fault` times its rating | The span with the most resistance on the way, and a fuse that would do |
+| Fuse too large to notice a far fault | A fault before the next fuse would draw less than `fault` times its rating | The span with the most resistance on the way, and the largest fuse that would notice that fault |
 | Fuse too large for its wire | It's above the rating of a wire before the next fuse | The weakest such span |
 | Fuse too small | The evening load is above its rating | The heaviest phase |
 | Overloaded span | A phase or the neutral is above its rating | The span, and the busiest one after it |
 | Dim houses | They lose more than `drop` percent of the voltage | The span where they lose most |
 | Uneven load | A phase at the generator is more than `imbalance` percent from the average | The heaviest and lightest phases |
 | Uneven phases | Two phases at a pole are more than `gap` percent of the voltage apart | The span where they part most |
+
+The largest fuse that would notice a fault isn't a fuse to go and fit. It may be too small for the
+evening load, or too large for the wire. If no fuse suits all three, the line needs thicker wire or
+less load. So put the new fuse in the list, and run the check again.
 
 The figures are estimates. Each house draws its watts at the generator's voltage with a power factor
 of 1, the generator holds that voltage, and wires have only the resistance that's listed. The

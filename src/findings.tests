@@ -37,6 +37,18 @@ test "a fuse too large for a far fault and for a thin spur" {
     ]
 }
 
+// The loop has 3.3 ohms, so a fault draws 69.6 A. The mill draws 30 A.
+test "the largest fuse that would notice a fault may be too small for the load" {
+  line = "pole p from=g metres=2800 wire=thick phases=A"
+  mill = "house mill pole=p phase=A watts=6900"
+  expect found(["{line} fuse=40", mill])
+    .has("A fuse of at most 23.2 A on g -> p would notice that fault.")
+  expect found(["{line} fuse=23.2", mill])[0]
+    == "Fuse too small for the evening load: 23.2 A on g -> p"
+  expect found(["{line} fuse=23.3", mill])[0]
+    == "Fuse too large to notice a far fault: 23.3 A on g -> p"
+}
+
 test "the generator is blamed when it limits a fault more than any span" {
   expect found(["limits fault=4", "pole p from=g metres=100 wire=thick phases=A fuse=100"])
     .has("The generator itself has more than any span, with 0.500 ohms.")
