@@ -34,6 +34,8 @@
 - A house is on a pole, and never on the generator itself. Its service cable counts only if it's
   listed as a pole.
 - Names are case-sensitive, and phases aren't. Two houses, two poles or two wires can't share a name.
+- A line ends at anything that Unicode counts as a line break, including a lone CR, a vertical tab, a
+  form feed and U+2028. Line numbers count them all.
 - Mistakes are reported in stages: single lines and repeats, unknown names, loops, and then missing
   phases. Mending one stage's may show the next's.
 - Numbers are plain digits with a decimal point, in ranges that keep the arithmetic exact: watts 0

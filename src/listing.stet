@@ -65,12 +65,19 @@ fn Draft.add(edit self, line: Int, take added: entries.Entry) -> Text? {
   none
 }
 
+// Whatever an editor may show as a new line ends one. Otherwise a comment could hide the entry
+// after it. Word processors write a vertical tab or U+2028 for a soft return.
+const line_endings: List<Text> = ["\r\n", "\r", "\u{b}", "\u{c}", "\u{85}", "\u{2028}", "\u{2029}"]
+
+fn with_plain_endings(text: Str) -> Text {
+  var plain = Text(text)
+  for ending in line_endings { plain = plain.replace(ending, "\n") }
+  plain
+}
+
 fn read_draft(text: Str) -> Draft {
   var draft = Draft {}, mistakes = List<Mistake>()
-
-  // A lone CR ends a line too. Otherwise a comment could hide the entry after it.
-  unified = text.replace("\r\n", "\n").replace("\r", "\n")
-  for index, words in unified.lines() {
+  for index, words in with_plain_endings(text).lines() {
     line = index + 1
     entry = read_entry(words) catch e {
       mistakes.push(Mistake { line, message: e.message })

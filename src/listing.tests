@@ -23,8 +23,16 @@ test "a branch is followed to its end before the next" {
 }
 
 test "any line ending will do, and so will a byte-order mark" {
-  text = "\u{feff}{start}# a note\nlimits drop=8\n".replace("\n", each("\n", "\r\n", "\r"))
+  ending = each("\n", "\r\n", "\r", "\u{b}", "\u{c}", "\u{85}", "\u{2028}", "\u{2029}")
+  text = "\u{feff}{start}# a note\nlimits drop=8\n".replace("\n", ending)
   expect read_listing(text).limits == Limits { drop: 8 }
+  expect complaints(["# a note{ending}pole"]) == ["4: this pole needs a name"]
+}
+
+test "a comment doesn't hide the house that an editor shows on the next line" {
+  soft_break = each("\u{b}", "\u{c}", "\u{85}", "\u{2028}", "\u{2029}")
+  text = "{start}{pole("p", "g")}\n# new this year{soft_break}house Mill pole=p phase=A watts=9000"
+  expect read_listing(text).network.houses.map(house => house.name) == ["Mill"]
 }
 
 test "an empty list has no generator" {
