@@ -1,10 +1,20 @@
 import ./loads { generator_load }
-import ./villages { Pole, Resident, model_drop, model_span_drop, plain_pole, route, village }
+import ./villages {
+  Pole, Resident, Supply, exceeds, first_largest, model_drop, model_span_drop, plain_pole, route,
+  share_of_volts, village,
+}
 
 test "a phase may be exactly the limit above or below the average" {
   expect not is_uneven(Load { a: 1200, b: 1000, c: 800 }, Limits {})
   expect is_uneven(Load { a: 1201, b: 900, c: 899 }, Limits {})
   expect is_uneven(Load { a: 1101, b: 1100, c: 799 }, Limits {})
+}
+
+test "the imbalance that's allowed is the one that's listed" {
+  expect not is_uneven(Load { a: 1125, b: 1000, c: 875 }, Limits { imbalance: 12.5 })
+  expect is_uneven(Load { a: 1125, b: 1000, c: 875 }, Limits { imbalance: 12.4 })
+  expect not is_uneven(Load { a: 1500, b: 1500, c: 0 }, Limits { imbalance: 100 })
+  expect is_uneven(Load { a: 1500, b: 1500, c: 0 }, Limits { imbalance: 99.9 })
 }
 
 const cooker = Resident { phase: :a, demand: :cooker }
@@ -30,30 +40,45 @@ test "a spur with one phase isn't uneven, however dim" {
   expect uneven_lines(village([Pole { ..plain_pole(0, []), dropped: :b }, spur]), Limits {}) == []
 }
 
-fn microvolts(volts: F64) -> F64 { (volts * 1e6).round() }
+// Each conductor has 0.1 ohms. The mill's 40 A lowers A by 8 V and raises B by 2 V, and the
+// same load at 120 V is 76.67 A, which parts them by 19.17 V, or 15.97%.
+test "the gap that's allowed is the listed share of the generator's voltage" {
+  mill = Pole {
+    ..plain_pole(0, [Resident { ..cooker, demand: :mill }]),
+    wire: :medium,
+    neutral: :medium,
+  }
 
-test "uneven lines match a model" (poles: List<Pole>) {
-  built = village(poles)
+  expect uneven_lines(village([mill]), Limits { gap: 4.4 }).size == 0
+  expect uneven_lines(village([mill]), Limits { gap: 4.3 }).size == 1
+  expect uneven_lines(village([mill], :low), Limits { gap: 16 }).size == 0
+  expect uneven_lines(village([mill], :low), Limits { gap: 15.9 }).size == 1
+}
+
+test "uneven lines match a model" (poles: List<Pole>, supply: Supply, limits: Limits) {
+  built = village(poles, supply)
   var blamed = List.filled(built.spans.size, List<(Size, F64)>())
   for end, span in built.spans {
     high =
-      span.phases.min_by(phase => microvolts(model_drop(built, end, phase))) else panic("no phase")
-    low = span.phases.min_by(phase => -microvolts(model_drop(built, end, phase)))
-      else panic("no phase")
-    gap = microvolts(model_drop(built, end, low) - model_drop(built, end, high))
-    if gap <= microvolts(11.5) { continue }
-    cause = route(built, end).min_by(
-      at => microvolts(model_span_drop(built, at, high) - model_span_drop(built, at, low))
+      first_largest(span.phases, phase => -model_drop(built, end, phase)) else panic("no phase")
+    low = first_largest(span.phases, phase => model_drop(built, end, phase)) else panic("no phase")
+    gap = model_drop(built, end, low) - model_drop(built, end, high)
+    if not exceeds(gap, share_of_volts(built, limits.gap)) { continue }
+    cause = first_largest(
+      route(built, end),
+      at => model_span_drop(built, at, low) - model_span_drop(built, at, high),
     ) else panic("a route has a span")
     blamed[cause].push((end, gap))
   }
 
   var expected = List<(Size, Size, Size)>()
   for cause, gaps in blamed {
-    if gaps.min_by(gap => -gap.1) is some(widest) { expected.push((cause, gaps.size, widest.0)) }
+    if first_largest(gaps, gap => gap.1) is some(widest) {
+      expected.push((cause, gaps.size, widest.0))
+    }
   }
 
-  expect uneven_lines(built, Limits {})
+  expect uneven_lines(built, limits)
       .map(line => (line.widest.route.largest, line.poles, line.widest.end))
     == expected
 }

@@ -1,4 +1,7 @@
-import ./villages { Pole, Resident, model_drop, model_span_drop, plain_pole, route, village }
+import ./villages {
+  Pole, Resident, Supply, exceeds, first_largest, model_drop, model_span_drop, plain_pole, route,
+  share_of_volts, village,
+}
 
 fn names(built: Network, limits: Limits) -> List<List<Text>> {
   dim_houses_by_span(built, limits).map(group => group.map(dim => built.houses[dim.house].name))
@@ -38,16 +41,17 @@ test "an empty house is dim if its neighbours pull the voltage down" {
   expect names(village([far]), Limits {}) == [["h0", "h1"]]
 }
 
-test "the groups match a model" (poles: List<Pole>) {
-  built = village(poles)
+test "the groups match a model" (poles: List<Pole>, supply: Supply, limits: Limits) {
+  built = village(poles, supply)
+  allowed = share_of_volts(built, limits.drop)
   var expected = List.filled(built.spans.size, List<Text>())
   for house in built.houses {
-    if model_drop(built, house.span, house.phase) <= 13.8 + 1e-7 { continue }
+    if not exceeds(model_drop(built, house.span, house.phase), allowed) { continue }
     spans = route(built, house.span)
-    worst = spans.min_by(span => -(model_span_drop(built, span, house.phase) * 1e6).round())
+    worst = first_largest(spans, span => model_span_drop(built, span, house.phase))
       else panic("a route has a span")
     expected[worst].push(house.name)
   }
 
-  expect names(built, Limits {}) == expected
+  expect names(built, limits) == expected
 }

@@ -1,4 +1,4 @@
-import ./villages { Pole, Resident, model_drop, model_loop_ohms, plain_pole, village }
+import ./villages { Pole, Resident, Supply, model_drop, model_loop_ohms, plain_pole, village }
 
 fn volts_lost(built: Network, end: Size, phase: Phase) -> F64 {
   F64(drop_routes(built, phase)[end].total) / F64(units_per_volt(built.generator))
@@ -16,8 +16,8 @@ test "drops that were worked out by hand" {
   expect volts_lost(cookers([:a, :b, :c]), 0, :c) == 2
 }
 
-test "estimates match a model with phase angles" (poles: List<Pole>) {
-  built = village(poles)
+test "estimates match a model with phase angles" (poles: List<Pole>, supply: Supply) {
+  built = village(poles, supply)
   for end, route in fault_routes(built) {
     ohms = F64(fault_loop(built.generator, route)) / 1e9
     expect (ohms - model_loop_ohms(built, end)).abs() < 1e-9

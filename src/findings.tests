@@ -1,5 +1,5 @@
 import ./listing { read_listing }
-import ./villages { Pole, village }
+import ./villages { Pole, Supply, village }
 
 // Every number below was worked out by hand. 100 m of thin wire has 0.2 ohms, and 2,300 W is 10 A.
 const start = """
@@ -109,9 +109,21 @@ test "dim houses are grouped by their weak span, dimmest first" {
     ]
 }
 
-test "every problem that a check finds becomes a finding" (poles: List<Pole>) {
-  built = village(poles)
-  limits = Limits {}
+// Each conductor has 0.46 ohms, so 10 A lowers A by 9.2 V and raises B by 2.3 V. That's 5% of 230
+// V.
+test "two phases may be exactly the gap apart" {
+  line = "pole p from=g metres=230 wire=thin phases=AB fuse=20"
+  expect found([line, "house Ana pole=p phase=A watts=2300"])[3..] == []
+  expect found([line, "house Ana pole=p phase=A watts=2301"])[3]
+    == "Uneven phases at 1 pole, parting most in g -> p (230 m of thin)"
+}
+
+test "every problem that a check finds becomes a finding" (
+  poles: List<Pole>,
+  supply: Supply,
+  limits: Limits,
+) {
+  built = village(poles, supply)
   fuses = fuse_problems(built, limits)
   groups = dim_houses_by_span(built, limits).filter(group => not group.is_empty())
   findings = all_findings(built, limits)

@@ -1,4 +1,7 @@
-import ./villages { Pole, Resident, model_loop_ohms, model_watts, plain_pole, route, village }
+import ./villages {
+  Pole, Resident, Supply, exceeds, first_largest, model_amps, model_loop_ohms, plain_pole, route,
+  village,
+}
 
 const fused = Pole { ..plain_pole(0, []), wire: :thick, neutral: :thick, fuse: :matched }
 const long = Pole { ..fused, length: :long, fuse: none }
@@ -36,8 +39,8 @@ fn model_rating(built: Network, span: Size) -> F64 {
   min(F64(built.spans[span].wire.amps), F64(built.spans[span].neutral.amps))
 }
 
-test "fuse problems match a model" (poles: List<Pole>) {
-  built = village(poles)
+test "fuse problems match a model" (poles: List<Pole>, supply: Supply, limits: Limits) {
+  built = village(poles, supply)
   spans = List.filled_by(built.spans.size, at => Size(at))
   var blind = List<(Size, Size, Size, Size)>()
   var oversized = List<(Size, Size)>()
@@ -45,8 +48,10 @@ test "fuse problems match a model" (poles: List<Pole>) {
   for fuse in spans {
     amps = F64(built.spans[fuse].fuse else continue)
     guarded = spans.filter(span => model_fuse(built, span) == fuse)
-    missed = guarded.filter(span => 230 / model_loop_ohms(built, span) < 3 * amps)
-    if missed.min_by(span => -(model_loop_ohms(built, span) * 1e6).round()) is some(farthest) {
+    needed = F64(limits.fault) * amps
+    missed =
+      guarded.filter(span => exceeds(needed, F64(supply.volts) / model_loop_ohms(built, span)))
+    if first_largest(missed, span => model_loop_ohms(built, span)) is some(farthest) {
       first =
         route(built, farthest).first_where(span => missed.has(span)) else panic("it has farthest")
       blind.push((fuse, missed.size, first, farthest))
@@ -57,12 +62,12 @@ test "fuse problems match a model" (poles: List<Pole>) {
       oversized.push((fuse, thinnest))
     }
 
-    if Phase.all.any(phase => F64(model_watts(built, fuse, phase)) / 230 > amps) {
+    if Phase.all.any(phase => exceeds(model_amps(built, fuse, phase), amps)) {
       undersized.push(fuse)
     }
   }
 
-  found = fuse_problems(built, Limits {})
+  found = fuse_problems(built, limits)
   expect found.blind.map(each => (each.fuse.span, each.spans, each.first, each.farthest)) == blind
   expect found.oversized.map(each => (each.fuse.span, each.thinnest)) == oversized
   expect found.undersized.map(each => each.fuse.span) == undersized

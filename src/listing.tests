@@ -1,5 +1,5 @@
 import random
-import ./villages { Pole, listed, village }
+import ./villages { Pole, Supply, listed, village }
 
 const start = "generator g volts=230 ohms=1\nwire w ohms-per-km=2 amps=40\n"
 
@@ -108,8 +108,12 @@ fn facts(built: Network) -> List<Text> {
   (spans + houses).sorted()
 }
 
-test "a list in any order gives the network that it describes" (poles: List<Pole>, seed: u64) {
-  built = village(poles)
+test "a list in any order gives the network that it describes" (
+  poles: List<Pole>,
+  supply: Supply,
+  seed: u64,
+) {
+  built = village(poles, supply)
   var lines = listed(built), rng = random.new(seed)
   rng.shuffle(edit lines)
   read_back = read_listing(lines.join("\n")).network

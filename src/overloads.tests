@@ -1,4 +1,6 @@
-import ./villages { Pole, Resident, model_neutral_amps, model_watts, plain_pole, village }
+import ./villages {
+  Pole, Resident, Supply, exceeds, model_amps, model_neutral_amps, plain_pole, village,
+}
 
 const cooker = Resident { phase: :a, demand: :cooker }
 const fine = Overload { phases: [], neutral: false }
@@ -25,16 +27,14 @@ test "the busiest branch depends on the phase" {
   expect busiest_branches(fork, :c) == [none, none, none]
 }
 
-test "overloads match a model" (poles: List<Pole>) {
-  built = village(poles)
+test "overloads match a model" (poles: List<Pole>, supply: Supply) {
+  built = village(poles, supply)
   for at, overload in span_overloads(built) {
     span = built.spans[at]
     (in_step, across) = model_neutral_amps(built, at, :a)
     expect overload == Overload {
-      phases: Phase.all.filter(
-        phase => F64(model_watts(built, at, phase)) / 230 > F64(span.wire.amps)
-      ),
-      neutral: (in_step * in_step + across * across).sqrt() > F64(span.neutral.amps) + 1e-7,
+      phases: Phase.all.filter(phase => exceeds(model_amps(built, at, phase), F64(span.wire.amps))),
+      neutral: exceeds((in_step * in_step + across * across).sqrt(), F64(span.neutral.amps)),
     }
   }
 }

@@ -1,23 +1,34 @@
 // Builds networks for the tests, from plain values that can be generated.
-import ./network { Amps, Generator, House, Metres, Network, Phase, Span, Wire }
+import ./limits
+import ./network { Amps, Generator, House, Metres, Network, Ohms, Phase, Span, Volts, Wire }
 
-// With few choices, ties are common, and so are networks on each side of every limit.
-pub table Gauge | ohms_per_km: Int | amps: Int {
-  thin          | 4                | 20
-  medium        | 2                | 40
-  thick         | 1                | 80
+// With few choices, ties are common, and so are networks on each side of every limit. Each
+// table has a row that uses all of its type's decimal places.
+pub table Supply | volts: Volts | ohms: Ohms {
+  usual          | 230          | 0.5
+  low            | 120          | 0.0375
+  high           | 401          | 2.1003
+}
+
+pub table Gauge | ohms_per_km: Ohms | amps: Amps {
+  thin          | 4                 | 20
+  medium        | 2                 | 40
+  thick         | 1                 | 80
+  salvaged      | 1.9137            | 22.9
 }
 
 pub table Length | metres: Metres {
   short          | 50
   middling       | 100
   long           | 400
+  paced          | 137.45
 }
 
 pub table Rating | amps: Amps {
   small          | 10
   matched        | 40
   large          | 100
+  rewired        | 22.5
 }
 
 pub table Demand | watts: Int {
@@ -43,12 +54,10 @@ pub fn plain_pole(back: u8, residents: List<Resident>) -> Pole {
   Pole { back, length: :short, wire: :thin, neutral: :thin, dropped: none, fuse: none, residents }
 }
 
-fn Gauge.wire(self) -> Wire {
-  Wire { name: @name, ohms_per_km: network.Ohms(@ohms_per_km), amps: Amps(@amps) }
-}
+fn Gauge.wire(self) -> Wire { Wire { name: @name, ohms_per_km: @ohms_per_km, amps: @amps } }
 
-pub fn village(poles: [Pole]) -> Network {
-  var built = Network.new(Generator { name: "hydro", volts: 230, ohms: 0.5 })
+pub fn village(poles: [Pole], supply: Supply = :usual) -> Network {
+  var built = Network.new(Generator { name: "hydro", volts: supply.volts, ohms: supply.ohms })
   for at, pole in poles {
     upstream = Size.of(at - 1 - Int(pole.back) % (at + 1))
     offered: List<Phase> = if upstream is some(up) { built.spans[up].phases } else { [:a, :b, :c] }
@@ -84,13 +93,31 @@ pub fn model_watts(built: Network, span: Size, phase: Phase) -> Int {
     .sum(house => house.watts)
 }
 
+pub fn model_amps(built: Network, span: Size, phase: Phase) -> F64 {
+  F64(model_watts(built, span, phase)) / F64(built.generator.volts)
+}
+
+// The model works in floats, so it takes two figures that are this close to be equal.
+const noise = 1e-7
+
+pub fn exceeds(figure: F64, limit: F64) -> Bool { figure > limit + noise }
+
+pub fn first_largest<T: Copy>(items: [T], figure: fn(T) -> F64) -> T? {
+  most = figure(try items.max_by(figure))
+  items.first_where(item => not exceeds(most, figure(item)))
+}
+
+pub fn share_of_volts(built: Network, percent: limits.Percent) -> F64 {
+  F64(built.generator.volts) * F64(percent) / 100
+}
+
 fn model_ohms(span: Span, wire: Wire) -> F64 { F64(wire.ohms_per_km) * F64(span.metres) / 1000 }
 
 // The neutral's current, as the parts in step with `phase` and at right angles to it.
 pub fn model_neutral_amps(built: Network, span: Size, phase: Phase) -> (F64, F64) {
   var in_step = 0.0, across = 0.0
   for other in Phase.all {
-    amps = F64(model_watts(built, span, other)) / F64(built.generator.volts)
+    amps = model_amps(built, span, other)
     angle = F64(120 * (Int(other) - Int(phase))).to_radians()
     in_step += amps * angle.cos()
     across += amps * angle.sin()
@@ -102,8 +129,7 @@ pub fn model_neutral_amps(built: Network, span: Size, phase: Phase) -> (F64, F64
 // The volts that `phase` loses in one span.
 pub fn model_span_drop(built: Network, at: Size, phase: Phase) -> F64 {
   span = built.spans[at]
-  amps = F64(model_watts(built, at, phase)) / F64(built.generator.volts)
-  amps * model_ohms(span, span.wire)
+  model_amps(built, at, phase) * model_ohms(span, span.wire)
     + model_neutral_amps(built, at, phase).0 * model_ohms(span, span.neutral)
 }
 
@@ -121,7 +147,8 @@ pub fn model_loop_ohms(built: Network, end: Size) -> F64 {
 
 // The lines that a technician would write for a village.
 pub fn listed(built: Network) -> List<Text> {
-  var lines: List<Text> = ["generator hydro volts=230 ohms=0.5"]
+  generator = built.generator
+  var lines: List<Text> = ["generator hydro volts={generator.volts} ohms={generator.ohms}"]
   for gauge in Gauge.all {
     lines.push("wire {gauge.name} ohms-per-km={gauge.ohms_per_km} amps={gauge.amps}")
   }
