@@ -2,7 +2,7 @@
 import ./estimates { drop_routes, drops_in, units_per_volt }
 import ./limits { Limits }
 import ./network { Network }
-import ./routes { Route, is_largest, sum_along }
+import ./routes { Route, is_largest, is_route_to, sum_along }
 
 // `house` is a position in the network's houses. `route` has what it loses on the way there.
 pub data DimHouse { house: Size, route: Route }
@@ -31,16 +31,24 @@ spec fn loses_most_in(network: Network, house: Int, span: Int) -> Bool {
     )
 }
 
+// Whether the route that's kept with a house is the one to its pole, on its phase.
+pub spec fn has_own_route(network: Network, dim: DimHouse) -> Bool {
+  dim.house < network.houses.size
+    and is_route_to(
+      network.spans,
+      drops_in(network, network.houses[dim.house].phase),
+      dim.route,
+      network.houses[dim.house].span,
+    )
+}
+
 // Returns the dim houses, in the network's order.
 fn dim_houses(network: Network, limits: Limits) -> List<DimHouse> {
   claim every house in 0..network.houses.size {
     result.count(dim => dim.house == house) == if is_dim(network, limits, house) { 1 } else { 0 }
   }
 
-  claim every dim in result {
-    dim.route.total == drop_at(network, dim.house)
-      and loses_most_in(network, dim.house, dim.route.largest)
-  }
+  claim every dim in result { has_own_route(network, dim) }
 
   a = drop_routes(network, :a)
   b = drop_routes(network, :b)
@@ -79,6 +87,11 @@ pub fn dim_houses_by_span(network: Network, limits: Limits) -> List<List<DimHous
           0
         }
     }
+  }
+
+  // The finding takes its voltages and its span's name from these routes.
+  claim every span in 0..result.size {
+    every dim in result[span] { has_own_route(network, dim) and dim.route.largest == span }
   }
 
   // No dim house goes unreported for want of a span to blame.

@@ -4,7 +4,7 @@
 // resistance only. The numbers are scaled to be whole, so no verdict depends on rounding.
 import ./loads { Load, span_loads, watts_beyond }
 import ./network { Generator, Metres, Network, Phase, Span, Wire }
-import ./routes { Route, follow_outward, is_largest, sum_along }
+import ./routes { Route, follow_outward, is_route_to }
 
 pub const nano_ohms_per_ohm = 1_000_000_000
 
@@ -65,8 +65,7 @@ pub fn span_drops(network: Network, phase: Phase) -> List<i128> {
 pub fn drop_routes(network: Network, phase: Phase) -> List<Route> {
   claim result.size == network.spans.size
   claim every end in 0..result.size {
-    result[end].total == sum_along(network.spans, drops_in(network, phase), end)
-      and is_largest(network.spans, drops_in(network, phase), result[end].largest, end)
+    is_route_to(network.spans, drops_in(network, phase), result[end], end)
   }
 
   follow_outward(network, span_drops(network, phase))
@@ -83,8 +82,7 @@ pub spec fn loops_in(network: Network) -> [Int] {
 pub fn fault_routes(network: Network) -> List<Route> {
   claim result.size == network.spans.size
   claim every end in 0..result.size {
-    result[end].total == sum_along(network.spans, loops_in(network), end)
-      and is_largest(network.spans, loops_in(network), result[end].largest, end)
+    is_route_to(network.spans, loops_in(network), result[end], end)
   }
 
   loops = network.spans.map(

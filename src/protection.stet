@@ -2,7 +2,7 @@
 import ./estimates { fault_loop, fault_routes, loops_in, nano_ohms_per_ohm }
 import ./limits { Limits }
 import ./network { Amps, Generator, Network, Span, feeds }
-import ./routes { Route, is_largest, sum_along }
+import ./routes { Route, is_route_to, sum_along }
 
 // `span` is the one that starts at the fuse.
 pub data Fuse { span: Size, amps: Amps }
@@ -70,7 +70,7 @@ pub fn span_protection(network: Network, limits: Limits) -> List<Protection?> {
         and found.exceeds_wire
           == (found.fuse.amps > network.spans[end].wire.amps
             or found.fuse.amps > network.spans[end].neutral.amps)
-        and is_largest(network.spans, loops_in(network), found.route.largest, end)
+        and is_route_to(network.spans, loops_in(network), found.route, end)
     }
   }
 

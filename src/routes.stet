@@ -24,19 +24,23 @@ pub spec fn is_largest(spans: [Span], amounts: [Int], span: Int, end: Int) -> Bo
   }
 }
 
+// Whether every figure in `route` is that of the way out to the end of span `end`.
+pub spec fn is_route_to(spans: [Span], amounts: [Int], route: Route, end: Int) -> Bool {
+  route.total == sum_along(spans, amounts, end)
+    and is_largest(spans, amounts, route.largest, end)
+    and route.largest_part == amounts[route.largest]
+}
+
 // Takes an amount for each span, and returns the route to the end of each span.
 pub fn follow_outward(network: Network, amounts: [i128]) -> List<Route> {
   require amounts.size == network.spans.size
   claim result.size == network.spans.size
-  claim every end in 0..result.size {
-    result[end].total == sum_along(network.spans, amounts, end)
-      and is_largest(network.spans, amounts, result[end].largest, end)
-      and result[end].largest_part == amounts[result[end].largest]
-  }
+  claim every end in 0..result.size { is_route_to(network.spans, amounts, result[end], end) }
 
   var routes = List<Route>()
   for at, span in network.spans {
     invariant routes.size == at
+    invariant every end in 0..at { is_route_to(network.spans, amounts, routes[end], end) }
 
     var route = Route { total: amounts[at], largest: at, largest_part: amounts[at] }
     if span.upstream is some(upstream) {
@@ -45,6 +49,9 @@ pub fn follow_outward(network: Network, amounts: [i128]) -> List<Route> {
       route.total = before.total + amounts[at]
     }
 
+    // Without these steps, the proof needs a long search.
+    prove route.total == sum_along(network.spans, amounts, at)
+    prove is_largest(network.spans, amounts, route.largest, at)
     routes.push(route)
   }
 
