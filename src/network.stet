@@ -67,10 +67,21 @@ spec fn gains_no_phase(spans: [Span]) -> Bool {
 // Whether power on its way from the generator to the end of span `end` runs through `span`.
 pub spec fn feeds(spans: [Span], span: Int, end: Int) -> Bool {
   decreases end
+  claim if result { 0 <= span <= end < spans.size }
 
   if not 0 <= end < spans.size { return false }
   if span == end { return true }
   spans[end].upstream is some(upstream) and upstream < end and feeds(spans, span, upstream)
+}
+
+pub proof fn feeding_carries_on(spans: [Span], span: Int, middle: Int, end: Int) {
+  require feeds(spans, span, middle), feeds(spans, middle, end)
+  claim feeds(spans, span, end)
+  decreases end
+
+  if middle != end and spans[end].upstream is some(upstream) {
+    feeding_carries_on(spans, span, middle, upstream)
+  }
 }
 
 // A house's phase is on every span between it and the generator.

@@ -28,9 +28,19 @@ spec fn is_nearest(spans: [Span], fuse: Fuse?, end: Int) -> Bool {
     }
 }
 
+// The fuse that guards span `end`, if there's one between it and the generator.
+pub spec fn fuse_of(network: Network, end: Int) -> Fuse? {
+  decreases end
+  claim is_nearest(network.spans, result, end)
+
+  if not 0 <= end < network.spans.size { return none }
+  if network.spans[end].fuse is some(amps) { return Fuse { span: end, amps } }
+  if network.spans[end].upstream is some(upstream) { fuse_of(network, upstream) } else { none }
+}
+
 fn nearest_fuses(network: Network) -> List<Fuse?> {
   claim result.size == network.spans.size
-  claim every end in 0..result.size { is_nearest(network.spans, result[end], end) }
+  claim every end in 0..result.size { result[end] == fuse_of(network, end) }
 
   var fuses = List<Fuse?>()
   for at, span in network.spans {
@@ -39,7 +49,6 @@ fn nearest_fuses(network: Network) -> List<Fuse?> {
     var fuse: Fuse? = none
     if span.upstream is some(upstream) { fuse = fuses[upstream] }
     if span.fuse is some(amps) { fuse = Fuse { span: at, amps } }
-    prove is_nearest(network.spans, fuse, at)
     fuses.push(fuse)
   }
 
@@ -59,17 +68,28 @@ spec fn fault_draws(network: Network, end: Int, hundredths: Int) -> Bool {
   nano_ohms * hundredths <= network.generator.volts * 100_000_000_000
 }
 
+// Whether a span's fuse is too large to notice a fault at its end.
+pub spec fn is_fault_missed(network: Network, limits: Limits, end: Int) -> Bool {
+  fuse_of(network, end) is some(fuse)
+    and not fault_draws(network, end, fuse.amps.units * limits.fault.units)
+}
+
+// Whether a span's fuse is above the rating of either of its conductors.
+pub spec fn is_wire_exceeded(network: Network, end: Int) -> Bool {
+  0 <= end < network.spans.size
+    and fuse_of(network, end) is some(fuse)
+    and (fuse.amps > network.spans[end].wire.amps or fuse.amps > network.spans[end].neutral.amps)
+}
+
 // Returns an entry for every span, which is none if there's no fuse on the way to it.
 pub fn span_protection(network: Network, limits: Limits) -> List<Protection?> {
   claim result.size == network.spans.size
   claim every end in 0..result.size { is_nearest(network.spans, result[end]?.fuse, end) }
+  claim every end in 0..result.size { result[end]?.fuse == fuse_of(network, end) }
   claim every end in 0..result.size {
     if result[end] is some(found) {
-      found.misses_fault
-          == not fault_draws(network, end, found.fuse.amps.units * limits.fault.units)
-        and found.exceeds_wire
-          == (found.fuse.amps > network.spans[end].wire.amps
-            or found.fuse.amps > network.spans[end].neutral.amps)
+      found.misses_fault == is_fault_missed(network, limits, end)
+        and found.exceeds_wire == is_wire_exceeded(network, end)
         and is_route_to(network.spans, loops_in(network), found.route, end)
     }
   }
