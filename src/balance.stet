@@ -2,11 +2,11 @@
 //
 // Lines aren't judged by load, since the last span of any branch is as uneven as can be, and that
 // seldom does harm.
-import ./estimates { span_drops, units_per_volt }
+import ./estimates { drop_in, drops_in, span_drops, units_per_volt }
 import ./limits { Limits }
 import ./loads { Load }
-import ./network { Network, Phase }
-import ./routes { Route, follow_outward }
+import ./network { Network, Phase, feeds }
+import ./routes { Route, follow_outward, is_route_to, sum_along }
 
 // How far `low` is below `high` at the end of span `end`.
 pub data Gap { end: Size, high: Phase, low: Phase, route: Route }
@@ -31,31 +31,180 @@ pub fn is_uneven(load: Load, limits: Limits) -> Bool {
   i128(triple_deviation(load)) * 1000 > i128(load.total()) * limits.imbalance.units
 }
 
+// How much further each span takes `low` below `high`.
+spec fn widening_in(network: Network, high: Phase, low: Phase) -> [Int] {
+  range_list(0, network.spans.size)
+    .map(span => drop_in(network, span, low) - drop_in(network, span, high))
+}
+
+pub spec fn gap_at(network: Network, end: Int, high: Phase, low: Phase) -> Int {
+  sum_along(network.spans, drops_in(network, low), end)
+    - sum_along(network.spans, drops_in(network, high), end)
+}
+
+pub spec fn is_gap_wide(
+  network: Network,
+  limits: Limits,
+  end: Int,
+  high: Phase,
+  low: Phase,
+) -> Bool {
+  volts = network.generator.volts
+  0 <= end < network.spans.size
+    and network.spans[end].phases.has(high)
+    and network.spans[end].phases.has(low)
+    and gap_at(network, end, high, low) * 1000 > limits.gap.units * volts * (2_000_000_000 * volts)
+}
+
+pub spec fn is_true_gap(network: Network, limits: Limits, gap: Gap) -> Bool {
+  is_gap_wide(network, limits, gap.end, gap.high, gap.low)
+    and gap.route.total == gap_at(network, gap.end, gap.high, gap.low)
+    and is_route_to(network.spans, widening_in(network, gap.high, gap.low), gap.route, gap.end)
+}
+
+proof fn widenings_add_up(network: Network, end: Int, high: Phase, low: Phase) {
+  claim sum_along(network.spans, widening_in(network, high, low), end)
+    == gap_at(network, end, high, low)
+  decreases end
+
+  if 0 <= end < network.spans.size and network.spans[end].upstream is some(upstream) {
+    widenings_add_up(network, upstream, high, low)
+  }
+}
+
+// For each pole, how far `low` is below `high`, if both reach it and that's over the limit.
+fn gaps_between(
+  network: Network,
+  limits: Limits,
+  drops: [List<i128>],
+  high: Phase,
+  low: Phase,
+) -> List<Gap?> {
+  proved require drops.size == 3
+    and every phase: Phase { drops[Int(phase)] == drops_in(network, phase) }
+  claim result.size == network.spans.size
+  claim every end in 0..result.size {
+    if result[end] is some(gap) {
+      (gap.end, gap.high, gap.low) == (end, high, low) and is_true_gap(network, limits, gap)
+    } else {
+      not is_gap_wide(network, limits, end, high, low)
+    }
+  }
+
+  allowed = units_per_volt(network.generator) * network.generator.volts * limits.gap.units
+  widening =
+    List.filled_by(network.spans.size, span => drops[Int(low)][span] - drops[Int(high)][span])
+  prove widening == widening_in(network, high, low)
+  routes = follow_outward(network, widening)
+  prove every end in 0..routes.size { routes[end].total == gap_at(network, end, high, low) } by {
+    widenings_add_up(network, end, high, low)
+  }
+
+  List.filled_by(routes.size, end => {
+    phases = network.spans[end].phases
+    is_wide = phases.has(high) and phases.has(low) and routes[end].total * 1000 > allowed
+    if is_wide { Gap { end, high, low, route: routes[end] } } else { none }
+  })
+}
+
+// Whether `kept` is at least as wide as the gap between these phases, if that's over the limit.
+spec fn covers(
+  network: Network,
+  limits: Limits,
+  kept: Gap?,
+  end: Int,
+  high: Phase,
+  low: Phase,
+) -> Bool {
+  if is_gap_wide(network, limits, end, high, low) {
+    kept is some(gap) and gap.route.total >= gap_at(network, end, high, low)
+  } else {
+    true
+  }
+}
+
+const phase_pairs: List<(Phase, Phase)> = [
+  (:a, :b),
+  (:a, :c),
+  (:b, :a),
+  (:b, :c),
+  (:c, :a),
+  (:c, :b),
+]
+
 // For each pole, its widest gap between two phases that reach it, if that's over the limit.
 fn wide_gaps(network: Network, limits: Limits) -> List<Gap?> {
-  allowed = units_per_volt(network.generator) * network.generator.volts * limits.gap.units
-  drops = Phase.all.map(phase => span_drops(network, phase))
+  claim result.size == network.spans.size
+  claim every end in 0..result.size {
+    if result[end] is some(gap) { gap.end == end and is_true_gap(network, limits, gap) }
+  }
+
+  claim every end in 0..result.size {
+    every high: Phase {
+      every low: Phase { covers(network, limits, result[end], end, high, low) }
+    }
+  }
+
+  drops = [span_drops(network, :a), span_drops(network, :b), span_drops(network, :c)]
   var gaps: List<Gap?> = List.filled(network.spans.size, none)
-  for high in Phase.all {
-    for low in Phase.all {
-      if low == high { continue }
-      widening = List.filled_by(gaps.size, span => drops[Int(low)][span] - drops[Int(high)][span])
-      for end, route in follow_outward(network, widening) {
-        phases = network.spans[end].phases
-        if not phases.has(high) or not phases.has(low) or route.total * 1000 <= allowed { continue }
-        if gaps[end] is some(widest) and widest.route.total >= route.total { continue }
-        gaps[end] = Gap { end, high, low, route }
+  for at, (high, low) in phase_pairs {
+    invariant gaps.size == network.spans.size
+    invariant every end in 0..gaps.size {
+      if gaps[end] is some(gap) { gap.end == end and is_true_gap(network, limits, gap) }
+    }
+
+    invariant every end in 0..gaps.size {
+      every pair in 0..at {
+        covers(network, limits, gaps[end], end, phase_pairs[pair].0, phase_pairs[pair].1)
       }
     }
+
+    between = gaps_between(network, limits, drops, high, low)
+    gaps = List.filled_by(gaps.size, end => wider(gaps[end], between[end]))
+  }
+
+  prove every high: Phase {
+    every low: Phase { high == low or phase_pairs.has((high, low)) }
   }
 
   gaps
 }
 
+// A tie goes to the first.
+fn wider(first: Gap?, second: Gap?) -> Gap? {
+  kept = first else return second
+  if second is some(gap) and gap.route.total > kept.route.total { gap } else { kept }
+}
+
 // Returns them in the order of the spans that they blame.
 pub fn uneven_lines(network: Network, limits: Limits) -> List<UnevenLine> {
+  claim every line in result { is_true_gap(network, limits, line.widest) }
+  claim every end in 0..network.spans.size {
+    every high: Phase {
+      every low: Phase {
+        if is_gap_wide(network, limits, end, high, low) {
+          result.any(
+            line => feeds(network.spans, line.widest.route.largest, end)
+              and line.widest.route.total >= gap_at(network, end, high, low)
+          )
+        }
+      }
+    }
+  }
+
+  gaps = wide_gaps(network, limits)
   var by_span = Map<Size, UnevenLine>()
-  for entry in wide_gaps(network, limits) {
+  for at, entry in gaps {
+    invariant every span, line in by_span {
+      line.widest.route.largest == span and is_true_gap(network, limits, line.widest)
+    }
+
+    invariant every end in 0..at {
+      if gaps[end] is some(gap) {
+        by_span.get(gap.route.largest) is some(line) and line.widest.route.total >= gap.route.total
+      }
+    }
+
     gap = entry else continue
     edit line = by_span.get_or_insert(gap.route.largest, UnevenLine { poles: 0, widest: gap })
     line.poles += 1

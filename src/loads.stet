@@ -30,7 +30,13 @@ pub fn Load.lightest(self) -> Phase {
 
 pub fn Load.total(self) -> Int { @a + @b + @c }
 
+pub spec fn watts_on(network: Network, phase: Phase) -> Int {
+  network.houses.filter(house => house.phase == phase).sum(house => house.watts)
+}
+
 pub fn generator_load(network: Network) -> Load {
+  claim every phase: Phase { result.on(phase) == watts_on(network, phase) }
+
   Load { a: phase_watts(network, :a), b: phase_watts(network, :b), c: phase_watts(network, :c) }
 }
 
