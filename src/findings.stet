@@ -1,24 +1,44 @@
-// Runs every check, and puts what it finds into words.
-import ./balance { Gap, is_uneven, triple_deviation, uneven_lines }
-import ./dim { DimHouse, dim_houses_by_span }
+// Puts each problem into words.
+import ./balance { Gap, UnevenLine, triple_deviation }
+import ./dim { DimHouse }
 import ./estimates { fault_loop }
 import ./figures { plain }
-import ./fuses { BlindFuse, FuseProblems, fuse_problems }
+import ./fuses { BlindFuse, OversizedFuse, UndersizedFuse }
 import ./limits { Limits }
-import ./loads { generator_load, span_loads }
+import ./loads { Load, span_loads }
 import ./network { Hundredths, Network, Phase }
-import ./overloads { busiest_branches, neutral_watts_squared, span_overloads }
+import ./overloads { Overload, busiest_branches, neutral_watts_squared }
+import ./problems { Problem, all_problems }
 import ./protection { Fuse, wire_rating }
 
 pub data Finding { heading: Text, details: List<Text> }
 
-// What could start a fire comes first.
+// Each span's load, and for each phase, its busiest onward span.
+data Flows { loads: List<Load>, branches: List<List<Size?>> }
+
+fn Flows.new(network: Network) -> Flows {
+  Flows {
+    loads: span_loads(network),
+    branches: Phase.all.map(phase => busiest_branches(network, phase)),
+  }
+}
+
 pub fn all_findings(network: Network, limits: Limits) -> List<Finding> {
-  fuse_findings(network, limits)
-    + overload_findings(network)
-    + dim_findings(network, limits)
-    + generator_findings(network, limits)
-    + gap_findings(network, limits)
+  flows = Flows(network)
+  all_problems(network, limits).map(problem => finding_for(network, limits, flows, problem))
+}
+
+fn finding_for(network: Network, limits: Limits, flows: Flows, problem: Problem) -> Finding {
+  match problem {
+    :unfused(span) => unfused_finding(network, span)
+    :blind(blind) => blind_finding(network, limits, blind)
+    :oversized(oversized) => oversized_finding(network, oversized)
+    :undersized(undersized) => undersized_finding(network, undersized)
+    :overloaded(span, overload) => overload_finding(network, flows, span, overload)
+    :dim(group) => dim_finding(network, group)
+    :uneven_load(load) => generator_finding(load)
+    :uneven_line(line) => gap_finding(network, flows.loads, line)
+  }
 }
 
 fn stretch(network: Network, at: Size) -> Text {
@@ -31,31 +51,27 @@ fn fuse_name(network: Network, fuse: Fuse) -> Text {
   "{plain(fuse.amps)} A on {network.span_name(fuse.span)}"
 }
 
-fn fuse_findings(network: Network, limits: Limits) -> List<Finding> {
-  FuseProblems { unfused, blind, oversized, undersized } = fuse_problems(network, limits)
-  var found = unfused.map(span => Finding {
+fn unfused_finding(network: Network, span: Size) -> Finding {
+  Finding {
     heading: "No fuse: {stretch(network, span)}",
     details: ["This line leaves the generator with nothing to cut off a fault."],
-  })
-
-  for problem in blind { found.push(blind_finding(network, limits, problem)) }
-  for problem in oversized {
-    thinnest = stretch(network, problem.thinnest)
-    rating = plain(wire_rating(network.spans[problem.thinnest]))
-    found.push(Finding {
-      heading: "Fuse too large for its wire: {fuse_name(network, problem.fuse)}",
-      details: ["The weakest wire that it guards is {thinnest}, rated {rating} A."],
-    })
   }
+}
 
-  for problem in undersized {
-    found.push(Finding {
-      heading: "Fuse too small for the evening load: {fuse_name(network, problem.fuse)}",
-      details: ["Phase {problem.phase.letter} draws {current(network, problem.watts)} through it."],
-    })
+fn oversized_finding(network: Network, problem: OversizedFuse) -> Finding {
+  thinnest = stretch(network, problem.thinnest)
+  rating = plain(wire_rating(network.spans[problem.thinnest]))
+  Finding {
+    heading: "Fuse too large for its wire: {fuse_name(network, problem.fuse)}",
+    details: ["The weakest wire that it guards is {thinnest}, rated {rating} A."],
   }
+}
 
-  found
+fn undersized_finding(network: Network, problem: UndersizedFuse) -> Finding {
+  Finding {
+    heading: "Fuse too small for the evening load: {fuse_name(network, problem.fuse)}",
+    details: ["Phase {problem.phase.letter} draws {current(network, problem.watts)} through it."],
+  }
 }
 
 fn current(network: Network, watts: Size) -> Text {
@@ -89,47 +105,34 @@ fn blind_finding(network: Network, limits: Limits, blind: BlindFuse) -> Finding 
   }
 }
 
-fn overload_findings(network: Network) -> List<Finding> {
-  loads = span_loads(network)
-  branches = Phase.all.map(phase => busiest_branches(network, phase))
-  var found = List<Finding>()
-  for at, overload in span_overloads(network) {
-    if overload.phases.is_empty() and not overload.neutral { continue }
-    span = network.spans[at]
-    var details = overload.phases.map(phase => {
-      carried = current(network, loads[at].on(phase))
-      "Phase {phase.letter} carries {carried} on wire rated {plain(span.wire.amps)} A."
-    })
+fn overload_finding(network: Network, flows: Flows, at: Size, overload: Overload) -> Finding {
+  Flows { loads, branches } = flows
+  span = network.spans[at]
+  var details = overload.phases.map(phase => {
+    carried = current(network, loads[at].on(phase))
+    "Phase {phase.letter} carries {carried} on wire rated {plain(span.wire.amps)} A."
+  })
 
-    if overload.neutral {
-      amps = figures.root_load_amps(network.generator, neutral_watts_squared(loads[at]))
-      details.push("The neutral carries {amps} on wire rated {plain(span.neutral.amps)} A.")
-    }
-
-    phase = loads[at].heaviest()
-    if branches[Int(phase)][at] is some(branch) {
-      share = "{figures.watts(loads[branch].on(phase))} on phase {phase.letter}"
-      details.push("Busiest onward span: {network.span_name(branch)}, with {share}.")
-    }
-
-    found.push(Finding { heading: "Overloaded span: {stretch(network, at)}", details })
+  if overload.neutral {
+    amps = figures.root_load_amps(network.generator, neutral_watts_squared(loads[at]))
+    details.push("The neutral carries {amps} on wire rated {plain(span.neutral.amps)} A.")
   }
 
-  found
+  phase = loads[at].heaviest()
+  if branches[Int(phase)][at] is some(branch) {
+    share = "{figures.watts(loads[branch].on(phase))} on phase {phase.letter}"
+    details.push("Busiest onward span: {network.span_name(branch)}, with {share}.")
+  }
+
+  Finding { heading: "Overloaded span: {stretch(network, at)}", details }
 }
 
-// The dimmest house comes first in each finding, and its finding comes first among them.
-fn dim_findings(network: Network, limits: Limits) -> List<Finding> {
-  groups = dim_houses_by_span(network, limits)
-    .filter(group => not group.is_empty())
-    .map(group => group.sorted_by(dim => -dim.route.total))
-  groups.sorted_by(group => -group[0].route.total).map(group => {
-    houses = group.size.with_noun("dim house", "dim houses")
-    Finding {
-      heading: "{houses}, losing most in {stretch(network, group[0].route.largest)}",
-      details: group.map(dim => dim_detail(network, dim)),
-    }
-  })
+fn dim_finding(network: Network, group: [DimHouse]) -> Finding {
+  houses = group.size.with_noun("dim house", "dim houses")
+  Finding {
+    heading: "{houses}, losing most in {stretch(network, group[0].route.largest)}",
+    details: group.map(dim => dim_detail(network, dim)),
+  }
 }
 
 fn dim_detail(network: Network, dim: DimHouse) -> Text {
@@ -141,9 +144,7 @@ fn dim_detail(network: Network, dim: DimHouse) -> Text {
   "{house.name} ({place}) gets {left}, losing {part} of {whole} in that span."
 }
 
-fn generator_findings(network: Network, limits: Limits) -> List<Finding> {
-  load = generator_load(network)
-  if not is_uneven(load, limits) { return [] }
+fn generator_finding(load: Load) -> Finding {
   heaviest = "{load.heaviest().letter} carries {figures.watts(load.on(load.heaviest()))}"
   lightest = "{load.lightest().letter} carries {figures.watts(load.on(load.lightest()))}"
   details: List<Text> = [
@@ -151,24 +152,21 @@ fn generator_findings(network: Network, limits: Limits) -> List<Finding> {
     "Phase {heaviest}, and phase {lightest}.",
   ]
 
-  [Finding { heading: "Uneven load at the generator", details }]
+  Finding { heading: "Uneven load at the generator", details }
 }
 
-fn gap_findings(network: Network, limits: Limits) -> List<Finding> {
-  loads = span_loads(network)
-  uneven_lines(network, limits).map(line => {
-    Gap { end, high, low, route } = line.widest
-    poles = line.poles.with_noun("pole", "poles")
-    whole = figures.volts_lost(network.generator, route.total)
-    part = figures.volts_lost(network.generator, route.largest_part)
-    on_low = "{figures.watts(loads[route.largest].on(low))} on {low.letter}"
-    on_high = "{figures.watts(loads[route.largest].on(high))} on {high.letter}"
-    Finding {
-      heading: "Uneven phases at {poles}, parting most in {stretch(network, route.largest)}",
-      details: [
-        "At {network.spans[end].pole}, phase {low.letter} is {whole} below phase {high.letter}.",
-        "That span opens {part} of the gap, carrying {on_low} and {on_high}.",
-      ],
-    }
-  })
+fn gap_finding(network: Network, loads: [Load], line: UnevenLine) -> Finding {
+  Gap { end, high, low, route } = line.widest
+  poles = line.poles.with_noun("pole", "poles")
+  whole = figures.volts_lost(network.generator, route.total)
+  part = figures.volts_lost(network.generator, route.largest_part)
+  on_low = "{figures.watts(loads[route.largest].on(low))} on {low.letter}"
+  on_high = "{figures.watts(loads[route.largest].on(high))} on {high.letter}"
+  Finding {
+    heading: "Uneven phases at {poles}, parting most in {stretch(network, route.largest)}",
+    details: [
+      "At {network.spans[end].pole}, phase {low.letter} is {whole} below phase {high.letter}.",
+      "That span opens {part} of the gap, carrying {on_low} and {on_high}.",
+    ],
+  }
 }

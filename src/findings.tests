@@ -1,4 +1,9 @@
+import ./balance { is_uneven, uneven_lines }
+import ./dim { dim_houses_by_span }
+import ./fuses { fuse_problems }
 import ./listing { read_listing }
+import ./loads { generator_load }
+import ./overloads { span_overloads }
 import ./villages { Pole, Supply, village }
 
 // Every number below was worked out by hand. 100 m of thin wire has 0.2 ohms, and 2,300 W is 10 A.
