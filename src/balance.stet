@@ -4,7 +4,7 @@
 // seldom does harm.
 import ./estimates { drop_in, drops_in, span_drops, units_per_volt }
 import ./limits { Limits }
-import ./loads { Load }
+import ./loads { Load, watts_on }
 import ./network { Network, Phase, feeds }
 import ./routes { Route, follow_outward, is_route_to, sum_along }
 
@@ -29,6 +29,13 @@ pub fn is_uneven(load: Load, limits: Limits) -> Bool {
   claim if load.a == load.b == load.c { not result }
 
   i128(triple_deviation(load)) * 1000 > i128(load.total()) * limits.imbalance.units
+}
+
+pub spec fn is_generator_uneven(network: Network, limits: Limits) -> Bool {
+  all = watts_on(network, :a) + watts_on(network, :b) + watts_on(network, :c)
+  any phase: Phase {
+    (3 * watts_on(network, phase) - all).abs() * 1000 > limits.imbalance.units * all
+  }
 }
 
 // How much further each span takes `low` below `high`.

@@ -16,7 +16,7 @@ spec fn drop_at(network: Network, house: Int) -> Int {
   )
 }
 
-spec fn is_dim(network: Network, limits: Limits, house: Int) -> Bool {
+pub spec fn is_dim(network: Network, limits: Limits, house: Int) -> Bool {
   volts = network.generator.volts
   drop_at(network, house) * 1000 > limits.drop.units * volts * (2_000_000_000 * volts)
 }
@@ -113,4 +113,80 @@ pub fn dim_houses_by_span(network: Network, limits: Limits) -> List<List<DimHous
   }
 
   groups
+}
+
+pub spec fn times_in(group: [DimHouse], house: Int) -> Int {
+  group.count(dim => dim.house == house)
+}
+
+pub spec fn blames(group: [DimHouse], span: Int) -> Bool {
+  group.any(dim => dim.route.largest == span)
+}
+
+// Whether these are all dim houses that lose most in the same span.
+pub spec fn is_true_group(network: Network, limits: Limits, group: [DimHouse]) -> Bool {
+  group.size > 0 and every dim in group {
+    is_dim(network, limits, dim.house)
+      and has_own_route(network, dim)
+      and dim.route.largest == group[0].route.largest
+  }
+}
+
+// The dimmest house comes first in each group, and its group comes first among them.
+pub fn dim_groups(network: Network, limits: Limits) -> List<List<DimHouse>> {
+  claim every group in result { is_true_group(network, limits, group) }
+  claim every house in 0..network.houses.size {
+    result.sum(group => times_in(group, house)) == Int(is_dim(network, limits, house))
+  }
+
+  claim every span in 0..network.spans.size { result.sum(group => Int(blames(group, span))) <= 1 }
+
+  by_span = dim_houses_by_span(network, limits)
+  prove every house in 0..network.houses.size {
+    by_span.sum(group => times_in(group, house)) == Int(is_dim(network, limits, house))
+  } by {
+    only_one_counts(by_span, group => times_in(group, house))
+  }
+
+  prove every span in 0..network.spans.size {
+    by_span.sum(group => Int(blames(group, span))) <= 1
+  } by {
+    only_one_counts(by_span, group => Int(blames(group, span)))
+  }
+
+  groups = by_span.filter(group => not group.is_empty())
+  prove every group in groups { is_true_group(network, limits, group) }
+  prove every house in 0..network.houses.size {
+    groups.sum(group => times_in(group, house)) == Int(is_dim(network, limits, house))
+  }
+
+  prove every span in 0..network.spans.size { groups.sum(group => Int(blames(group, span))) <= 1 }
+  ordered = groups.map(group => dimmest_first(group))
+  prove every group in ordered { is_true_group(network, limits, group) }
+  prove every house in 0..network.houses.size {
+    ordered.sum(group => times_in(group, house)) == Int(is_dim(network, limits, house))
+  }
+
+  prove every span in 0..network.spans.size { ordered.sum(group => Int(blames(group, span))) <= 1 }
+  ordered.sorted_by(group => -group[0].route.total)
+}
+
+fn dimmest_first(group: [DimHouse]) -> List<DimHouse> {
+  claim is_permutation(result, group)
+  claim every house: Int { times_in(result, house) == times_in(group, house) }
+  claim every span: Int { blames(result, span) == blames(group, span) }
+
+  group.sorted_by(dim => -dim.route.total)
+}
+
+proof fn only_one_counts<T: Exact>(items: [T], count: fn(T) -> Int) {
+  require every item in items { 0 <= count(item) <= 1 }
+  require every at in 0..items.size {
+    every earlier in 0..at { count(items[at]) == 0 or count(items[earlier]) == 0 }
+  }
+
+  claim items.sum(count) == Int(items.any(item => count(item) > 0))
+  decreases items.size
+
+  if items.size > 0 { only_one_counts(items[..items.size - 1], count) }
 }

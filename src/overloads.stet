@@ -38,6 +38,20 @@ spec fn is_neutral_overloaded(network: Network, span: Int) -> Bool {
   ((a - b) * (a - b) + (b - c) * (b - c) + (c - a) * (c - a)) * 50 > limit * limit
 }
 
+pub spec fn is_overloaded(network: Network, span: Int) -> Bool {
+  is_neutral_overloaded(network, span)
+    or any phase: Phase { is_phase_overloaded(network, span, phase) }
+}
+
+// Whether a span is overloaded, in just these conductors.
+pub spec fn is_true_overload(network: Network, span: Int, overload: Overload) -> Bool {
+  is_overloaded(network, span)
+    and overload.neutral == is_neutral_overloaded(network, span)
+    and every phase: Phase {
+      overload.phases.has(phase) == is_phase_overloaded(network, span, phase)
+    }
+}
+
 // Returns an entry for every span.
 pub fn span_overloads(network: Network) -> List<Overload> {
   claim result.size == network.spans.size

@@ -1,11 +1,17 @@
 // Runs every check, and lists what's wrong in the report's order. Each problem becomes one finding.
-import ./balance { UnevenLine, is_uneven, uneven_lines }
-import ./dim { DimHouse, dim_houses_by_span }
-import ./fuses { BlindFuse, FuseProblems, OversizedFuse, UndersizedFuse, fuse_problems }
+import ./balance {
+  UnevenLine, is_generator_uneven, is_gap_wide, is_true_gap, is_uneven, uneven_lines,
+}
+import ./dim { DimHouse, blames, dim_groups, is_dim, is_true_group, times_in }
+import ./fuses {
+  BlindFuse, FuseProblems, OversizedFuse, UndersizedFuse, fuse_problems, is_true_blind,
+  is_true_oversized, is_true_undersized, starts_unfused, would_blow,
+}
 import ./limits { Limits }
-import ./loads { Load, generator_load }
-import ./network { Network }
-import ./overloads { Overload, span_overloads }
+import ./loads { Load, generator_load, watts_on }
+import ./network { Network, Phase, feeds }
+import ./overloads { Overload, is_overloaded, is_true_overload, span_overloads }
+import ./protection { fuse_of, is_fault_missed, is_wire_exceeded }
 
 pub type Problem =
   | unfused(span: Size)
@@ -17,21 +23,137 @@ pub type Problem =
   | uneven_load(Load)
   | uneven_line(UnevenLine)
 
+// Whether the network really has this problem, with the figures that it gives.
+spec fn is_real(network: Network, limits: Limits, problem: Problem) -> Bool {
+  match problem {
+    :unfused(span) => starts_unfused(network, span)
+    :blind(blind) => is_true_blind(network, limits, blind)
+    :oversized(oversized) => is_true_oversized(network, oversized)
+    :undersized(undersized) => is_true_undersized(network, undersized)
+    :overloaded(span, overload) => is_true_overload(network, span, overload)
+    :dim(group) => is_true_group(network, limits, group)
+    :uneven_load(load) => is_generator_uneven(network, limits)
+      and every phase: Phase { load.on(phase) == watts_on(network, phase) }
+    :uneven_line(line) => is_true_gap(network, limits, line.widest)
+  }
+}
+
+spec fn blows(network: Network, span: Int) -> Bool {
+  any phase: Phase { would_blow(network, span, phase) }
+}
+
+spec fn has_wide_gap(network: Network, limits: Limits, end: Int) -> Bool {
+  any high: Phase {
+    any low: Phase { is_gap_wide(network, limits, end, high, low) }
+  }
+}
+
+// Whether `found` has a problem for each thing that's wrong with a span's fuse.
+spec fn reports_fuse(network: Network, limits: Limits, found: [Problem], span: Int) -> Bool {
+  fuse = fuse_of(network, span)
+  (if fuse is none {
+    found.any(problem => problem is :unfused(line) and feeds(network.spans, line, span))
+  })
+    and (if is_fault_missed(network, limits, span) {
+      found.any(problem => problem is :blind(blind) and fuse == blind.fuse)
+    })
+    and (if is_wire_exceeded(network, span) {
+      found.any(problem => problem is :oversized(oversized) and fuse == oversized.fuse)
+    })
+    and (if blows(network, span) {
+      found.any(problem => problem is :undersized(undersized) and undersized.fuse.span == span)
+    })
+}
+
+spec fn reports_overload(network: Network, found: [Problem], span: Int) -> Bool {
+  not is_overloaded(network, span)
+    or found.any(problem => problem is :overloaded(at, _) and at == span)
+}
+
+spec fn reports_gap(network: Network, limits: Limits, found: [Problem], span: Int) -> Bool {
+  not has_wide_gap(network, limits, span)
+    or found.any(
+      problem => problem is :uneven_line(line)
+        and feeds(network.spans, line.widest.route.largest, span)
+    )
+}
+
+// How many times the groups of dim houses name this one.
+spec fn times_named(found: [Problem], house: Int) -> Int {
+  found.sum(problem => if problem is :dim(group) { times_in(group, house) } else { 0 })
+}
+
+spec fn groups_blaming(found: [Problem], span: Int) -> Int {
+  found.sum(problem => if problem is :dim(group) { Int(blames(group, span)) } else { 0 })
+}
+
 // What could start a fire comes first.
 pub fn all_problems(network: Network, limits: Limits) -> List<Problem> {
+  claim every problem in result { is_real(network, limits, problem) }
+  claim every span in 0..network.spans.size {
+    reports_fuse(network, limits, result, span)
+      and reports_overload(network, result, span)
+      and reports_gap(network, limits, result, span)
+  }
+
+  claim is_generator_uneven(network, limits) == result.any(problem => problem is :uneven_load(_))
+
+  // A dim house is named once, and no two groups have the same weak span.
+  claim every house in 0..network.houses.size {
+    times_named(result, house) == Int(is_dim(network, limits, house))
+  }
+
+  claim every span in 0..network.spans.size { groups_blaming(result, span) <= 1 }
+
+  dangers = bad_fuses(network, limits) + overloaded_spans(network)
+  dim = dim_problems(network, limits)
+  uneven = uneven_phases(network, limits)
+  proof only_groups_name_houses(dangers, dim, uneven)
+  dangers + dim + uneven
+}
+
+proof fn only_groups_name_houses(before: [Problem], dim: [Problem], after: [Problem]) {
+  require every problem in before { problem is not :dim(_) }
+  require every problem in after { problem is not :dim(_) }
+  claim every house: Int {
+    times_named(before + dim + after, house) == times_named(dim, house)
+  }
+
+  claim every span: Int {
+    groups_blaming(before + dim + after, span) == groups_blaming(dim, span)
+  }
+}
+
+fn bad_fuses(network: Network, limits: Limits) -> List<Problem> {
+  claim every problem in result { is_real(network, limits, problem) and problem is not :dim(_) }
+  claim every span in 0..network.spans.size { reports_fuse(network, limits, result, span) }
+
   FuseProblems { unfused, blind, oversized, undersized } = fuse_problems(network, limits)
-  var found = unfused.map(span => Problem.unfused(span))
-  found += blind.map(fuse => Problem.blind(fuse))
-  found += oversized.map(fuse => Problem.oversized(fuse))
-  found += undersized.map(fuse => Problem.undersized(fuse))
-  found += overloaded_spans(network)
-  found += dim_groups(network, limits).map(group => Problem.dim(group))
+  unfused.map(span => Problem.unfused(span))
+    + blind.map(fuse => Problem.blind(fuse))
+    + oversized.map(fuse => Problem.oversized(fuse))
+    + undersized.map(fuse => Problem.undersized(fuse))
+}
+
+fn uneven_phases(network: Network, limits: Limits) -> List<Problem> {
+  claim every problem in result { is_real(network, limits, problem) and problem is not :dim(_) }
+  claim every span in 0..network.spans.size { reports_gap(network, limits, result, span) }
+  claim if is_generator_uneven(network, limits) {
+    result.any(problem => problem is :uneven_load(_))
+  }
+
   load = generator_load(network)
-  if is_uneven(load, limits) { found.push(:uneven_load(load)) }
-  found + uneven_lines(network, limits).map(line => Problem.uneven_line(line))
+  at_generator: List<Problem> = if is_uneven(load, limits) { [:uneven_load(load)] } else { [] }
+  at_generator + uneven_lines(network, limits).map(line => Problem.uneven_line(line))
 }
 
 fn overloaded_spans(network: Network) -> List<Problem> {
+  claim every problem in result {
+    problem is :overloaded(span, overload) and is_true_overload(network, span, overload)
+  }
+
+  claim every span in 0..network.spans.size { reports_overload(network, result, span) }
+
   var found = List<Problem>()
   for at, overload in span_overloads(network) {
     if not overload.phases.is_empty() or overload.neutral { found.push(:overloaded(at, overload)) }
@@ -40,10 +162,13 @@ fn overloaded_spans(network: Network) -> List<Problem> {
   found
 }
 
-// The dimmest house comes first in each group, and its group comes first among them.
-fn dim_groups(network: Network, limits: Limits) -> List<List<DimHouse>> {
-  dim_houses_by_span(network, limits)
-    .filter(group => not group.is_empty())
-    .map(group => group.sorted_by(dim => -dim.route.total))
-    .sorted_by(group => -group[0].route.total)
+fn dim_problems(network: Network, limits: Limits) -> List<Problem> {
+  claim every problem in result { is_real(network, limits, problem) }
+  claim every house in 0..network.houses.size {
+    times_named(result, house) == Int(is_dim(network, limits, house))
+  }
+
+  claim every span in 0..network.spans.size { groups_blaming(result, span) <= 1 }
+
+  dim_groups(network, limits).map(group => Problem.dim(group))
 }
