@@ -8,7 +8,7 @@ import ./limits { Limits }
 import ./loads { Load, span_loads }
 import ./network { Hundredths, Network, Phase }
 import ./overloads { Overload, busiest_branches, neutral_watts_squared }
-import ./problems { Problem, all_problems }
+import ./problems { Problem, all_problems, is_sound }
 import ./protection { Fuse, wire_rating }
 
 pub data Finding { heading: Text, details: List<Text> }
@@ -24,6 +24,15 @@ fn Flows.new(network: Network) -> Flows {
 }
 
 pub fn all_findings(network: Network, limits: Limits) -> List<Finding> {
+  claim result.is_empty() == is_sound(network, limits)
+
+  // Each problem gets its own finding.
+  spec problems = all_problems(network, limits)
+  claim result.size == problems.size
+  claim every at in 0..result.size {
+    result[at] == finding_for(network, limits, Flows(network), problems[at])
+  }
+
   flows = Flows(network)
   all_problems(network, limits).map(problem => finding_for(network, limits, flows, problem))
 }

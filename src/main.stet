@@ -4,6 +4,7 @@ import error
 import io
 import ./findings { all_findings }
 import ./listing { read_listing }
+import ./problems { is_sound }
 import ./report
 
 // Checks a village power network for low voltage, uneven phases and badly sized fuses.
@@ -30,6 +31,24 @@ fn read_input(file: cli.FileOrDash) -> Text {
 }
 
 fn main() -> u8 {
+  // Apart from --help, 0 means that the whole input was read and the village is sound, and 1 that
+  // it isn't.
+  claim if result <= 1 {
+    cli.read<Options> never returned _ or any read_listing(_) returned listed {
+      (result == 0) == is_sound(listed.network, listed.limits)
+        and io.printed() is some(out)
+        and out.ends_with(report.verdict(all_findings(listed.network, listed.limits)))
+    }
+  }
+
+  // A list with a mistake gets no verdict.
+  claim before read_listing(text) {
+    any read_input(_) returned input { input == text }
+  }
+
+  claim before io.write_stdout(_) { read_listing returned _ }
+  claim if read_listing failed _ { result == 2 }
+
   options = cli.read<Options>("dimlights") catch e { return cli.report(e) }
   text = read_input(options.file) catch e { return io.report(2, "dimlights: {e}") }
   listed = read_listing(text) catch refused {

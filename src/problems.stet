@@ -48,6 +48,20 @@ spec fn has_wide_gap(network: Network, limits: Limits, end: Int) -> Bool {
   }
 }
 
+// Whether a village deserves "No findings".
+pub spec fn is_sound(network: Network, limits: Limits) -> Bool {
+  not is_generator_uneven(network, limits)
+    and (every house in 0..network.houses.size { not is_dim(network, limits, house) })
+    and every span in 0..network.spans.size {
+      fuse_of(network, span) is not none
+        and not is_fault_missed(network, limits, span)
+        and not is_wire_exceeded(network, span)
+        and not blows(network, span)
+        and not is_overloaded(network, span)
+        and not has_wide_gap(network, limits, span)
+    }
+}
+
 // Whether `found` has a problem for each thing that's wrong with a span's fuse.
 spec fn reports_fuse(network: Network, limits: Limits, found: [Problem], span: Int) -> Bool {
   fuse = fuse_of(network, span)
@@ -89,6 +103,7 @@ spec fn groups_blaming(found: [Problem], span: Int) -> Int {
 
 // What could start a fire comes first.
 pub fn all_problems(network: Network, limits: Limits) -> List<Problem> {
+  claim result.is_empty() == is_sound(network, limits)
   claim every problem in result { is_real(network, limits, problem) }
   claim every span in 0..network.spans.size {
     reports_fuse(network, limits, result, span)
@@ -109,7 +124,14 @@ pub fn all_problems(network: Network, limits: Limits) -> List<Problem> {
   dim = dim_problems(network, limits)
   uneven = uneven_phases(network, limits)
   proof only_groups_name_houses(dangers, dim, uneven)
-  dangers + dim + uneven
+  found = dangers + dim + uneven
+  proof if found.size > 0 { a_real_problem_is_unsound(network, limits, found[0]) }
+  found
+}
+
+proof fn a_real_problem_is_unsound(network: Network, limits: Limits, problem: Problem) {
+  require is_real(network, limits, problem)
+  claim not is_sound(network, limits)
 }
 
 proof fn only_groups_name_houses(before: [Problem], dim: [Problem], after: [Problem]) {

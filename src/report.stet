@@ -49,15 +49,36 @@ fn phase_cells(span: Span, cell: fn(Phase) -> Text) -> List<Text> {
   Phase.all.map(phase => if span.phases.has(phase) { cell(phase) } else { "-" })
 }
 
+spec fn shows(text: [u8], finding: Finding) -> Bool {
+  text.contains(finding.heading) and every detail in finding.details { text.contains(detail) }
+}
+
 pub fn verdict(findings: [Finding]) -> Text {
+  claim (result == "No findings.\n") == findings.is_empty()
+  claim every finding in findings { shows(result, finding) }
+
   if findings.is_empty() { return "No findings.\n" }
   var text = ""
   for index, finding in findings {
-    label = "{index + 1}. "
-    text.add("{label}{finding.heading}\n")
-    for detail in finding.details { text.add("{" ".repeat(label.size)}{detail}\n") }
-    text.add("\n")
+    invariant every done in 0..index { shows(text, findings[done]) }
+
+    text.add(numbered(index + 1, finding))
   }
 
   text + "{findings.size.with_noun("finding", "findings")}.\n"
+}
+
+fn numbered(number: Int, finding: Finding) -> Text {
+  claim shows(result, finding)
+
+  label = "{number}. "
+  var text = "{label}{finding.heading}\n"
+  for at, detail in finding.details {
+    invariant text.contains(finding.heading)
+    invariant every done in 0..at { text.contains(finding.details[done]) }
+
+    text.add("{" ".repeat(label.size)}{detail}\n")
+  }
+
+  text + "\n"
 }
