@@ -2,7 +2,7 @@
 //
 // It's checked in stages. Each reports all of its mistakes, and the next runs only if there were
 // none, so that one slip doesn't bring a page of complaints.
-import ./entries { HouseEntry, PoleEntry, read_entry }
+import ./entries { Entry, HouseEntry, PoleEntry, read_entry }
 import ./limits { Limits }
 import ./network { Generator, House, Network, Phase, Span, Wire }
 
@@ -11,6 +11,9 @@ pub data Listing { network: Network, limits: Limits }
 // `line` is none for a mistake in the file as a whole.
 pub data Mistake { line: Int?, message: Text }
 pub data Refused { mistakes: List<Mistake> }
+
+// What one line of the list turned out to be.
+type Reading = blank | entry(Entry) | unreadable(Text)
 
 data Numbered<T> { line: Int, entry: T }
 
@@ -21,6 +24,19 @@ type Draft {
   poles: Map<Text, Numbered<PoleEntry>> = Map(),
   houses: Map<Text, Numbered<HouseEntry>> = Map(),
 }
+  claim every name, wire in @wires { wire.entry.name == name }
+  claim every name, pole in @poles { pole.entry.name == name }
+  claim every name, house in @houses { house.entry.name == name }
+
+spec fn Draft.has(self, entry: Entry) -> Bool {
+  match entry {
+    :generator(generator) => @generator?.entry == generator
+    :limits(limits) => @limits?.entry == limits
+    :wire(wire) => @wires.get(wire.name)?.entry == wire
+    :pole(pole) => @poles.get(pole.name)?.entry == pole
+    :house(house) => @houses.get(house.name)?.entry == house
+  }
+}
 
 fn refuse_if_any(mistakes: [Mistake]) {
   if not mistakes.is_empty() {
@@ -29,7 +45,14 @@ fn refuse_if_any(mistakes: [Mistake]) {
 }
 
 // Returns what's wrong if the entry repeats an earlier one.
-fn Draft.add(edit self, line: Int, take added: entries.Entry) -> Text? {
+fn Draft.add(edit self, line: Int, take added: Entry) -> Text? {
+  claim every entry: Entry {
+    @has(entry) == ((old self).has(entry) or (result is none and entry == old added))
+  }
+
+  claim @poles.size == old @poles.size + Int(result is none and old added is :pole(_))
+  claim @houses.size == old @houses.size + Int(result is none and old added is :house(_))
+
   match take added {
     :generator(entry) => {
       if @generator is some(first) { return "there's already a generator on line {first.line}" }
@@ -75,17 +98,42 @@ fn with_plain_endings(text: Str) -> Text {
   plain
 }
 
-fn read_draft(text: Str) -> Draft {
-  var draft = Draft {}, mistakes = List<Mistake>()
-  for index, words in with_plain_endings(text).lines() {
-    line = index + 1
-    entry = read_entry(words) catch e {
-      mistakes.push(Mistake { line, message: e.message })
-      continue
-    }
+fn read_line(line: Str) -> Reading {
+  entry = read_entry(line) catch e { return :unreadable(e.message) }
+  if entry is some(found) { :entry(found) } else { :blank }
+}
 
-    if entry is some(added) and draft.add(line, added) is some(message) {
-      mistakes.push(Mistake { line, message })
+fn read_lines(text: Str) -> List<Reading> {
+  with_plain_endings(text).lines().map(line => read_line(line))
+}
+
+spec fn pole_count(lines: [Reading]) -> Int { lines.count(line => line is :entry(:pole(_))) }
+spec fn house_count(lines: [Reading]) -> Int { lines.count(line => line is :entry(:house(_))) }
+
+// Whether every line could be read, and the draft has just their entries.
+spec fn Draft.is_made_of(self, lines: [Reading]) -> Bool {
+  (every line in lines { line is not :unreadable(_) })
+    and (every entry: Entry {
+      @has(entry) == lines.any(line => line is :entry(listed) and listed == entry)
+    })
+    and @poles.size == pole_count(lines)
+    and @houses.size == house_count(lines)
+}
+
+fn read_draft(take lines: List<Reading>) -> Draft {
+  claim if succeeds { result.is_made_of(old lines) }
+
+  var draft = Draft {}, mistakes = List<Mistake>()
+  for index, reading in take lines {
+    invariant if mistakes.is_empty() { draft.is_made_of((old lines)[..index]) }
+
+    line = index + 1
+    match take reading {
+      :blank => {}
+      :entry(entry) => if draft.add(line, entry) is some(message) {
+        mistakes.push(Mistake { line, message })
+      }
+      :unreadable(message) => mistakes.push(Mistake { line, message })
     }
   }
 
@@ -193,7 +241,7 @@ fn Draft.connect(self, generator: Generator) -> Network {
 }
 
 pub fn read_listing(text: Str) -> Listing {
-  draft = read_draft(text)
+  draft = read_draft(read_lines(text))
   generator = draft.generator?.entry
     else fail Refused { mistakes: [Mistake { line: none, message: "the list has no generator" }] }
   draft.check_names(generator.name)
