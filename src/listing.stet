@@ -141,9 +141,17 @@ fn read_draft(take lines: List<Reading>) -> Draft {
   draft
 }
 
+spec fn Draft.knows_every_name(self, generator: Str) -> Bool {
+  not @poles.has(generator) and every _, house in @houses { @poles.has(house.entry.pole) }
+}
+
 fn Draft.check_names(self, generator: Str) {
+  claim if succeeds { @knows_every_name(generator) }
+
   var mistakes = List<Mistake>()
   for name, listed in @poles {
+    invariant if mistakes.is_empty() and @poles.has(generator) { _rest.has(generator) }
+
     Numbered { line, entry: pole } = listed
     if name == generator {
       mistakes.push(Mistake { line, message: "pole {name} has the generator's name" })
@@ -161,6 +169,11 @@ fn Draft.check_names(self, generator: Str) {
   }
 
   for _, listed in @houses {
+    invariant if mistakes.is_empty() {
+      not @poles.has(generator)
+        and every name, house in @houses { _rest.has(name) or @poles.has(house.entry.pole) }
+    }
+
     Numbered { line, entry: house } = listed
     if house.pole == generator {
       mistakes.push(Mistake {
@@ -175,15 +188,58 @@ fn Draft.check_names(self, generator: Str) {
   refuse_if_any(mistakes)
 }
 
+spec fn Draft.hangs_from(self, pole: Text, from: Str) -> Bool {
+  @poles.get(pole) is some(listed) and listed.entry.from == from
+}
+
+// The poles that each pole or generator feeds, in the file's order.
+fn Draft.branches(self) -> Map<Text, List<Text>> {
+  claim every from, names in result {
+    names.all_distinct(name => name) and every name in names { @hangs_from(name, from) }
+  }
+
+  var branches = Map<Text, List<Text>>()
+  for name, pole in @poles {
+    invariant every from, names in branches {
+      names.all_distinct(each => each)
+        and every each in names { @hangs_from(each, from) and not _rest.has(each) }
+    }
+
+    branches.get_or_insert(pole.entry.from, []).push(name)
+  }
+
+  branches
+}
+
+// Whether `pole` is fed by the generator or by one of `earlier`.
+spec fn Draft.can_follow(self, generator: Str, earlier: [Text], pole: Text) -> Bool {
+  @poles.get(pole) is some(listed)
+    and (listed.entry.from == generator or earlier.has(listed.entry.from))
+}
+
+spec fn Draft.is_outward(self, generator: Str, order: [Text]) -> Bool {
+  order.all_distinct(name => name)
+    and every at in 0..order.size { @can_follow(generator, order[..at], order[at]) }
+}
+
 // Follows each branch to its end before the next, taking a fork's branches in the file's order.
 fn Draft.poles_outward(self, generator: Str) -> List<Text> {
-  var branches = Map<Text, List<Text>>()
-  for name, pole in @poles { branches.get_or_insert(pole.entry.from, []).push(name) }
+  proved require not @poles.has(generator)
+  claim if succeeds { @is_outward(generator, result) }
+  claim if succeeds {
+    every name, _ in @poles { result.has(name) }
+  }
 
-  var order = List<Text>(), waiting: List<Text> = [generator]
+  branches = @branches()
+  var order = List<Text>(), waiting = List<Text>()
+  if branches.get(generator) is some(first) { waiting = first.reversed() }
   while waiting.pop() is some(name) {
+    invariant @is_outward(generator, order)
+    invariant waiting.all_distinct(each => each)
+    invariant every each in waiting { @can_follow(generator, order, each) and not order.has(each) }
+
     if branches.get(name) is some(onward) { waiting.append(onward.reversed()) }
-    if name != generator { order.push(name) }
+    order.push(name)
   }
 
   reached = Set.of(order)
@@ -215,6 +271,8 @@ fn Draft.lacks(self, pole: Str, phase: Phase) -> Text {
 
 // Whatever is beyond a refused span is skipped, as the whole file will be refused.
 fn Draft.connect(self, generator: Generator) -> Network {
+  proved require @knows_every_name(generator.name)
+
   var built = Network.new(generator), span_to = Map<Text, Size>(), mistakes = List<Mistake>()
   for name in @poles_outward(generator.name) {
     Numbered { line, entry: pole } = @poles[name]
