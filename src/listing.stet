@@ -2,6 +2,8 @@
 //
 // It's checked in stages. Each reports all of its mistakes, and the next runs only if there were
 // none, so that one slip doesn't bring a page of complaints.
+part proofs/listing
+
 import ./entries { Entry, HouseEntry, PoleEntry, read_entry }
 import ./limits { Limits }
 import ./network { Generator, House, Network, Phase, Span, Wire }
@@ -99,11 +101,19 @@ fn with_plain_endings(text: Str) -> Text {
 }
 
 fn read_line(line: Str) -> Reading {
+  claim (result is :unreadable(_)) == (read_entry(line) fails _)
+  claim if result is :blank { read_entry(line) is none }
+  claim if result is :entry(entry) { read_entry(line) == entry }
+
   entry = read_entry(line) catch e { return :unreadable(e.message) }
   if entry is some(found) { :entry(found) } else { :blank }
 }
 
 fn read_lines(text: Str) -> List<Reading> {
+  spec plain = with_plain_endings(text)
+  claim result.size == plain.lines().size
+  claim every at in 0..result.size { result[at] == read_line(plain.lines()[at]) }
+
   with_plain_endings(text).lines().map(line => read_line(line))
 }
 
@@ -113,9 +123,7 @@ spec fn house_count(lines: [Reading]) -> Int { lines.count(line => line is :entr
 // Whether every line could be read, and the draft has just their entries.
 spec fn Draft.is_made_of(self, lines: [Reading]) -> Bool {
   (every line in lines { line is not :unreadable(_) })
-    and (every entry: Entry {
-      @has(entry) == lines.any(line => line is :entry(listed) and listed == entry)
-    })
+    and (every entry: Entry { @has(entry) == lists(lines, entry) })
     and @poles.size == pole_count(lines)
     and @houses.size == house_count(lines)
 }
@@ -269,12 +277,52 @@ fn Draft.lacks(self, pole: Str, phase: Phase) -> Text {
   "needs phase {phase.letter}, but pole {pole} has only {letters}"
 }
 
+// Whether span `at` is this pole's, and starts where its line says.
+spec fn is_span_for(network: Network, at: Int, pole: PoleEntry) -> Bool {
+  if not 0 <= at < network.spans.size { return false }
+  span = network.spans[at]
+  start = if span.upstream is some(upstream) {
+    network.spans[upstream].pole
+  } else {
+    network.generator.name
+  }
+
+  span.pole == pole.name
+    and start == pole.from
+    and span.metres == pole.metres
+    and span.wire.name == pole.wire
+    and span.neutral.name == pole.neutral
+    and span.phases == pole.phases
+    and span.fuse == pole.fuse
+}
+
+spec fn is_house_for(network: Network, house: House, listed: HouseEntry) -> Bool {
+  house.name == listed.name
+    and house.span < network.spans.size
+    and network.spans[house.span].pole == listed.pole
+    and house.phase == listed.phase
+    and house.watts == listed.watts
+}
+
 // Whatever is beyond a refused span is skipped, as the whole file will be refused.
 fn Draft.connect(self, generator: Generator) -> Network {
   proved require @knows_every_name(generator.name)
+  claim if succeeds { result.generator == generator and @became(result) }
 
+  order = @poles_outward(generator.name)
   var built = Network.new(generator), span_to = Map<Text, Size>(), mistakes = List<Mistake>()
-  for name in @poles_outward(generator.name) {
+  for at, name in order {
+    invariant built.generator == generator and built.houses.is_empty()
+    invariant every pole, span in span_to {
+      span < built.spans.size and built.spans[span].pole == pole
+    }
+
+    invariant if mistakes.is_empty() {
+      built.spans.size == at and every done in 0..at { span_to.get(order[done]) == done }
+    }
+
+    invariant every span in 0..built.spans.size { @made_span(built, span) }
+
     Numbered { line, entry: pole } = @poles[name]
     upstream = span_to.get(pole.from)
     if upstream is none and pole.from != generator.name { continue }
@@ -286,22 +334,102 @@ fn Draft.connect(self, generator: Generator) -> Network {
     span_to[name] = built.spans.size - 1
   }
 
-  for name, listed in @houses {
+  spec wired = built
+  spec were_spans_sound = mistakes.is_empty()
+  prove if were_spans_sound {
+    every name, _ in @poles { span_to.has(name) }
+  }
+
+  houses = @houses.values()
+  for at, listed in houses {
+    invariant built.generator == generator and built.spans == wired.spans
+    invariant if mistakes.is_empty() {
+      were_spans_sound
+        and built.houses.size == at
+        and every done in 0..at { is_house_for(built, built.houses[done], houses[done].entry) }
+    }
+
     Numbered { line, entry: house } = listed
     span = span_to.get(house.pole) else continue
-    built.add_house(House { name, span, phase: house.phase, watts: house.watts }) catch e {
-      mistakes.push(Mistake { line, message: "house {name} {@lacks(house.pole, e.phase)}" })
+    built.add_house(House {
+      name: house.name,
+      span,
+      phase: house.phase,
+      watts: house.watts,
+    }) catch e {
+      mistakes.push(Mistake { line, message: "house {house.name} {@lacks(house.pole, e.phase)}" })
     }
   }
 
   refuse_if_any(mistakes)
+  proof pigeonhole(order, name => name, @poles.keys())
+  proof pigeonhole(@poles.keys(), name => name, order)
   built
 }
 
+// Whether what's checked has this entry, just as it was listed.
+spec fn keeps(listing: Listing, entry: Entry) -> Bool {
+  network = listing.network
+  match entry {
+    :generator(generator) => network.generator == generator
+    :limits(limits) => listing.limits == limits
+    :wire(wire) => every span in network.spans {
+      (span.wire.name != wire.name or span.wire == wire)
+        and (span.neutral.name != wire.name or span.neutral == wire)
+    }
+    :pole(pole) => any at in 0..network.spans.size { is_span_for(network, at, pole) }
+    :house(listed) => network.houses.any(house => is_house_for(network, house, listed))
+  }
+}
+
+spec fn leaves_nothing_out(listing: Listing, lines: [Reading]) -> Bool {
+  every line in lines {
+    match line {
+      :blank => true
+      :entry(entry) => keeps(listing, entry)
+      :unreadable(_) => false
+    }
+  }
+}
+
+spec fn lists(lines: [Reading], entry: Entry) -> Bool {
+  lines.any(line => line is :entry(listed) and listed == entry)
+}
+
+spec fn makes_nothing_up(listing: Listing, lines: [Reading]) -> Bool {
+  network = listing.network
+  lists(lines, :generator(network.generator))
+    and (lists(lines, :limits(listing.limits)) or listing.limits == Limits {})
+    and network.spans.size == pole_count(lines)
+    and network.houses.size == house_count(lines)
+    and network.spans.all_distinct(span => span.pole)
+    and network.houses.all_distinct(house => house.name)
+    and (every span in network.spans {
+      lists(lines, :wire(span.wire)) and lists(lines, :wire(span.neutral))
+    })
+    and (every at in 0..network.spans.size {
+      lines.any(line => line is :entry(:pole(pole)) and is_span_for(network, at, pole))
+    })
+    and every house in network.houses {
+      lines.any(line => line is :entry(:house(listed)) and is_house_for(network, house, listed))
+    }
+}
+
 pub fn read_listing(text: Str) -> Listing {
-  draft = read_draft(read_lines(text))
+  claim if succeeds { leaves_nothing_out(result, read_lines(text)) }
+  claim if succeeds { makes_nothing_up(result, read_lines(text)) }
+
+  lines = read_lines(text)
+  spec as_read = lines
+  draft = read_draft(lines)
   generator = draft.generator?.entry
     else fail Refused { mistakes: [Mistake { line: none, message: "the list has no generator" }] }
   draft.check_names(generator.name)
-  Listing { network: draft.connect(generator), limits: draft.limits?.entry else Limits {} }
+  listing = Listing {
+    network: draft.connect(generator),
+    limits: draft.limits?.entry else Limits {},
+  }
+
+  proof draft_passes_everything_on(as_read, draft, listing)
+  listing
 }
