@@ -27,31 +27,56 @@ pub type Entry =
 
 pub data BadEntry { message: Text }
 
-table Kind  | keys: Str {
-  generator | "volts ohms"
-  wire      | "ohms-per-km amps"
-  pole      | "from metres wire neutral phases fuse"
-  house     | "pole phase watts"
-  limits    | "drop fault imbalance gap"
+table Kind  | keys: [Str] {
+  generator | ["volts", "ohms"]
+  wire      | ["ohms-per-km", "amps"]
+  pole      | ["from", "metres", "wire", "neutral", "phases", "fuse"]
+  house     | ["pole", "phase", "watts"]
+  limits    | ["drop", "fault", "imbalance", "gap"]
 }
 
 type Line { kind: Kind, name_words: List<Text>, values: Map<Text, Text> }
+  claim every key, _ in @values { @kind.keys.has(key) }
+  claim if @kind == :limits { @name_words.is_empty() }
 
-// Returns none for a line that's blank or only a comment.
-fn split_line(text: Str) -> Line? {
+fn words_before_comment(text: Str) -> List<Text> {
+  spec all = text.word_list()
+  claim result.size == (all.find_where(word => word.starts_with("#")) else all.size)
+  claim every at, word in text.words().list() {
+    at >= result.size or result[at] == printf.replace_control_chars(word)
+  }
+
   var words = List<Text>()
   for word in text.words() {
     if word.starts_with("#") { break }
     words.push(printf.replace_control_chars(word))  // Names are printed in the report.
   }
 
-  first = try words.first()
+  words
+}
+
+// Whether the line has just these words, which come after its kind.
+spec fn Line.has_just(self, words: [Text]) -> Bool {
+  @name_words == words.filter(word => not word.has('='))
+    and (every word in words {
+      if word.cut('=').1 is some(value) { @values.get(word.cut('=').0) == value }
+    })
+    and every key, value in @values {
+      words.any(word => word.cut('=').0 == key and word.cut('=').1 == value)
+    }
+}
+
+fn split_line(first: Str, words: [Text]) -> Line {
+  claim if succeeds { result.kind.name == first and result.has_just(words) }
+
   kind = Kind.from_name(first) else fail BadEntry {
     message: "a line starts with generator, wire, pole, house or limits, not \"{first}\"",
   }
 
   var line = Line { kind, name_words: [], values: Map() }
-  for word in words[1..] {
+  for at, word in words {
+    invariant line.kind == kind and line.has_just(words[..at])
+
     (key, value) = word.cut('=')
     if value is some(given) {
       line.set(key, given)
@@ -66,10 +91,8 @@ fn split_line(text: Str) -> Line? {
 }
 
 fn Line.set(edit self, key: Str, value: Str) {
-  if not @kind.keys.words().has(key) {
-    fail BadEntry {
-      message: "\"{key}=\" isn't one of this line's keys: {@kind.keys.replace(" ", ", ")}",
-    }
+  if not @kind.keys.has(key) {
+    fail BadEntry { message: "\"{key}=\" isn't one of this line's keys: {@kind.keys.join(", ")}" }
   }
 
   if @values.has(key) { fail BadEntry { message: "{key}= is given twice" } }
@@ -199,24 +222,94 @@ fn Line.limits(self) -> Limits {
   chosen
 }
 
+// Whether `entry` has the value that `key=value` gives it.
+spec fn is_set(entry: Entry, key: Str, value: Str) -> Bool {
+  match entry {
+    :generator(generator) => (key == "volts" and value.parse_digits(10) == generator.volts)
+      or (key == "ohms" and TenThousandths.read(value) == generator.ohms)
+    :wire(wire) => (key == "ohms-per-km" and TenThousandths.read(value) == wire.ohms_per_km)
+      or (key == "amps" and Tenths.read(value) == wire.amps)
+    :pole(pole) => (key == "from" and value == pole.from)
+      or (key == "metres" and Hundredths.read(value) == pole.metres)
+      or (key == "wire" and value == pole.wire)
+      or (key == "neutral" and value == pole.neutral)
+      or (key == "phases"
+        and pole.phases.size == value.size
+        and every phase in pole.phases { value.upper_ascii().contains(phase.letter) })
+      or (key == "fuse" and pole.fuse is some(amps) and Tenths.read(value) == amps)
+    :house(house) => (key == "pole" and value == house.pole)
+      or (key == "phase" and value.lower_ascii() == house.phase.name)
+      or (key == "watts" and value.parse_digits(10) == house.watts)
+    :limits(limits) => (key == "drop" and Tenths.read(value.trim_suffix("%")) == limits.drop)
+      or (key == "fault" and Tenths.read(value) == limits.fault)
+      or (key == "imbalance" and Tenths.read(value.trim_suffix("%")) == limits.imbalance)
+      or (key == "gap" and Tenths.read(value.trim_suffix("%")) == limits.gap)
+  }
+}
+
+// Whether each key that may be left out is either given or has its default.
+spec fn has_defaults(entry: Entry, is_given: fn(Str) -> Bool) -> Bool {
+  match entry {
+    :pole(pole) =>
+      (is_given("fuse") or pole.fuse is none) and (is_given("neutral") or pole.neutral == pole.wire)
+    :limits(limits) => (is_given("drop") or limits.drop == 6)
+      and (is_given("fault") or limits.fault == 3)
+      and (is_given("imbalance") or limits.imbalance == 20)
+      and (is_given("gap") or limits.gap == 5)
+    :generator(_) | :wire(_) | :house(_) => true
+  }
+}
+
+spec fn is_headed(entry: Entry, kind: Str, name_words: [Text]) -> Bool {
+  match entry {
+    :generator(generator) => kind == "generator" and generator.name == name_words.join(" ")
+    :wire(wire) => kind == "wire" and wire.name == name_words.join(" ")
+    :pole(pole) => kind == "pole" and pole.name == name_words.join(" ")
+    :house(house) => kind == "house" and house.name == name_words.join(" ")
+    :limits(_) => kind == "limits" and name_words.is_empty()
+  }
+}
+
+fn Line.entry(self) -> Entry {
+  claim if succeeds { is_headed(result, @kind.name, @name_words) }
+  claim if succeeds { has_defaults(result, key => @values.has(key)) }
+  claim if succeeds {
+    every key, value in @values { is_set(result, key, value) }
+  }
+
+  match @kind {
+    :generator => Entry.generator(Generator { name: @name(), volts: @volts(), ohms: @ohms("ohms") })
+    :wire =>
+      Entry.wire(Wire { name: @name(), ohms_per_km: @ohms("ohms-per-km"), amps: @amps("amps") })
+    :pole => Entry.pole(@pole())
+    :house => Entry.house(HouseEntry {
+      name: @name(),
+      pole: @text("pole"),
+      phase: @phase(),
+      watts: @watts(),
+    })
+    :limits => Entry.limits(@limits())
+  }
+}
+
 // Returns none for a line that's blank or only a comment.
 pub fn read_entry(text: Str) -> Entry? {
-  line = try split_line(text)
-  match line.kind {
-    :generator =>
-      Entry.generator(Generator { name: line.name(), volts: line.volts(), ohms: line.ohms("ohms") })
-    :wire => Entry.wire(Wire {
-      name: line.name(),
-      ohms_per_km: line.ohms("ohms-per-km"),
-      amps: line.amps("amps"),
-    })
-    :pole => Entry.pole(line.pole())
-    :house => Entry.house(HouseEntry {
-      name: line.name(),
-      pole: line.text("pole"),
-      phase: line.phase(),
-      watts: line.watts(),
-    })
-    :limits => Entry.limits(line.limits())
+  spec words = words_before_comment(text)
+  claim if succeeds { (result is none) == words.is_empty() }
+
+  // Every word is used: the first as the kind, and each other as part of the name or as a value.
+  claim if succeeds and result is some(entry) {
+    is_headed(entry, words[0], words[1..].filter(word => not word.has('=')))
+      and every word in words[1..] {
+        if word.cut('=').1 is some(value) { is_set(entry, word.cut('=').0, value) }
+      }
   }
+
+  claim if succeeds and result is some(entry) {
+    has_defaults(entry, key => words[1..].any(word => word.has('=') and word.cut('=').0 == key))
+  }
+
+  listed = words_before_comment(text)
+  first = try listed.first()
+  split_line(first, listed[1..]).entry()
 }
