@@ -1,0 +1,205 @@
+// Checks each figure and each pole's name in the report against the model, in the order printed.
+import ./balance
+import ./dim
+import ./findings { all_findings }
+import ./fuses
+import ./overloads
+import ./problems { Problem, all_problems }
+import ./villages {
+  Pole, Supply, exceeds, first_largest, model_amps, model_drop, model_loop_ohms, model_neutral_amps,
+  model_span_drop, model_span_ohms, model_watts, village,
+}
+
+// What a word with a digit in it should be.
+type Word = name(Text) | exactly(F64) | up(F64, step: F64) | down(F64, step: F64)
+
+fn Word.fits(self, printed: Str) -> Bool {
+  if self is :name(name) { return printed == name }
+  figure = printed.replace(",", "").to_float() else return false
+  match self {
+    :name(_) => false
+    :exactly(real) => not exceeds(figure, real) and not exceeds(real, figure)
+    :up(real, step) => not exceeds(real, figure) and not exceeds(figure, real + step)
+    :down(real, step) => not exceeds(figure, real) and not exceeds(real, figure + step)
+  }
+}
+
+fn says(text: Str, expected: [Word]) -> Bool {
+  printed = text.words()
+    .filter(word => word.bytes.any(byte => byte.is_digit()))
+    .map(word => word.trim_chars(ascii_set("(),.%")))
+  printed.size == expected.size and every at, word in expected { word.fits(printed[at]) }
+}
+
+fn pole(span: Size) -> Word { :name("p{span}") }
+
+fn ends(built: Network, span: Size) -> List<Word> {
+  if built.spans[span].upstream is some(start) { [pole(start), pole(span)] } else { [pole(span)] }
+}
+
+fn stretch(built: Network, span: Size) -> List<Word> {
+  ends(built, span) + [:exactly(F64(built.spans[span].metres))]
+}
+
+fn watts(built: Network, span: Size, phase: Phase) -> Word {
+  :exactly(F64(model_watts(built, span, phase)))
+}
+
+fn current(built: Network, span: Size, phase: Phase) -> List<Word> {
+  [:up(model_amps(built, span, phase), 0.1), watts(built, span, phase)]
+}
+
+// An estimate below zero is "no voltage".
+fn volts_left(built: Network, end: Size, phase: Phase) -> List<Word> {
+  left = F64(built.generator.volts) - model_drop(built, end, phase)
+  if exceeds(0, left) { [] } else { [:down(left, 0.1)] }
+}
+
+fn fault_amps(built: Network, end: Size) -> F64 {
+  F64(built.generator.volts) / model_loop_ohms(built, end)
+}
+
+fn blind_words(built: Network, limits: Limits, blind: fuses.BlindFuse) -> List<Word> {
+  amps = F64(blind.fuse.amps)
+  fault = fault_amps(built, blind.farthest)
+  most = model_span_ohms(built.spans[blind.route.largest])
+  in_generator = F64(built.generator.ohms)
+  var words: List<Word> = [:exactly(amps)]
+  words += ends(built, blind.fuse.span)
+  words += [pole(blind.farthest), :down(fault, 0.1), :exactly(amps * F64(limits.fault))]
+  words.push(:exactly(F64(blind.spans)))
+  words += stretch(built, blind.route.largest)
+  words += [:up(most, 0.001), :up(model_loop_ohms(built, blind.farthest), 0.001)]
+  if exceeds(in_generator, most) { words.push(:up(in_generator, 0.001)) }
+  words.push(:down(fault / F64(limits.fault), 0.1))
+  words + ends(built, blind.first)
+}
+
+fn overload_words(built: Network, at: Size, overload: overloads.Overload) -> List<Word> {
+  span = built.spans[at]
+  var words = stretch(built, at)
+  for phase in overload.phases {
+    words += current(built, at, phase) + [:exactly(F64(span.wire.amps))]
+  }
+
+  if overload.neutral {
+    (in_step, across) = model_neutral_amps(built, at, :a)
+    words += [
+      :up((in_step * in_step + across * across).sqrt(), 0.1),
+      :exactly(F64(span.neutral.amps)),
+    ]
+  }
+
+  phase = first_largest(Phase.all, each => model_amps(built, at, each)) else panic("no phase")
+  onward = List
+    .filled_by(built.spans.size, each => Size(each))
+    .filter(each => built.spans[each].upstream == at and model_watts(built, each, phase) > 0)
+  if first_largest(onward, each => model_amps(built, each, phase)) is some(busiest) {
+    words += ends(built, busiest) + [watts(built, busiest, phase)]
+  }
+
+  words
+}
+
+fn dim_words(built: Network, group: [dim.DimHouse]) -> List<Word> {
+  weak = group[0].route.largest
+  var words: List<Word> = [:exactly(F64(group.size))]
+  words += stretch(built, weak)
+  for each in group {
+    house = built.houses[each.house]
+    words += [:name(house.name), pole(house.span)]
+    words += volts_left(built, house.span, house.phase)
+    words.push(:up(model_span_drop(built, weak, house.phase), 0.1))
+    words.push(:up(model_drop(built, house.span, house.phase), 0.1))
+  }
+
+  words
+}
+
+fn gap_words(built: Network, line: balance.UnevenLine) -> List<Word> {
+  balance.Gap { end, high, low, route } = line.widest
+  cause = route.largest
+  var words: List<Word> = [:exactly(F64(line.poles))]
+  words += stretch(built, cause)
+  words += [pole(end), :up(model_drop(built, end, low) - model_drop(built, end, high), 0.1)]
+  words.push(:up(model_span_drop(built, cause, low) - model_span_drop(built, cause, high), 0.1))
+  words + [watts(built, cause, low), watts(built, cause, high)]
+}
+
+fn phase_watts(built: Network) -> List<F64> {
+  Phase.all.map(
+    phase => F64(built.houses.filter(house => house.phase == phase).sum(house => house.watts))
+  )
+}
+
+fn uneven_load_words(built: Network) -> List<Word> {
+  [lightest, middle, heaviest] =
+    phase_watts(built).sorted_by(watts => watts) else panic("three phases")
+  average = (lightest + middle + heaviest) / 3
+  furthest = max(heaviest - average, average - lightest)
+  [:up(furthest / average * 100, 0.1), :exactly(heaviest), :exactly(lightest)]
+}
+
+fn expected_words(built: Network, limits: Limits, problem: Problem) -> List<Word> {
+  match problem {
+    :unfused(span) => stretch(built, span)
+    :blind(blind) => blind_words(built, limits, blind)
+    :oversized(found) => {
+      thinnest = built.spans[found.thinnest]
+      [Word.exactly(F64(found.fuse.amps))]
+        + ends(built, found.fuse.span)
+        + stretch(built, found.thinnest)
+        + [:exactly(min(F64(thinnest.wire.amps), F64(thinnest.neutral.amps)))]
+    }
+    :undersized(found) => [Word.exactly(F64(found.fuse.amps))]
+      + ends(built, found.fuse.span)
+      + current(built, found.fuse.span, found.phase)
+    :overloaded(span, overload) => overload_words(built, span, overload)
+    :dim(group) => dim_words(built, group)
+    :uneven_load(_) => uneven_load_words(built)
+    :uneven_line(line) => gap_words(built, line)
+  }
+}
+
+type Hamlet = List<Pole> where it.size <= 12
+
+test "each finding's figures match the model" (poles: Hamlet, supply: Supply, limits: Limits) {
+  built = village(poles, supply)
+  problems = all_problems(built, limits)
+  for at, finding in all_findings(built, limits) {
+    text = "{finding.heading} {finding.details.join(" ")}"
+    expect says(text, expected_words(built, limits, problems[at]))
+  }
+}
+
+test "the summary gives the limits that were used" (poles: Hamlet, supply: Supply, limits: Limits) {
+  built = village(poles, supply)
+  volts = F64(supply.volts)
+  figures = [volts, F64(built.spans.size), F64(built.houses.size)] + phase_watts(built) + [
+    volts * (1 - F64(limits.drop) / 100),
+    F64(limits.fault),
+    F64(limits.imbalance),
+    volts * F64(limits.gap) / 100,
+  ]
+  expect says(summary(built, limits), figures.map(figure => Word.exactly(figure)))
+}
+
+test "each row of the table matches the model" (poles: Hamlet, supply: Supply) {
+  built = village(poles, supply)
+  table = span_table(built)
+  rows = table.lines()[1..]
+  expect rows.size == built.spans.size
+  for at, span in built.spans {
+    expected = ends(built, at)
+      + span.phases.map(phase => watts(built, at, phase))
+      + span.phases.flat_map(phase => volts_left(built, at, phase))
+      + [:down(fault_amps(built, at), 0.1)]
+    expect says(rows[at], expected)
+  }
+}
+
+test "details line up under a heading with a longer number" {
+  findings = List.filled(10, Finding { heading: "Heading", details: ["Detail."] })
+  expect verdict(findings)
+    .ends_with("9. Heading\n   Detail.\n\n10. Heading\n    Detail.\n\n10 findings.\n")
+}
