@@ -114,6 +114,24 @@ test "dim houses are grouped by their weak span, dimmest first" {
     ]
 }
 
+// Ana loses 18 V in two equal spans, and Ben 16 V in one.
+test "the dimmest house comes first, even if another loses more in one span" {
+  expect found([
+    "pole r from=g metres=400 wire=thin phases=B fuse=10",
+    "pole p from=g metres=225 wire=thin phases=A fuse=10",
+    "pole q from=p metres=225 wire=thin phases=A",
+    "house Ben pole=r phase=B watts=2300",
+    "house Ana pole=q phase=A watts=2300",
+    "limits imbalance=100",
+  ])
+    == [
+      "1 dim house, losing most in g -> p (225 m of thin)",
+      "Ana (pole q, phase A) gets 212.0 V, losing 9.0 V of 18.0 V in that span.",
+      "1 dim house, losing most in g -> r (400 m of thin)",
+      "Ben (pole r, phase B) gets 214.0 V, losing 16.0 V of 16.0 V in that span.",
+    ]
+}
+
 // Each conductor has 0.46 ohms, so 10 A lowers A by 9.2 V and raises B by 2.3 V. That's 5% of 230
 // V.
 test "two phases may be exactly the gap apart" {

@@ -79,12 +79,32 @@ pub fn span_overloads(network: Network) -> List<Overload> {
   })
 }
 
+// Whether `chosen` is the busiest of the first `done` spans that leave the pole of `span`.
+spec fn is_busiest(network: Network, phase: Phase, span: Int, chosen: Size?, done: Int) -> Bool {
+  spans = network.spans
+  most = if chosen is some(branch) { watts_beyond(spans, network.houses, branch, phase) } else { 0 }
+  (if chosen is some(branch) {
+    branch < done and branch < spans.size and spans[branch].upstream == span and most > 0
+  })
+    and every other in 0..min(done, spans.size) {
+      if spans[other].upstream == span {
+        watts = watts_beyond(spans, network.houses, other, phase)
+        watts < most or (watts == most and (chosen else 0) <= other)
+      }
+    }
+}
+
 // For each span, the one leaving its pole that takes the most on `phase`, if any takes something.
 // A tie goes to the earlier span.
 pub fn busiest_branches(network: Network, phase: Phase) -> List<Size?> {
+  claim result.size == network.spans.size
+  claim every span in 0..result.size { is_busiest(network, phase, span, result[span], result.size) }
+
   loads = span_loads(network)
   var busiest: List<Size?> = List.filled(loads.size, none)
   for at, span in network.spans {
+    invariant every each in 0..busiest.size { is_busiest(network, phase, each, busiest[each], at) }
+
     upstream = span.upstream else continue
     most = if busiest[upstream] is some(branch) { loads[branch].on(phase) } else { 0 }
     if loads[at].on(phase) > most { busiest[upstream] = at }

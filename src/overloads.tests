@@ -27,6 +27,11 @@ test "the busiest branch depends on the phase" {
   expect busiest_branches(fork, :c) == [none, none, none]
 }
 
+test "of two branches that are as busy, the earlier is named" {
+  fork = village([plain_pole(0, []), plain_pole(0, [cooker]), plain_pole(1, [cooker])])
+  expect busiest_branches(fork, :a) == [1, none, none]
+}
+
 test "overloads match a model" (poles: List<Pole>, supply: Supply) {
   built = village(poles, supply)
   for at, overload in span_overloads(built) {
