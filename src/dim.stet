@@ -173,6 +173,7 @@ pub fn dim_groups(network: Network, limits: Limits) -> List<List<DimHouse>> {
 
 fn dimmest_first(group: [DimHouse]) -> List<DimHouse> {
   claim is_permutation(result, group)
+  claim every at in 1..result.size { result[at - 1].route.total >= result[at].route.total }
   claim every house: Int { times_in(result, house) == times_in(group, house) }
   claim every span: Int { blames(result, span) == blames(group, span) }
 

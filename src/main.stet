@@ -31,23 +31,28 @@ fn read_input(file: cli.FileOrDash) -> Text {
 }
 
 fn main() -> u8 {
-  // Apart from --help, 0 means that the whole input was read and the village is sound, and 1 that
-  // it isn't.
+  // Apart from --help, 0 means that the village is sound, and 1 that it isn't. Either way, the
+  // output ends with its findings.
   claim if result <= 1 {
-    cli.read<Options> never returned _ or any read_listing(_) returned listed {
+    cli.read<Options> failed _ or any read_listing(_) returned listed {
       (result == 0) == is_sound(listed.network, listed.limits)
         and io.printed() is some(out)
         and out.ends_with(report.verdict(all_findings(listed.network, listed.limits)))
     }
   }
 
-  // A list with a mistake gets no verdict.
+  // A list that's accepted gets its verdict, unless that can't be written.
+  claim read_listing never returned _ or result <= 1 or (result == 3 and io.write_stdout failed _)
+
+  // What's checked is all of the text that was read.
   claim before read_listing(text) {
     any read_input(_) returned input { input == text }
   }
 
+  // A list with a mistake gets no verdict.
   claim before io.write_stdout(_) { read_listing returned _ }
   claim if read_listing failed _ { result == 2 }
+  claim never uses Console except [cli.read, cli.report, io.write_stdout]
 
   options = cli.read<Options>("dimlights") catch e { return cli.report(e) }
   text = read_input(options.file) catch e { return io.report(2, "dimlights: {e}") }

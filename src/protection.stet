@@ -15,7 +15,12 @@ pub data Protection {
 }
 
 // A fault or a lone phase sends the same current through both conductors, so the weaker one counts.
-pub fn wire_rating(span: Span) -> Amps { min(span.wire.amps, span.neutral.amps) }
+pub fn wire_rating(span: Span) -> Amps {
+  claim result <= span.wire.amps and result <= span.neutral.amps
+  claim result == span.wire.amps or result == span.neutral.amps
+
+  min(span.wire.amps, span.neutral.amps)
+}
 
 spec fn is_nearest(spans: [Span], fuse: Fuse?, end: Int) -> Bool {
   (if fuse is some(found) {
