@@ -33,6 +33,30 @@ test "a pole's neutral and fuse are optional" {
     == Entry.pole(PoleEntry { ..plain, neutral: "n", fuse: 2.5 })
 }
 
+// The claims would let a reader refuse a good line.
+test "any number in its range is accepted" (
+  volts: Volts,
+  ohms: Ohms,
+  amps: Amps,
+  metres: Metres,
+  watts: Watts,
+  limits: Limits,
+) {
+  expect read_entry("generator g volts={volts} ohms={ohms}")
+    == Entry.generator(Generator { name: "g", volts, ohms })
+  expect read_entry("wire w ohms-per-km={ohms} amps={amps}")
+    == Entry.wire(Wire { name: "w", ohms_per_km: ohms, amps })
+  expect read_entry("pole p from=g metres={metres} wire=w phases=A fuse={amps}")
+      is some(:pole(pole))
+    and (pole.metres, pole.fuse) == (metres, some(amps))
+  expect read_entry("house h pole=p phase=C watts={watts}")
+    == Entry.house(HouseEntry { name: "h", pole: "p", phase: :c, watts })
+
+  Limits { drop, fault, imbalance, gap } = limits
+  expect read_entry("limits drop={drop} fault={fault} imbalance={imbalance}% gap={gap}")
+    == Entry.limits(limits)
+}
+
 test "a line of the wrong shape is refused" {
   expect complaint("hose Ana")
     == `a line starts with generator, wire, pole, house or limits, not "hose"`
