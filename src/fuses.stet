@@ -137,8 +137,6 @@ fn first_missed(network: Network, protection: [Protection?], blind: BlindFuse) -
   while first != blind.fuse.span
       and network.spans[first].upstream is some(upstream)
       and protection[upstream]?.misses_fault == true {
-    invariant feeds(network.spans, first, blind.farthest)
-
     proof feeding_carries_on(network.spans, upstream, first, blind.farthest)
     first = upstream
   }

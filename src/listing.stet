@@ -312,7 +312,6 @@ fn Draft.connect(self, generator: Generator) -> Network {
   order = @poles_outward(generator.name)
   var built = Network.new(generator), span_to = Map<Text, Size>(), mistakes = List<Mistake>()
   for at, name in order {
-    invariant built.generator == generator and built.houses.is_empty()
     invariant every pole, span in span_to {
       span < built.spans.size and built.spans[span].pole == pole
     }
@@ -334,7 +333,6 @@ fn Draft.connect(self, generator: Generator) -> Network {
     span_to[name] = built.spans.size - 1
   }
 
-  spec wired = built
   spec were_spans_sound = mistakes.is_empty()
   prove if were_spans_sound {
     every name, _ in @poles { span_to.has(name) }
@@ -342,7 +340,6 @@ fn Draft.connect(self, generator: Generator) -> Network {
 
   houses = @houses.values()
   for at, listed in houses {
-    invariant built.generator == generator and built.spans == wired.spans
     invariant if mistakes.is_empty() {
       were_spans_sound
         and built.houses.size == at

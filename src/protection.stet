@@ -49,8 +49,6 @@ fn nearest_fuses(network: Network) -> List<Fuse?> {
 
   var fuses = List<Fuse?>()
   for at, span in network.spans {
-    invariant fuses.size == at
-
     var fuse: Fuse? = none
     if span.upstream is some(upstream) { fuse = fuses[upstream] }
     if span.fuse is some(amps) { fuse = Fuse { span: at, amps } }

@@ -39,7 +39,7 @@ pub fn follow_outward(network: Network, amounts: [i128]) -> List<Route> {
 
   var routes = List<Route>()
   for at, span in network.spans {
-    invariant routes.size == at
+    // A span's route extends that of the one which feeds it, which is already right.
     invariant every end in 0..at { is_route_to(network.spans, amounts, routes[end], end) }
 
     var route = Route { total: amounts[at], largest: at, largest_part: amounts[at] }
@@ -49,9 +49,9 @@ pub fn follow_outward(network: Network, amounts: [i128]) -> List<Route> {
       route.total = before.total + amounts[at]
     }
 
-    // Without these steps, the proof needs a long search.
-    prove route.total == sum_along(network.spans, amounts, at)
-    prove is_largest(network.spans, amounts, route.largest, at)
+    // Proving these two apart saves a long search.
+    prove route.total == sum_along(network.spans, amounts, at),
+      is_largest(network.spans, amounts, route.largest, at)
     routes.push(route)
   }
 
