@@ -132,14 +132,17 @@ pub spec fn is_true_group(network: Network, limits: Limits, group: [DimHouse]) -
   }
 }
 
+// Whether the groups name each dim house once and no other, and no two blame the same span.
+spec fn is_grouping(network: Network, limits: Limits, groups: [List<DimHouse>]) -> Bool {
+  (every house in 0..network.houses.size {
+    groups.sum(group => times_in(group, house)) == Int(is_dim(network, limits, house))
+  }) and every span in 0..network.spans.size { groups.sum(group => Int(blames(group, span))) <= 1 }
+}
+
 // The dimmest house comes first in each group, and its group comes first among them.
 pub fn dim_groups(network: Network, limits: Limits) -> List<List<DimHouse>> {
   claim every group in result { is_true_group(network, limits, group) }
-  claim every house in 0..network.houses.size {
-    result.sum(group => times_in(group, house)) == Int(is_dim(network, limits, house))
-  }
-
-  claim every span in 0..network.spans.size { result.sum(group => Int(blames(group, span))) <= 1 }
+  claim is_grouping(network, limits, result)
 
   by_span = dim_houses_by_span(network, limits)
   prove every house in 0..network.houses.size {
@@ -156,18 +159,10 @@ pub fn dim_groups(network: Network, limits: Limits) -> List<List<DimHouse>> {
 
   groups = by_span.filter(group => not group.is_empty())
   prove every group in groups { is_true_group(network, limits, group) }
-  prove every house in 0..network.houses.size {
-    groups.sum(group => times_in(group, house)) == Int(is_dim(network, limits, house))
-  }
-
-  prove every span in 0..network.spans.size { groups.sum(group => Int(blames(group, span))) <= 1 }
+  prove is_grouping(network, limits, groups)
   ordered = groups.map(group => dimmest_first(group))
   prove every group in ordered { is_true_group(network, limits, group) }
-  prove every house in 0..network.houses.size {
-    ordered.sum(group => times_in(group, house)) == Int(is_dim(network, limits, house))
-  }
-
-  prove every span in 0..network.spans.size { ordered.sum(group => Int(blames(group, span))) <= 1 }
+  prove is_grouping(network, limits, ordered)
   ordered.sorted_by(group => -group[0].route.total)
 }
 
@@ -180,6 +175,7 @@ fn dimmest_first(group: [DimHouse]) -> List<DimHouse> {
   group.sorted_by(dim => -dim.route.total)
 }
 
+// If at most one item counts, and only for 1, the sum says whether there is one.
 proof fn only_one_counts<T: Exact>(items: [T], count: fn(T) -> Int) {
   require every item in items { 0 <= count(item) <= 1 }
   require every at in 0..items.size {

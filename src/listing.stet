@@ -30,16 +30,6 @@ type Draft {
   claim every name, pole in @poles { pole.entry.name == name }
   claim every name, house in @houses { house.entry.name == name }
 
-spec fn Draft.has(self, entry: Entry) -> Bool {
-  match entry {
-    :generator(generator) => @generator?.entry == generator
-    :limits(limits) => @limits?.entry == limits
-    :wire(wire) => @wires.get(wire.name)?.entry == wire
-    :pole(pole) => @poles.get(pole.name)?.entry == pole
-    :house(house) => @houses.get(house.name)?.entry == house
-  }
-}
-
 fn refuse_if_any(mistakes: [Mistake]) {
   if not mistakes.is_empty() {
     fail Refused { mistakes: mistakes.sorted_by(mistake => mistake.line else 0) }
@@ -117,17 +107,6 @@ fn read_lines(text: Str) -> List<Reading> {
   with_plain_endings(text).lines().map(line => read_line(line))
 }
 
-spec fn pole_count(lines: [Reading]) -> Int { lines.count(line => line is :entry(:pole(_))) }
-spec fn house_count(lines: [Reading]) -> Int { lines.count(line => line is :entry(:house(_))) }
-
-// Whether every line could be read, and the draft has just their entries.
-spec fn Draft.is_made_of(self, lines: [Reading]) -> Bool {
-  (every line in lines { line is not :unreadable(_) })
-    and (every entry: Entry { @has(entry) == lists(lines, entry) })
-    and @poles.size == pole_count(lines)
-    and @houses.size == house_count(lines)
-}
-
 fn read_draft(take lines: List<Reading>) -> Draft {
   claim if succeeds { result.is_made_of(old lines) }
 
@@ -147,10 +126,6 @@ fn read_draft(take lines: List<Reading>) -> Draft {
 
   refuse_if_any(mistakes)
   draft
-}
-
-spec fn Draft.knows_every_name(self, generator: Str) -> Bool {
-  not @poles.has(generator) and every _, house in @houses { @poles.has(house.entry.pole) }
 }
 
 fn Draft.check_names(self, generator: Str) {
@@ -196,10 +171,6 @@ fn Draft.check_names(self, generator: Str) {
   refuse_if_any(mistakes)
 }
 
-spec fn Draft.hangs_from(self, pole: Text, from: Str) -> Bool {
-  @poles.get(pole) is some(listed) and listed.entry.from == from
-}
-
 // The poles that each pole or generator feeds, in the file's order.
 fn Draft.branches(self) -> Map<Text, List<Text>> {
   claim every from, names in result {
@@ -217,17 +188,6 @@ fn Draft.branches(self) -> Map<Text, List<Text>> {
   }
 
   branches
-}
-
-// Whether `pole` is fed by the generator or by one of `earlier`.
-spec fn Draft.can_follow(self, generator: Str, earlier: [Text], pole: Text) -> Bool {
-  @poles.get(pole) is some(listed)
-    and (listed.entry.from == generator or earlier.has(listed.entry.from))
-}
-
-spec fn Draft.is_outward(self, generator: Str, order: [Text]) -> Bool {
-  order.all_distinct(name => name)
-    and every at in 0..order.size { @can_follow(generator, order[..at], order[at]) }
 }
 
 // Follows each branch to its end before the next, taking a fork's branches in the file's order.
@@ -275,33 +235,6 @@ fn Draft.span(self, pole: PoleEntry, upstream: Size?) -> Span {
 fn Draft.lacks(self, pole: Str, phase: Phase) -> Text {
   letters = @poles[pole].entry.phases.map(each => each.letter).join("")
   "needs phase {phase.letter}, but pole {pole} has only {letters}"
-}
-
-// Whether span `at` is this pole's, and starts where its line says.
-spec fn is_span_for(network: Network, at: Int, pole: PoleEntry) -> Bool {
-  if not 0 <= at < network.spans.size { return false }
-  span = network.spans[at]
-  start = if span.upstream is some(upstream) {
-    network.spans[upstream].pole
-  } else {
-    network.generator.name
-  }
-
-  span.pole == pole.name
-    and start == pole.from
-    and span.metres == pole.metres
-    and span.wire.name == pole.wire
-    and span.neutral.name == pole.neutral
-    and span.phases == pole.phases
-    and span.fuse == pole.fuse
-}
-
-spec fn is_house_for(network: Network, house: House, listed: HouseEntry) -> Bool {
-  house.name == listed.name
-    and house.span < network.spans.size
-    and network.spans[house.span].pole == listed.pole
-    and house.phase == listed.phase
-    and house.watts == listed.watts
 }
 
 // Whatever is beyond a refused span is skipped, as the whole file will be refused.
@@ -359,9 +292,38 @@ fn Draft.connect(self, generator: Generator) -> Network {
   }
 
   refuse_if_any(mistakes)
+
+  // The order has each pole once, so there are as many spans as poles.
   proof pigeonhole(order, name => name, @poles.keys())
   proof pigeonhole(@poles.keys(), name => name, order)
   built
+}
+
+// Whether span `at` is this pole's, and starts where its line says.
+spec fn is_span_for(network: Network, at: Int, pole: PoleEntry) -> Bool {
+  if not 0 <= at < network.spans.size { return false }
+  span = network.spans[at]
+  start = if span.upstream is some(upstream) {
+    network.spans[upstream].pole
+  } else {
+    network.generator.name
+  }
+
+  span.pole == pole.name
+    and start == pole.from
+    and span.metres == pole.metres
+    and span.wire.name == pole.wire
+    and span.neutral.name == pole.neutral
+    and span.phases == pole.phases
+    and span.fuse == pole.fuse
+}
+
+spec fn is_house_for(network: Network, house: House, listed: HouseEntry) -> Bool {
+  house.name == listed.name
+    and house.span < network.spans.size
+    and network.spans[house.span].pole == listed.pole
+    and house.phase == listed.phase
+    and house.watts == listed.watts
 }
 
 // Whether what's checked has this entry, just as it was listed.
@@ -392,6 +354,9 @@ spec fn leaves_nothing_out(listing: Listing, lines: [Reading]) -> Bool {
 spec fn lists(lines: [Reading], entry: Entry) -> Bool {
   lines.any(line => line is :entry(listed) and listed == entry)
 }
+
+spec fn pole_count(lines: [Reading]) -> Int { lines.count(line => line is :entry(:pole(_))) }
+spec fn house_count(lines: [Reading]) -> Int { lines.count(line => line is :entry(:house(_))) }
 
 spec fn makes_nothing_up(listing: Listing, lines: [Reading]) -> Bool {
   network = listing.network

@@ -1,4 +1,6 @@
 // Runs every check, and lists what's wrong in the report's order. Each problem becomes one finding.
+part proofs/problems
+
 import ./balance {
   UnevenLine, is_generator_uneven, is_gap_wide, is_true_gap, is_uneven, uneven_lines,
 }
@@ -127,23 +129,6 @@ pub fn all_problems(network: Network, limits: Limits) -> List<Problem> {
   found = dangers + dim + uneven
   proof if found.size > 0 { a_real_problem_is_unsound(network, limits, found[0]) }
   found
-}
-
-proof fn a_real_problem_is_unsound(network: Network, limits: Limits, problem: Problem) {
-  require is_real(network, limits, problem)
-  claim not is_sound(network, limits)
-}
-
-proof fn only_groups_name_houses(before: [Problem], dim: [Problem], after: [Problem]) {
-  require every problem in before { problem is not :dim(_) }
-  require every problem in after { problem is not :dim(_) }
-  claim every house: Int {
-    times_named(before + dim + after, house) == times_named(dim, house)
-  }
-
-  claim every span: Int {
-    groups_blaming(before + dim + after, span) == groups_blaming(dim, span)
-  }
 }
 
 fn bad_fuses(network: Network, limits: Limits) -> List<Problem> {

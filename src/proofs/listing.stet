@@ -2,6 +2,43 @@
 // network.
 part of listing
 
+spec fn Draft.has(self, entry: Entry) -> Bool {
+  match entry {
+    :generator(generator) => @generator?.entry == generator
+    :limits(limits) => @limits?.entry == limits
+    :wire(wire) => @wires.get(wire.name)?.entry == wire
+    :pole(pole) => @poles.get(pole.name)?.entry == pole
+    :house(house) => @houses.get(house.name)?.entry == house
+  }
+}
+
+// Whether every line could be read, and the draft has just their entries.
+spec fn Draft.is_made_of(self, lines: [Reading]) -> Bool {
+  (every line in lines { line is not :unreadable(_) })
+    and (every entry: Entry { @has(entry) == lists(lines, entry) })
+    and @poles.size == pole_count(lines)
+    and @houses.size == house_count(lines)
+}
+
+spec fn Draft.knows_every_name(self, generator: Str) -> Bool {
+  not @poles.has(generator) and every _, house in @houses { @poles.has(house.entry.pole) }
+}
+
+spec fn Draft.hangs_from(self, pole: Text, from: Str) -> Bool {
+  @poles.get(pole) is some(listed) and listed.entry.from == from
+}
+
+// Whether `pole` is fed by the generator or by one of `earlier`.
+spec fn Draft.can_follow(self, generator: Str, earlier: [Text], pole: Text) -> Bool {
+  @poles.get(pole) is some(listed)
+    and (listed.entry.from == generator or earlier.has(listed.entry.from))
+}
+
+spec fn Draft.is_outward(self, generator: Str, order: [Text]) -> Bool {
+  order.all_distinct(name => name)
+    and every at in 0..order.size { @can_follow(generator, order[..at], order[at]) }
+}
+
 spec fn Draft.made_span(self, network: Network, at: Int) -> Bool {
   0 <= at < network.spans.size
     and @poles.get(network.spans[at].pole) is some(pole)
