@@ -166,7 +166,7 @@ fn wide_gaps(network: Network, limits: Limits) -> List<Gap?> {
     }
 
     between = gaps_between(network, limits, drops, high, low)
-    gaps = List.filled_by(gaps.size, end => wider(gaps[end], between[end]))
+    keep_wider(edit gaps, between)
   }
 
   prove every high: Phase {
@@ -174,6 +174,15 @@ fn wide_gaps(network: Network, limits: Limits) -> List<Gap?> {
   }
 
   gaps
+}
+
+fn keep_wider(edit gaps: [Gap?], others: [Gap?]) {
+  require gaps.size == others.size
+  claim every end in 0..gaps.size { gaps[end] == wider((old gaps)[end], others[end]) }
+
+  for end, other in others {
+    if other is not none { gaps[end] = wider(gaps[end], other) }
+  }
 }
 
 // A tie goes to the first.

@@ -1,6 +1,6 @@
 import ./loads { generator_load }
 import ./villages {
-  Pole, Resident, Supply, exceeds, first_largest, model_drop, model_span_drop, plain_pole, route,
+  Pole, Resident, Supply, exceeds, first_largest, model_span_drop, plain_pole, route,
   share_of_volts, village,
 }
 
@@ -57,17 +57,18 @@ test "the gap that's allowed is the listed share of the generator's voltage" {
 
 test "uneven lines match a model" (poles: List<Pole>, supply: Supply, limits: Limits) {
   built = village(poles, supply)
+  drops = Phase.all.map(
+    phase => List.filled_by(built.spans.size, at => model_span_drop(built, at, phase))
+  )
   var blamed = List.filled(built.spans.size, List<(Size, F64)>())
   for end, span in built.spans {
-    high =
-      first_largest(span.phases, phase => -model_drop(built, end, phase)) else panic("no phase")
-    low = first_largest(span.phases, phase => model_drop(built, end, phase)) else panic("no phase")
-    gap = model_drop(built, end, low) - model_drop(built, end, high)
+    lost = Phase.all.map(phase => route(built, end).sum(at => drops[Int(phase)][at]))
+    high = first_largest(span.phases, phase => -lost[Int(phase)]) else panic("no phase")
+    low = first_largest(span.phases, phase => lost[Int(phase)]) else panic("no phase")
+    gap = lost[Int(low)] - lost[Int(high)]
     if not exceeds(gap, share_of_volts(built, limits.gap)) { continue }
-    cause = first_largest(
-      route(built, end),
-      at => model_span_drop(built, at, low) - model_span_drop(built, at, high),
-    ) else panic("a route has a span")
+    cause = first_largest(route(built, end), at => drops[Int(low)][at] - drops[Int(high)][at])
+      else panic("a route has a span")
     blamed[cause].push((end, gap))
   }
 

@@ -86,7 +86,10 @@ const line_endings: List<Text> = ["\r\n", "\r", "\u{b}", "\u{c}", "\u{85}", "\u{
 
 fn with_plain_endings(text: Str) -> Text {
   var plain = Text(text)
-  for ending in line_endings { plain = plain.replace(ending, "\n") }
+  for ending in line_endings {
+    if plain.contains(ending) { plain = plain.replace(ending, "\n") }
+  }
+
   plain
 }
 
