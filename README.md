@@ -59,19 +59,45 @@ neutral's drop is counted, and a fault is a dead short from phase to neutral. Mo
 bad joints all make things worse than this, so leave a margin.
 
 ## What's proved, and what's tested
-These are proved for every network, once it has been read:
-- Each span's load is the exact sum of the watts beyond it on that phase.
+**Reading the list.** These are proved for every list that's accepted:
+- Every word of a line before its comment is used. Each `key=value` sets the value of that name, and
+  a key that's left out has its default.
+- Every pole and house is in the network once, as it was listed, with the listed wires, generator and
+  limits. The network has nothing else, and no line was skipped for being unreadable.
 - A house's phase is on every span between it and the generator.
-- A house is put in a group exactly if its estimated drop is over the limit. It's in just one, that
-  of the span where it loses most, and each span has just one group.
-- A phase or a neutral is marked as overloaded exactly if it's over its rating.
-- Each span is judged by the nearest fuse before it. It's marked exactly if there's none, or if that
-  fuse is too large for its wire or for the estimated fault at its end. Whatever the limits, it
-  never passes with a fault current below that fuse's rating.
-- The generator's three totals are called uneven exactly if one is too far from their average.
 
-The rest is only tested: reading the list, adding up the generator's totals, gathering marked spans
-by fuse, finding lines with no fuse, fuses that are too small and gaps between phases, and turning
-all of it into the printed report and the exit code. The estimates are compared with a separate
-model that uses phase angles, and with cases worked out by hand, but not with measurements.
-Overflow is checked at run time.
+**Finding the problems.** These are proved for every network and all limits:
+- Each span's load is the exact sum of the watts beyond it on that phase, and the generator's is the
+  sum of all the houses on that phase.
+- A house is in a group of dim houses exactly if its estimated drop is over the limit. It's in just
+  one, that of the span where it loses most, and each span has just one group. The drops that are
+  kept with a house are those on its own route and phase.
+- Each span is judged by the nearest fuse before it. If it has none, its line is among the problems.
+  If that fuse is too large for its wire or for the estimated fault at its end, the fuse is.
+  Whatever the limits, no span passes with a fault current below its fuse's rating.
+- Every overloaded phase or neutral, and every fuse that's too small for the load, is among the
+  problems. So is an uneven load at the generator. Every gap between phases that's over the limit is
+  covered by a problem that blames a span on the way to it.
+- No problem is made up. Each has the right loads, drops and resistances, and blames the right span.
+
+**The verdict.** These are proved of the command:
+- Each problem gets one finding, and with exit code 0 or 1, every finding's text has been written.
+- Apart from `--help`, the exit code is 0 only if the village has none of the problems above, and 1
+  only if it has one. A list that's accepted gets one of those, or 3 if the writing failed.
+- A list that's refused gets exit code 2 and no report.
+
+**Where the proofs stop.** The rest is only tested:
+- Reading the file, and finding where its lines end.
+- That a good list is accepted, and what's said about a bad one. The proofs would allow a good list
+  to be refused, but not part of one to be dropped.
+- The words and rounded figures of each finding, the summary and the `--spans` table. On drawn
+  villages, with three generators and any limits, each figure and each pole's name is compared with
+  a model's.
+- The order of the findings, that a fuse or a span isn't reported twice for the same thing, how many
+  poles share an uneven span, and the size and place of the fuse that would notice a far fault.
+- The formulas for a drop and a fault, which the proofs take as given. They're compared with a
+  separate model that uses phase angles, and with cases worked out by hand, but not with
+  measurements.
+
+The proofs are about runs that finish. Overflow and indexes are checked at run time, and a failed
+check stops the program with exit code 101.
