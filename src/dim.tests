@@ -1,5 +1,5 @@
 import ./villages {
-  Pole, Resident, Supply, exceeds, first_largest, model_drop, model_span_drop, plain_pole, route,
+  Pole, Resident, Supply, exceeds, first_largest, model_span_drop, plain_pole, route,
   share_of_volts, village,
 }
 
@@ -45,11 +45,14 @@ test "the groups match a model" (poles: List<Pole>, supply: Supply, limits: Limi
   built = village(poles, supply)
   allowed = share_of_volts(built, limits.drop)
   var expected = List.filled(built.spans.size, List<Text>())
+  drops = network.Phase.all.map(
+    phase => List.filled_by(built.spans.size, at => model_span_drop(built, at, phase))
+  )
   for house in built.houses {
-    if not exceeds(model_drop(built, house.span, house.phase), allowed) { continue }
     spans = route(built, house.span)
-    worst = first_largest(spans, span => model_span_drop(built, span, house.phase))
-      else panic("a route has a span")
+    lost = drops[Int(house.phase)]
+    if not exceeds(spans.sum(span => lost[span]), allowed) { continue }
+    worst = first_largest(spans, span => lost[span]) else panic("a route has a span")
     expected[worst].push(house.name)
   }
 
