@@ -54,6 +54,34 @@ test "the largest fuse that would notice a fault may be too small for the load" 
     == "Fuse too large to notice a far fault: 23.3 A on g -> p"
 }
 
+// The mill draws 30 A, but only the lamp's 1 A goes through the spur.
+test "a finding says if the evening load would blow the fuse that it names" {
+  mill = "house mill pole=p phase=B watts=6900"
+  expect found(["pole p from=g metres=2800 wire=thick phases=AB fuse=40", mill])[3..5] == [
+    "A fuse of at most 23.2 A on g -> p would notice that fault.",
+    "But the evening load would blow it: phase B draws 30.0 A (6,900 W) there.",
+  ]
+  expect found([
+    "pole p from=g metres=100 wire=thick phases=AB fuse=40",
+    "pole q from=p metres=2700 wire=thick phases=B",
+    mill,
+    "house lamp pole=q phase=B watts=230",
+  ])[3..5]
+    == [
+      "A fuse of at most 23.2 A on p -> q would notice that fault.",
+      "Uneven load at the generator",
+    ]
+}
+
+// A loop of 23 ohms draws 10 A, which is a hundred times the smallest fuse that can be listed.
+test "a finding never names a fuse of 0 A" {
+  line = "pole p from=g wire=thin phases=A fuse=10"
+  expect found(["limits fault=100", "{line} metres=5625"])[3..]
+    == ["A fuse of at most 0.1 A on g -> p would notice that fault."]
+  expect found(["limits fault=100", "{line} metres=5626"])[3..]
+    == ["No fuse of 0.1 A or more would notice that fault."]
+}
+
 test "the generator is blamed when it limits a fault more than any span" {
   expect found(["limits fault=4", "pole p from=g metres=100 wire=thick phases=A fuse=100"])
     .has("The generator itself has more than any span, with 0.500 ohms.")
