@@ -4,7 +4,8 @@ import ./fuses { fuse_problems }
 import ./listing { read_listing }
 import ./loads { generator_load }
 import ./overloads { span_overloads }
-import ./villages { Pole, Supply, village }
+import ./protection { span_protection }
+import ./villages { Hamlet, Pole, Supply, village }
 
 // Every number below was worked out by hand. 100 m of thin wire has 0.2 ohms, and 2,300 W is 10 A.
 const start = """
@@ -195,5 +196,46 @@ test "every problem that a check finds becomes a finding" (
     ) else panic("expected one")
     expect finding.details.map(detail => Text(detail.cut(' ').0)).sorted()
       == group.map(dim => built.houses[dim.house].name).sorted()
+  }
+}
+
+fn with_fuse(built: Network, place: Size, amps: network.Amps) -> Network {
+  var fitted = Network.new(built.generator)
+  for at, span in built.spans {
+    fitted.add_span(if at == place { network.Span { ..span, fuse: amps } } else { span })
+  }
+
+  for house in built.houses { fitted.add_house(house) }
+  fitted
+}
+
+// Does what the finding says, as a technician would, and runs the checks again.
+test "fitting the fuse that a finding names brings no surprise" (
+  poles: Hamlet,
+  supply: Supply,
+  limits: Limits,
+) {
+  built = village(poles, supply)
+  before = fuse_problems(built, limits)
+  for blind in before.blind {
+    details = blind_finding(built, limits, blind).details
+    advice = details.filter_map(detail => detail.strip_prefix("A fuse of at most ")).first()
+    named = network.Tenths.read((advice else "0").cut(' ').0) else panic("expected a number")
+
+    // Anything larger would still miss the fault.
+    larger = with_fuse(built, blind.first, network.Amps(named + 0.1))
+    expect span_protection(larger, limits)[blind.farthest]?.misses_fault == true
+    if advice is none { continue }
+
+    amps = network.Amps.of(named) else panic("a fuse of {named} A can't be listed")
+    fitted = with_fuse(built, blind.first, amps)
+    expect span_protection(fitted, limits)[blind.farthest]?.misses_fault == false
+
+    // Whatever is wrong with the new fuse, the first report had warned of it.
+    after = fuse_problems(fitted, limits)
+    expect after.undersized.any(small => small.fuse.span == blind.first)
+      == details.any(detail => detail.contains("would blow"))
+    expect after.oversized.all(large => large.fuse.span != blind.first)
+      or before.oversized.any(large => large.fuse == blind.fuse)
   }
 }

@@ -6,8 +6,8 @@ import ./fuses
 import ./overloads
 import ./problems { Problem, all_problems }
 import ./villages {
-  Pole, Supply, exceeds, first_largest, model_amps, model_drop, model_loop_ohms, model_neutral_amps,
-  model_span_drop, model_span_ohms, model_watts, village,
+  Hamlet, Supply, exceeds, first_largest, model_amps, model_drop, model_loop_ohms,
+  model_neutral_amps, model_span_drop, model_span_ohms, model_watts, village,
 }
 
 // What a word with a digit in it should be.
@@ -160,8 +160,6 @@ fn expected_words(built: Network, limits: Limits, problem: Problem) -> List<Word
     :uneven_line(line) => gap_words(built, line)
   }
 }
-
-type Hamlet = List<Pole> where it.size <= 12
 
 test "each finding's figures match the model" (poles: Hamlet, supply: Supply, limits: Limits) {
   built = village(poles, supply)

@@ -50,6 +50,8 @@ pub data Pole {
   residents: List<Resident>,  // Those whose phase doesn't reach the pole are left out.
 }
 
+pub type Hamlet = List<Pole> where it.size <= 12
+
 pub fn plain_pole(back: u8, residents: List<Resident>) -> Pole {
   Pole { back, length: :short, wire: :thin, neutral: :thin, dropped: none, fuse: none, residents }
 }
