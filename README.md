@@ -49,9 +49,10 @@ line's number.
 | Uneven load | A phase at the generator is more than `imbalance` percent from the average | The heaviest and lightest phases |
 | Uneven phases | Two phases at a pole are more than `gap` percent of the voltage apart | The span where they part most |
 
-The largest fuse that would notice a fault isn't a fuse to go and fit. It may be too small for the
-evening load, or too large for the wire. If no fuse suits all three, the line needs thicker wire or
-less load. So put the new fuse in the list, and run the check again.
+The largest fuse that would notice a fault is only an upper limit. The finding says if the evening
+load would blow it. If it's too large for the wire, so is the present fuse, which has a finding for
+that too. If no fuse suits all three, the line needs another fuse further out, thicker wire or less
+load. So put the new fuse in the list, and run the check again.
 
 The figures are estimates. Each house draws its watts at the generator's voltage with a power factor
 of 1, the generator holds that voltage, and wires have only the resistance that's listed. The

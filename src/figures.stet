@@ -45,9 +45,8 @@ pub fn load_amps(generator: Generator, load_watts: Int) -> Text {
   "{tenths_up(load_watts, generator.volts)} A"
 }
 
-// The current in a fault, divided by `multiple`.
-pub fn fault_amps(generator: Generator, loop_nano_ohms: i128, multiple: Tenths = 1) -> Text {
-  "{tenths_down(generator.volts * nano_ohms_per_ohm * 10, loop_nano_ohms * multiple.units)} A"
+pub fn fault_amps(generator: Generator, loop_nano_ohms: i128) -> Text {
+  "{tenths_down(generator.volts * nano_ohms_per_ohm, loop_nano_ohms)} A"
 }
 
 // Like `load_amps`, from the square of the watts.

@@ -7,7 +7,6 @@ test "figures are rounded toward trouble" {
   expect load_amps(hydro, 2300) == "10.0 A" and load_amps(hydro, 2301) == "10.1 A"
   expect fault_amps(hydro, 2_300_000_000) == "100.0 A"
     and fault_amps(hydro, 2_300_000_001) == "99.9 A"
-  expect fault_amps(hydro, 2_300_000_000, 1.5) == "66.6 A"
   expect root_load_amps(hydro, 2300 * 2300) == "10.0 A"
   expect root_load_amps(hydro, 2300 * 2300 + 1) == "10.1 A"
   expect ohms(50_000_000) == "0.050 ohms" and ohms(50_000_001) == "0.051 ohms"

@@ -6,10 +6,10 @@ import ./figures { plain }
 import ./fuses { BlindFuse, OversizedFuse, UndersizedFuse }
 import ./limits { Limits }
 import ./loads { Load, span_loads }
-import ./network { Hundredths, Network, Phase }
-import ./overloads { Overload, busiest_branches, neutral_watts_squared }
+import ./network { Amps, Hundredths, Network, Phase }
+import ./overloads { Overload, busiest_branches, draws_more_than, neutral_watts_squared }
 import ./problems { Problem, all_problems, is_sound }
-import ./protection { Fuse, wire_rating }
+import ./protection { Fuse, largest_fuse, wire_rating }
 
 pub data Finding { heading: Text, details: List<Text> }
 
@@ -40,7 +40,7 @@ pub fn all_findings(network: Network, limits: Limits) -> List<Finding> {
 fn finding_for(network: Network, limits: Limits, flows: Flows, problem: Problem) -> Finding {
   match problem {
     :unfused(span) => unfused_finding(network, span)
-    :blind(blind) => blind_finding(network, limits, blind)
+    :blind(blind) => blind_finding(network, limits, flows.loads, blind)
     :oversized(oversized) => oversized_finding(network, oversized)
     :undersized(undersized) => undersized_finding(network, undersized)
     :overloaded(span, overload) => overload_finding(network, flows, span, overload)
@@ -87,7 +87,7 @@ fn current(network: Network, watts: Size) -> Text {
   "{figures.load_amps(network.generator, watts)} ({figures.watts(watts)})"
 }
 
-fn blind_finding(network: Network, limits: Limits, blind: BlindFuse) -> Finding {
+fn blind_finding(network: Network, limits: Limits, loads: [Load], blind: BlindFuse) -> Finding {
   generator = network.generator
   whole = fault_loop(generator, blind.route)
   fault =
@@ -105,13 +105,28 @@ fn blind_finding(network: Network, limits: Limits, blind: BlindFuse) -> Finding 
     details.push("The generator itself has more than any span, with {figures.ohms(in_generator)}.")
   }
 
-  largest_fuse = figures.fault_amps(generator, whole, limits.fault)
-  place = network.span_name(blind.first)
-  details.push("A fuse of at most {largest_fuse} on {place} would notice that fault.")
+  details += smaller_fuse(network, limits, loads[blind.first], blind)
   Finding {
     heading: "Fuse too large to notice a far fault: {fuse_name(network, blind.fuse)}",
     details,
   }
+}
+
+// Says which fuse would notice the farthest fault, and whether it could carry `load`. If that fuse
+// is too large for the wire, so is the one that's there, which then has a finding of its own.
+fn smaller_fuse(network: Network, limits: Limits, load: Load, blind: BlindFuse) -> List<Text> {
+  amps = Amps.of(largest_fuse(network.generator, blind.route, limits))
+    else return ["No fuse of 0.1 A or more would notice that fault."]
+  place = network.span_name(blind.first)
+  var details: List<Text> = ["A fuse of at most {amps} A on {place} would notice that fault."]
+
+  phase = load.heaviest()
+  if draws_more_than(load.on(phase), network.generator.volts, amps) {
+    drawn = current(network, load.on(phase))
+    details.push("But the evening load would blow it: phase {phase.letter} draws {drawn} there.")
+  }
+
+  details
 }
 
 fn overload_finding(network: Network, flows: Flows, at: Size, overload: Overload) -> Finding {

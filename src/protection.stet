@@ -1,7 +1,7 @@
 // Decides how well each span is protected by the nearest fuse on the way to it.
 import ./estimates { fault_loop, fault_routes, loops_in, nano_ohms_per_ohm }
 import ./limits { Limits }
-import ./network { Amps, Generator, Network, Span, feeds }
+import ./network { Amps, Generator, Network, Span, Tenths, feeds }
 import ./routes { Route, is_route_to, sum_along }
 
 // `span` is the one that starts at the fuse.
@@ -62,6 +62,17 @@ fn misses_fault(generator: Generator, route: Route, fuse: Amps, limits: Limits) 
   // The fuse's amps and the multiple are both in tenths.
   fault_loop(generator, route) * (fuse.units * limits.fault.units)
     > generator.volts * nano_ohms_per_ohm * 100
+}
+
+// The largest fuse that would notice a fault at the end of `route`. It's 0 if none would.
+pub fn largest_fuse(generator: Generator, route: Route, limits: Limits) -> Tenths {
+  require route.total >= 0
+  claim every fuse: Amps {
+    misses_fault(generator, route, fuse, limits) == (fuse > result)
+  }
+
+  divisor = fault_loop(generator, route) * limits.fault.units
+  Tenths.units(Int(generator.volts * nano_ohms_per_ohm * 100 / divisor))
 }
 
 // Whether a fault at the end of a span draws at least this many hundredths of an amp.

@@ -22,6 +22,13 @@ test "a fault that draws exactly the multiple is noticed" {
     == [false, true]
 }
 
+// The loop has 2.3 ohms, so a fault draws 100 A.
+test "the largest fuse that would notice a fault is rounded down" {
+  hydro = Generator { name: "hydro", volts: 230, ohms: 1 }
+  route = Route { total: 1_300_000_000, largest: 0, largest_part: 1_300_000_000 }
+  expect largest_fuse(hydro, route, Limits { fault: 1.5 }) == 66.6
+}
+
 test "a fuse may match the wire's rating, but not exceed the neutral's" {
   matched = Pole { ..plain_pole(0, []), wire: :medium, neutral: :medium, fuse: :matched }
   line = village([matched, Pole { ..matched, neutral: :thin, fuse: none }])

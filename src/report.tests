@@ -71,8 +71,22 @@ fn blind_words(built: Network, limits: Limits, blind: fuses.BlindFuse) -> List<W
   words += stretch(built, blind.route.largest)
   words += [:up(most, 0.001), :up(model_loop_ohms(built, blind.farthest), 0.001)]
   if exceeds(in_generator, most) { words.push(:up(in_generator, 0.001)) }
-  words.push(:down(fault / F64(limits.fault), 0.1))
-  words + ends(built, blind.first)
+  words + smaller_fuse_words(built, blind.first, fault / F64(limits.fault))
+}
+
+fn heaviest(built: Network, span: Size) -> Phase {
+  first_largest(Phase.all, phase => model_amps(built, span, phase)) else panic("no phase")
+}
+
+fn smaller_fuse_words(built: Network, place: Size, most_amps: F64) -> List<Word> {
+  var tenths = (most_amps * 10).round()
+  if exceeds(tenths / 10, most_amps) { tenths -= 1 }
+  if tenths == 0 { return [:exactly(0.1)] }
+  phase = heaviest(built, place)
+  blows = exceeds(model_amps(built, place, phase), tenths / 10)
+  [Word.exactly(tenths / 10)]
+    + ends(built, place)
+    + if blows { current(built, place, phase) } else { [] }
 }
 
 fn overload_words(built: Network, at: Size, overload: overloads.Overload) -> List<Word> {
@@ -90,7 +104,7 @@ fn overload_words(built: Network, at: Size, overload: overloads.Overload) -> Lis
     ]
   }
 
-  phase = first_largest(Phase.all, each => model_amps(built, at, each)) else panic("no phase")
+  phase = heaviest(built, at)
   onward = List
     .filled_by(built.spans.size, each => Size(each))
     .filter(each => built.spans[each].upstream == at and model_watts(built, each, phase) > 0)
