@@ -61,6 +61,26 @@ test "nothing may be listed twice" {
     ]
 }
 
+// An accent may be part of its letter or follow it, and word processors have other kinds of space.
+test "a name is the same however its accents and spaces were typed" {
+  (first, again) = each(
+    ("Jos\u{e9} Paz", "Jose\u{301} Paz"),
+    ("Jos\u{e9} Paz", "Jos\u{e9}\u{a0}Paz"),
+    ("Jos\u{e9}", "Jos\u{e9}\u{202f}"),
+  )
+  houses = [first, again].map(name => "house {name} pole=p phase=A watts=1")
+  expect complaints([pole("p", "g")] + houses) == ["5: house {first} is already on line 4"]
+}
+
+test "a pole is found however its accents were typed" {
+  (whole, parted) = ("Pe\u{f1}a", "Pen\u{303}a")
+  expect complaints([pole(whole, "g"), pole("q", parted)]) == []
+  expect complaints([pole(whole, "g"), pole(parted, "g")])
+    == ["4: pole {whole} is already on line 3"]
+  expect complaints([pole(whole, "g"), pole("q", "Pena")])
+    == ["4: no pole or generator is called Pena"]
+}
+
 test "every name has to stand for something" {
   expect complaints([
     "house Ana pole=q phase=A watts=1",
