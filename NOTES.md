@@ -34,6 +34,9 @@
 - A house is on a pole, and never on the generator itself. Its service cable counts only if it's
   listed as a pole.
 - Names are case-sensitive, and phases aren't. Two houses, two poles or two wires can't share a name.
+- An accented letter is the same whether it's typed as one character or two, and any Unicode space
+  parts two words. Control characters and direction marks are all read as U+FFFD. Other invisible
+  characters, such as a zero-width space, are part of a name.
 - A line ends at anything that Unicode counts as a line break, including a lone CR, a vertical tab, a
   form feed and U+2028. Line numbers count them all.
 - Mistakes are reported in stages: single lines and repeats, unknown names, loops, and then missing

@@ -1,5 +1,6 @@
 // Reads one line of the technician's list, such as "house Ana Quispe pole=p3 phase=A watts=600".
 import printf
+import unicode
 import ./limits { Limits, Multiple, Percent }
 import ./network {
   Amps, Generator, Hundredths, Metres, Ohms, Phase, TenThousandths, Tenths, Volts, Watts, Wire,
@@ -39,17 +40,19 @@ type Line { kind: Kind, name_words: List<Text>, values: Map<Text, Text> }
   claim every key, _ in @values { @kind.keys.has(key) }
   claim if @kind == :limits { @name_words.is_empty() }
 
+// Names are compared and printed, so an accent gets one spelling, and a control character is
+// replaced.
+fn plain_word(word: Str) -> Text { printf.replace_control_chars(unicode.nfc(word)) }
+
 fn words_before_comment(text: Str) -> List<Text> {
-  spec all = text.word_list()
+  spec all = unicode.words(text)
   claim result.size == (all.find_where(word => word.starts_with("#")) else all.size)
-  claim every at, word in text.words().list() {
-    at >= result.size or result[at] == printf.replace_control_chars(word)
-  }
+  claim every at in 0..result.size { result[at] == plain_word(all[at]) }
 
   var words = List<Text>()
-  for word in text.words() {
+  for word in unicode.words(text) {
     if word.starts_with("#") { break }
-    words.push(printf.replace_control_chars(word))  // Names are printed in the report.
+    words.push(plain_word(word))
   }
 
   words

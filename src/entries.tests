@@ -95,6 +95,14 @@ test "other values are checked too" {
     .starts_with("phases={phases} should be")
 }
 
+test "any kind of space parts two words, and can't join a number's digits" {
+  space = each(" ", "\t", "\u{a0}", "\u{202f}", "\u{3000}")
+  expect read_entry("house Ana Paz pole=p phase=A watts=1 # a note".replace(" ", space))
+    == Entry.house(HouseEntry { name: "Ana Paz", pole: "p", phase: :a, watts: 1 })
+  expect complaint("house Ana pole=p phase=A watts=1{space}200")
+    == `expected key=value with no spaces, not "200"`
+}
+
 test "a name can't send commands to the terminal" {
   expect read_entry("house A\u{1b}[2J pole=p phase=A watts=1") is some(:house(house))
     and house.name == "A\u{fffd}[2J"
