@@ -61,8 +61,8 @@ bad joints all make things worse than this, so leave a margin.
 
 ## What's proved, and what's tested
 **Reading the list.** These are proved for every list that's accepted:
-- Every word of a line before its comment is used. Each `key=value` sets the value of that name, and
-  a key that's left out has its default.
+- Every word of a line before its comment is used. Each `key=value` sets the value of that name.
+  Only `neutral`, `fuse` and the limits can be left out, and they then have their defaults.
 - Every pole and house is in the network once, as it was listed, with the listed wires, generator and
   limits. The network has nothing else, and no line was skipped for being unreadable.
 - A house's phase is on every span between it and the generator.

@@ -236,9 +236,9 @@ spec fn is_set(entry: Entry, key: Str, value: Str) -> Bool {
       or (key == "metres" and Hundredths.read(value) == pole.metres)
       or (key == "wire" and value == pole.wire)
       or (key == "neutral" and value == pole.neutral)
-      or (key == "phases"
-        and pole.phases.size == value.size
-        and every phase in pole.phases { value.upper_ascii().contains(phase.letter) })
+      or (key == "phases" and pole.phases.size == value.size and every phase: Phase {
+        pole.phases.has(phase) == value.upper_ascii().contains(phase.letter)
+      })
       or (key == "fuse" and pole.fuse is some(amps) and Tenths.read(value) == amps)
     :house(house) => (key == "pole" and value == house.pole)
       or (key == "phase" and value.lower_ascii() == house.phase.name)
@@ -250,16 +250,22 @@ spec fn is_set(entry: Entry, key: Str, value: Str) -> Bool {
   }
 }
 
-// Whether each key that may be left out is either given or has its default.
-spec fn has_defaults(entry: Entry, is_given: fn(Str) -> Bool) -> Bool {
+// Whether each key is given, or else may be left out and has its default.
+spec fn guesses_nothing(entry: Entry, is_given: fn(Str) -> Bool) -> Bool {
   match entry {
-    :pole(pole) =>
-      (is_given("fuse") or pole.fuse is none) and (is_given("neutral") or pole.neutral == pole.wire)
+    :generator(_) => is_given("volts") and is_given("ohms")
+    :wire(_) => is_given("ohms-per-km") and is_given("amps")
+    :pole(pole) => is_given("from")
+      and is_given("metres")
+      and is_given("wire")
+      and is_given("phases")
+      and (is_given("fuse") or pole.fuse is none)
+      and (is_given("neutral") or pole.neutral == pole.wire)
+    :house(_) => is_given("pole") and is_given("phase") and is_given("watts")
     :limits(limits) => (is_given("drop") or limits.drop == 6)
       and (is_given("fault") or limits.fault == 3)
       and (is_given("imbalance") or limits.imbalance == 20)
       and (is_given("gap") or limits.gap == 5)
-    :generator(_) | :wire(_) | :house(_) => true
   }
 }
 
@@ -275,7 +281,7 @@ spec fn is_headed(entry: Entry, kind: Str, name_words: [Text]) -> Bool {
 
 fn Line.entry(self) -> Entry {
   claim if succeeds { is_headed(result, @kind.name, @name_words) }
-  claim if succeeds { has_defaults(result, key => @values.has(key)) }
+  claim if succeeds { guesses_nothing(result, key => @values.has(key)) }
   claim if succeeds {
     every key, value in @values { is_set(result, key, value) }
   }
@@ -309,7 +315,7 @@ pub fn read_entry(text: Str) -> Entry? {
   }
 
   claim if succeeds and result is some(entry) {
-    has_defaults(entry, key => words[1..].any(word => word.has('=') and word.cut('=').0 == key))
+    guesses_nothing(entry, key => words[1..].any(word => word.has('=') and word.cut('=').0 == key))
   }
 
   listed = words_before_comment(text)

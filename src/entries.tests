@@ -71,6 +71,19 @@ test "a line of the wrong shape is refused" {
   expect complaint("pole top end from=g") == `a pole's name is one word, not "top end"`
 }
 
+test "a line that lacks a key is told which" {
+  line = each(
+    "generator g volts=230 ohms=1",
+    "wire w ohms-per-km=1 amps=40",
+    "pole p from=g metres=50 wire=w phases=A",
+    "house h pole=p phase=A watts=1",
+  )
+  words = line.words().list()
+  for word in words[2..] {
+    expect complaint(line.replace(" {word}", "")) == "this {words[0]} needs {word.cut('=').0}="
+  }
+}
+
 test "watts are whole and in range" {
   watts = each("-1", "1.5", "1.200", "1,200", "1e3", "10000001", "99999999999999999999999")
   expect complaint("house Ana pole=p phase=A watts={watts}")
