@@ -85,7 +85,9 @@ bad joints all make things worse than this, so leave a margin.
 - Each problem gets one finding, and with exit code 0 or 1, every finding's text has been written.
 - Apart from `--help`, the exit code is 0 only if the village has none of the problems above, and 1
   only if it has one. A list that's accepted gets one of those, or 3 if the writing failed.
-- A list that's refused gets exit code 2 and no report.
+- The exit code is 2 exactly if the command line is wrong, or the list can't be read or is refused.
+  There's then no report.
+- The text that's checked is every byte that was read.
 
 **Where the proofs stop.** The rest is only tested:
 - Reading the file, and finding where its lines end.

@@ -17,7 +17,8 @@ import ./report
 //   house Ana Quispe pole=p1 phase=A watts=450
 //   limits drop=6 fault=3 imbalance=20 gap=5
 //
-// Exits with 0 if all is well, 1 if there are findings, and 2 if the list can't be used.
+// Exits with 0 if all is well, 1 if there are findings, 2 if the list can't be used, and 3 if the
+// report couldn't be written.
 data Options {
   file: cli.FileOrDash,
   spans: Bool,  // also print each span's load, voltage and fault current
@@ -26,15 +27,19 @@ data Options {
 Options is cli.Cli { file as "FILE" }
 
 fn read_input(file: cli.FileOrDash) -> Text {
+  claim if succeeds {
+    any io.Reader.read_all(_, _) returned bytes { result.bytes == bytes }
+  }
+
   bytes = io.reader_or_stdin(file.path()).read_all()
   bytes.into_text() else fail error.other("the list isn't UTF-8 text")
 }
 
 fn main() -> u8 {
-  // Apart from --help, 0 means that the village is sound, and 1 that it isn't. Either way, the
-  // output ends with its findings.
+  // 0 means that the village is sound, and 1 that it isn't. Either way, the output ends with its
+  // findings. --help doesn't get this far, since `cli.read` ends the program.
   claim if result <= 1 {
-    cli.read<Options> failed _ or any read_listing(_) returned listed {
+    any read_listing(_) returned listed {
       (result == 0) == is_sound(listed.network, listed.limits)
         and io.printed() is some(out)
         and out.ends_with(report.verdict(all_findings(listed.network, listed.limits)))
@@ -49,12 +54,17 @@ fn main() -> u8 {
     any read_input(_) returned input { input == text }
   }
 
-  // A list with a mistake gets no verdict.
+  // A list with a mistake gets no verdict. 2 means that, a bad command line or a failed read.
   claim before io.write_stdout(_) { read_listing returned _ }
-  claim if read_listing failed _ { result == 2 }
+  claim (result == 2)
+    == (cli.read<Options> failed _ or read_input failed _ or read_listing failed _)
   claim never uses Console except [cli.read, cli.report, io.write_stdout]
 
-  options = cli.read<Options>("dimlights") catch e { return cli.report(e) }
+  options = cli.read<Options>("dimlights") catch e {
+    _ = cli.report(e)
+    return 2
+  }
+
   text = read_input(options.file) catch e { return io.report(2, "dimlights: {e}") }
   listed = read_listing(text) catch refused {
     for mistake in refused.mistakes {

@@ -79,6 +79,15 @@ test "a list that can't be read exits with 2" with scenarios {
   })
 }
 
+test "a bad command line exits with 2, and --help with 0" with scenarios {
+  with_tool(() => {
+    expect run_command("--span hillside.txt").exit_code == 2
+    expect run_command("hillside.txt hillside.txt").exit_code == 2
+    help = run_command("--help")
+    expect help.exit_code == 0 and help.stdout.starts_with("usage: dimlights")
+  })
+}
+
 test "a report that's lost exits with 3" with scenarios {
   with_tool(() => {
     process = start_command("hillside.txt")
