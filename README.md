@@ -94,8 +94,8 @@ bad joints all make things worse than this, so leave a margin.
 - That a good list is accepted, and what's said about a bad one. The proofs would allow a good list
   to be refused, but not part of one to be dropped.
 - The words and rounded figures of each finding, the summary and the `--spans` table. On drawn
-  villages, with three generators and any limits, each figure and each pole's name is compared with
-  a model's.
+  villages, with three generators and any limits, each figure, name and phase is compared with a
+  model's.
 - The order of the findings, that a fuse or a span isn't reported twice for the same thing, how many
   poles share an uneven span, and the size and place of the fuse that would notice a far fault.
 - The formulas for a drop and a fault, which the proofs take as given. They're compared with a

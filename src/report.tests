@@ -1,4 +1,4 @@
-// Checks each figure and each pole's name in the report against the model, in the order printed.
+// Checks each figure, name and phase in the report against the model, in the order printed.
 import ./balance
 import ./dim
 import ./findings { all_findings }
@@ -6,11 +6,11 @@ import ./fuses
 import ./overloads
 import ./problems { Problem, all_problems }
 import ./villages {
-  Hamlet, Supply, exceeds, first_largest, model_amps, model_drop, model_loop_ohms,
+  Gauge, Hamlet, Supply, exceeds, first_largest, model_amps, model_drop, model_loop_ohms,
   model_neutral_amps, model_span_drop, model_span_ohms, model_watts, village,
 }
 
-// What a word with a digit in it should be.
+// What a figure, a name or a phase's letter should be.
 type Word = name(Text) | exactly(F64) | up(F64, step: F64) | down(F64, step: F64)
 
 fn Word.fits(self, printed: Str) -> Bool {
@@ -24,21 +24,41 @@ fn Word.fits(self, printed: Str) -> Bool {
   }
 }
 
+// The word before tells phase A from amps.
+fn is_checked(before: Str, word: Str) -> Bool {
+  word.bytes.any(byte => byte.is_digit())
+    or Gauge.from_name(word) is not none
+    or (before is "phase" | "Phase" | "on" and word is "A" | "B" | "C")
+}
+
 fn says(text: Str, expected: [Word]) -> Bool {
-  printed = text.words()
-    .filter(word => word.bytes.any(byte => byte.is_digit()))
-    .map(word => word.trim_chars(ascii_set("(),.%")))
+  words = text.words().map(word => word.trim_chars(ascii_set("(),.%")))
+  var printed = List<Str>(), before: Str = ""
+  for word in words {
+    if is_checked(before, word) { printed.push(word) }
+    before = word
+  }
+
   printed.size == expected.size and every at, word in expected { word.fits(printed[at]) }
 }
 
 fn pole(span: Size) -> Word { :name("p{span}") }
+
+fn letter(phase: Phase) -> Word { :name(phase.name.upper_ascii()) }
 
 fn ends(built: Network, span: Size) -> List<Word> {
   if built.spans[span].upstream is some(start) { [pole(start), pole(span)] } else { [pole(span)] }
 }
 
 fn stretch(built: Network, span: Size) -> List<Word> {
-  ends(built, span) + [:exactly(F64(built.spans[span].metres))]
+  line = built.spans[span]
+  wires: List<network.Wire> = if line.neutral == line.wire {
+    [line.wire]
+  } else {
+    [line.wire, line.neutral]
+  }
+
+  ends(built, span) + [:exactly(F64(line.metres))] + wires.map(wire => Word.name(wire.name))
 }
 
 fn watts(built: Network, span: Size, phase: Phase) -> Word {
@@ -46,7 +66,7 @@ fn watts(built: Network, span: Size, phase: Phase) -> Word {
 }
 
 fn current(built: Network, span: Size, phase: Phase) -> List<Word> {
-  [:up(model_amps(built, span, phase), 0.1), watts(built, span, phase)]
+  [letter(phase), :up(model_amps(built, span, phase), 0.1), watts(built, span, phase)]
 }
 
 // An estimate below zero is "no voltage".
@@ -109,7 +129,7 @@ fn overload_words(built: Network, at: Size, overload: overloads.Overload) -> Lis
     .filled_by(built.spans.size, each => Size(each))
     .filter(each => built.spans[each].upstream == at and model_watts(built, each, phase) > 0)
   if first_largest(onward, each => model_amps(built, each, phase)) is some(busiest) {
-    words += ends(built, busiest) + [watts(built, busiest, phase)]
+    words += ends(built, busiest) + [watts(built, busiest, phase), letter(phase)]
   }
 
   words
@@ -121,7 +141,7 @@ fn dim_words(built: Network, group: [dim.DimHouse]) -> List<Word> {
   words += stretch(built, weak)
   for each in group {
     house = built.houses[each.house]
-    words += [:name(house.name), pole(house.span)]
+    words += [:name(house.name), pole(house.span), letter(house.phase)]
     words += volts_left(built, house.span, house.phase)
     words.push(:up(model_span_drop(built, weak, house.phase), 0.1))
     words.push(:up(model_drop(built, house.span, house.phase), 0.1))
@@ -135,9 +155,10 @@ fn gap_words(built: Network, line: balance.UnevenLine) -> List<Word> {
   cause = route.largest
   var words: List<Word> = [:exactly(F64(line.poles))]
   words += stretch(built, cause)
-  words += [pole(end), :up(model_drop(built, end, low) - model_drop(built, end, high), 0.1)]
+  words += [pole(end), letter(low)]
+  words += [:up(model_drop(built, end, low) - model_drop(built, end, high), 0.1), letter(high)]
   words.push(:up(model_span_drop(built, cause, low) - model_span_drop(built, cause, high), 0.1))
-  words + [watts(built, cause, low), watts(built, cause, high)]
+  words + [watts(built, cause, low), letter(low), watts(built, cause, high), letter(high)]
 }
 
 fn phase_watts(built: Network) -> List<F64> {
@@ -147,11 +168,13 @@ fn phase_watts(built: Network) -> List<F64> {
 }
 
 fn uneven_load_words(built: Network) -> List<Word> {
-  [lightest, middle, heaviest] =
-    phase_watts(built).sorted_by(watts => watts) else panic("three phases")
-  average = (lightest + middle + heaviest) / 3
-  furthest = max(heaviest - average, average - lightest)
-  [:up(furthest / average * 100, 0.1), :exactly(heaviest), :exactly(lightest)]
+  loads = phase_watts(built)
+  most = first_largest(Phase.all, phase => loads[Int(phase)]) else panic("no phase")
+  least = first_largest(Phase.all, phase => -loads[Int(phase)]) else panic("no phase")
+  average = loads.sum() / 3
+  furthest = max(loads[Int(most)] - average, average - loads[Int(least)])
+  [Word.up(furthest / average * 100, 0.1)]
+    + [most, least].flat_map(phase => [letter(phase), :exactly(loads[Int(phase)])])
 }
 
 fn expected_words(built: Network, limits: Limits, problem: Problem) -> List<Word> {
@@ -175,7 +198,11 @@ fn expected_words(built: Network, limits: Limits, problem: Problem) -> List<Word
   }
 }
 
-test "each finding's figures match the model" (poles: Hamlet, supply: Supply, limits: Limits) {
+test "each finding's figures and names match the model" (
+  poles: Hamlet,
+  supply: Supply,
+  limits: Limits,
+) {
   built = village(poles, supply)
   problems = all_problems(built, limits)
   for at, finding in all_findings(built, limits) {
@@ -187,13 +214,15 @@ test "each finding's figures match the model" (poles: Hamlet, supply: Supply, li
 test "the summary gives the limits that were used" (poles: Hamlet, supply: Supply, limits: Limits) {
   built = village(poles, supply)
   volts = F64(supply.volts)
-  figures = [volts, F64(built.spans.size), F64(built.houses.size)] + phase_watts(built) + [
+  sizes = [volts, F64(built.spans.size), F64(built.houses.size)].map(figure => Word.exactly(figure))
+  loads = Phase.all.flat_map(phase => [Word.exactly(phase_watts(built)[Int(phase)]), letter(phase)])
+  used = [
     volts * (1 - F64(limits.drop) / 100),
     F64(limits.fault),
     F64(limits.imbalance),
     volts * F64(limits.gap) / 100,
   ]
-  expect says(summary(built, limits), figures.map(figure => Word.exactly(figure)))
+  expect says(summary(built, limits), sizes + loads + used.map(figure => Word.exactly(figure)))
 }
 
 test "each row of the table matches the model" (poles: Hamlet, supply: Supply) {
