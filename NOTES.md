@@ -6,6 +6,12 @@
   file can change each one.
 - **What if a house is listed on a phase that doesn't reach it?** The list can't be true, and any
   totals from it would mislead. So the file is refused, rather than checked without that house.
+- **Should a short between two phases count too?** Only a short from phase to neutral does. Near a
+  weak generator, one between phases can draw up to 13% less, so a fuse that just passes could miss
+  it. Counting it would flag more fuses. Until then, a higher `fault` gives the margin.
+- **Should a list with no houses be refused?** It's checked like any other, so that a line can be
+  planned before it has customers. But a list that was cut short can then get "No findings", and
+  only the counts in the report's first line show it.
 
 ## Rules that must always hold
 1. Each span's load is the exact sum of the whole watts beyond it on that phase.

@@ -90,14 +90,15 @@ bad joints all make things worse than this, so leave a margin.
 - The text that's checked is every byte that was read.
 
 **Where the proofs stop.** The rest is only tested:
-- Reading the file, and finding where its lines end.
+- Reading the file, finding where its lines end, and which spellings count as the same name.
 - That a good list is accepted, and what's said about a bad one. The proofs would allow a good list
   to be refused, but not part of one to be dropped.
 - The words and rounded figures of each finding, the summary and the `--spans` table. On drawn
   villages, with three generators and any limits, each figure, name and phase is compared with a
   model's.
 - The order of the findings, that a fuse or a span isn't reported twice for the same thing, how many
-  poles share an uneven span, and the size and place of the fuse that would notice a far fault.
+  poles share an uneven span, and the advice on a fuse that would notice a far fault. A test fits
+  that fuse in drawn villages, and checks them again.
 - The formulas for a drop and a fault, which the proofs take as given. They're compared with a
   separate model that uses phase angles, and with cases worked out by hand, but not with
   measurements.
