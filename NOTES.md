@@ -1,17 +1,7 @@
 # Notes
 
 ## Open questions about the spec
-- **What counts as dim, uneven or too large?** The spec gives no numbers. The defaults are common
-  rules of thumb and not any country's code, so the cooperative should confirm them. The network's
-  file can change each one.
-- **What if a house is listed on a phase that doesn't reach it?** The list can't be true, and any
-  totals from it would mislead. So the file is refused, rather than checked without that house.
-- **Should a short between two phases count too?** Only a short from phase to neutral does. Near a
-  weak generator, one between phases can draw up to 13% less, so a fuse that just passes could miss
-  it. Counting it would flag more fuses. Until then, a higher `fault` gives the margin.
-- **Should a list with no houses be refused?** It's checked like any other, so that a line can be
-  planned before it has customers. But a list that was cut short can then get "No findings", and
-  only the counts in the report's first line show it.
+None.
 
 ## Rules that must always hold
 1. Each span's load is the exact sum of the whole watts beyond it on that phase.
@@ -22,8 +12,16 @@
 5. No span is passed as safe if it's overloaded, has no fuse, or has a fuse too large for its wire
    or to notice a fault at its end.
 6. Nothing that the technician wrote is silently left out. A file with a mistake gets no verdict.
+7. Wherever a plan of moves is stopped, no house is newly dim, and no wire or fuse is newly or
+   further overloaded. A moved branch's own wires and fuses carry the same as before.
+8. In a plan, every house stays on its pole, with its watts, on a phase that reaches it. A fixed
+   house keeps its phase.
+9. The report after the moves is exactly what making them in the list and checking it again gives.
 
 ## Other rules
+- Only a short from phase to neutral counts. Near a weak generator, one between phases can draw up
+  to 13% less, and a higher `fault` gives the margin for that.
+- A list with no houses is checked like any other.
 - A network that's exactly at a limit passes. Verdicts use exact arithmetic, and printed figures are
   rounded toward trouble.
 - If two spans on a route contribute the same, the one nearer the generator is named.
@@ -50,3 +48,9 @@
 - Numbers are plain digits with a decimal point, in ranges that keep the arithmetic exact: watts 0
   to 10,000,000, volts 1 to 100,000, amps 0.1 to 100,000, metres 0.01 to 100,000, and ohms 0.0001 to
   1,000. A number may have as many decimal places as its lowest value does.
+- `fixed` takes just `yes` or `no`, in small letters.
+- Moves are compared by the exact estimates, even below zero. A move's line can say "Lowest: no
+  voltage."
+- A house with no load is moved like any other, if that leaves it less dim.
+- A move may leave a dim house dimmer, down to the lowest voltage that any house had. It may also
+  make the phases more uneven, if it mends something that counts for more.
