@@ -32,7 +32,8 @@ It's a text file, with its lines in any order. A word that starts with `#` begin
 - **wire:** the resistance of one conductor, and the current that it's rated for.
 - **pole:** a pole and the span that feeds it. `fuse` is in amps, and stands for a fuse on each
   phase at the span's start. Add `neutral=WIRE` if the neutral is a different wire.
-- **house:** its evening load, in whole watts. Its name may have several words.
+- **house:** its evening load, in whole watts. Its name may have several words. Add `fixed=yes` if
+  it has to stay on its phase.
 
 A list with a mistake, such as a house on a phase that doesn't reach its pole, is refused with the
 line's number.
@@ -62,7 +63,7 @@ bad joints all make things worse than this, so leave a margin.
 ## What's proved, and what's tested
 **Reading the list.** These are proved for every list that's accepted:
 - Every word of a line before its comment is used. Each `key=value` sets the value of that name.
-  Only `neutral`, `fuse` and the limits can be left out, and they then have their defaults.
+  Only `neutral`, `fuse`, `fixed` and the limits can be left out, and they then have their defaults.
 - Every pole and house is in the network once, as it was listed, with the listed wires, generator and
   limits. The network has nothing else, and no line was skipped for being unreadable.
 - A house's phase is on every span between it and the generator.

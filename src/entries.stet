@@ -17,7 +17,7 @@ pub data PoleEntry {
   fuse: Amps?,
 }
 
-pub data HouseEntry { name: Text, pole: Text, phase: Phase, watts: Watts }
+pub data HouseEntry { name: Text, pole: Text, phase: Phase, watts: Watts, is_fixed: Bool = false }
 
 pub type Entry =
   | generator(Generator)
@@ -32,7 +32,7 @@ table Kind  | keys: [Str] {
   generator | ["volts", "ohms"]
   wire      | ["ohms-per-km", "amps"]
   pole      | ["from", "metres", "wire", "neutral", "phases", "fuse"]
-  house     | ["pole", "phase", "watts"]
+  house     | ["pole", "phase", "watts", "fixed"]
   limits    | ["drop", "fault", "imbalance", "gap"]
 }
 
@@ -204,6 +204,14 @@ fn Line.phases(self) -> List<Phase> {
   phases
 }
 
+fn Line.yes_or_no(self, key: Str) -> Bool {
+  match @text(key) {
+    "yes" => true
+    "no" => false
+    else => fail @refusal(key, "yes or no")
+  }
+}
+
 fn Line.pole(self) -> PoleEntry {
   PoleEntry {
     name: @name(),
@@ -243,6 +251,7 @@ spec fn is_set(entry: Entry, key: Str, value: Str) -> Bool {
     :house(house) => (key == "pole" and value == house.pole)
       or (key == "phase" and value.lower_ascii() == house.phase.name)
       or (key == "watts" and value.parse_digits(10) == house.watts)
+      or (key == "fixed" and value == if house.is_fixed { "yes" } else { "no" })
     :limits(limits) => (key == "drop" and Tenths.read(value.trim_suffix("%")) == limits.drop)
       or (key == "fault" and Tenths.read(value) == limits.fault)
       or (key == "imbalance" and Tenths.read(value.trim_suffix("%")) == limits.imbalance)
@@ -261,7 +270,10 @@ spec fn guesses_nothing(entry: Entry, is_given: fn(Str) -> Bool) -> Bool {
       and is_given("phases")
       and (is_given("fuse") or pole.fuse is none)
       and (is_given("neutral") or pole.neutral == pole.wire)
-    :house(_) => is_given("pole") and is_given("phase") and is_given("watts")
+    :house(house) => is_given("pole")
+      and is_given("phase")
+      and is_given("watts")
+      and (is_given("fixed") or not house.is_fixed)
     :limits(limits) => (is_given("drop") or limits.drop == 6)
       and (is_given("fault") or limits.fault == 3)
       and (is_given("imbalance") or limits.imbalance == 20)
@@ -296,6 +308,7 @@ fn Line.entry(self) -> Entry {
       pole: @text("pole"),
       phase: @phase(),
       watts: @watts(),
+      is_fixed: @values.has("fixed") and @yes_or_no("fixed"),
     })
     :limits => Entry.limits(@limits())
   }

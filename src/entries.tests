@@ -33,6 +33,17 @@ test "a pole's neutral and fuse are optional" {
     == Entry.pole(PoleEntry { ..plain, neutral: "n", fuse: 2.5 })
 }
 
+test "a house is fixed only if it says so" {
+  line = "house Ana pole=p phase=A watts=1"
+  free = HouseEntry { name: "Ana", pole: "p", phase: :a, watts: 1, is_fixed: false }
+  expect read_entry(line) == Entry.house(free)
+  expect read_entry("{line} fixed=no") == Entry.house(free)
+  expect read_entry("{line} fixed=yes") == Entry.house(HouseEntry { ..free, is_fixed: true })
+
+  other = each("maybe", "Yes", "NO", "y", "true", "1")
+  expect complaint("{line} fixed={other}") == "fixed={other} should be yes or no"
+}
+
 // The claims would let a reader refuse a good line.
 test "any number in its range is accepted" (
   volts: Volts,
@@ -61,7 +72,7 @@ test "a line of the wrong shape is refused" {
   expect complaint("hose Ana")
     == `a line starts with generator, wire, pole, house or limits, not "hose"`
   expect complaint("house Ana wats=3")
-    == `"wats=" isn't one of this line's keys: pole, phase, watts`
+    == `"wats=" isn't one of this line's keys: pole, phase, watts, fixed`
   expect complaint("house Ana watts=3 watts=4") == "watts= is given twice"
   expect complaint("house Ana watts= 3") == "watts= needs a value, with no space before it"
   expect complaint("house Ana watts=3 kW") == `expected key=value with no spaces, not "kW"`

@@ -289,6 +289,7 @@ fn Draft.connect(self, generator: Generator) -> Network {
       span,
       phase: house.phase,
       watts: house.watts,
+      is_fixed: house.is_fixed,
     }) catch e {
       mistakes.push(Mistake { line, message: "house {house.name} {@lacks(house.pole, e.phase)}" })
     }
@@ -327,6 +328,7 @@ spec fn is_house_for(network: Network, house: House, listed: HouseEntry) -> Bool
     and network.spans[house.span].pole == listed.pole
     and house.phase == listed.phase
     and house.watts == listed.watts
+    and house.is_fixed == listed.is_fixed
 }
 
 // Whether what's checked has this entry, just as it was listed.

@@ -33,8 +33,8 @@ pub data Span {
   fuse: Amps?,  // The rating of the fuse on each phase, at the end nearer the generator.
 }
 
-// A house is connected to the pole at the far end of `span`.
-pub data House { name: Text, span: Size, phase: Phase, watts: Watts }
+// A house is connected to the pole at the far end of `span`. A fixed one has to keep its phase.
+pub data House { name: Text, span: Size, phase: Phase, watts: Watts, is_fixed: Bool = false }
 
 pub data MissingPhase { phase: Phase }
 

@@ -38,7 +38,7 @@ pub table Demand | watts: Int {
   mill           | 9200
 }
 
-pub data Resident { phase: Phase, demand: Demand }
+pub data Resident { phase: Phase, demand: Demand, is_fixed: Bool = false }
 
 pub data Pole {
   back: u8,  // Chooses which earlier pole feeds this one, counting back from the latest.
@@ -77,7 +77,8 @@ pub fn village(poles: [Pole], supply: Supply = :usual) -> Network {
     for resident in pole.residents {
       if not phases.has(resident.phase) { continue }
       name = "h{built.houses.size}"
-      built.add_house(House { name, span: at, phase: resident.phase, watts: resident.demand.watts })
+      Resident { phase, demand, is_fixed } = resident
+      built.add_house(House { name, span: at, phase, watts: demand.watts, is_fixed })
     }
   }
 
@@ -164,7 +165,9 @@ pub fn listed(built: Network) -> List<Text> {
   }
 
   for house in built.houses {
-    lines.push("house {house.name} pole=p{house.span} phase={house.phase.name} watts={house.watts}")
+    place = "pole=p{house.span} phase={house.phase.name}"
+    fixed = if house.is_fixed { "fixed=yes" } else { "" }
+    lines.push("house {house.name} {place} watts={house.watts} {fixed}")
   }
 
   lines
