@@ -135,6 +135,42 @@ pub fn Network.add_house(edit self, take house: House) {
   @houses.push(house)
 }
 
+// The phases at the end of `span`, or at the generator if that's none.
+pub fn Network.phases_at(self, span: Size?) -> List<Phase> {
+  if span is some(at) { @spans[at].phases } else { [:a, :b, :c] }
+}
+
+// For each span, whether it's `first` or gets its power through it.
+pub fn Network.spans_beyond(self, first: Size) -> List<Bool> {
+  var is_beyond = List<Bool>()
+  for at, span in @spans {
+    is_beyond.push(at == first or (span.upstream is some(upstream) and is_beyond[upstream]))
+  }
+
+  is_beyond
+}
+
+pub fn Network.move_house(edit self, house: Size, to: Phase) {
+  require house < @houses.size, @spans[@houses[house].span].phases.has(to)
+
+  @houses[house].phase = to
+}
+
+// Moves a one-phase span, with all the spans and houses beyond it.
+pub fn Network.move_branch(edit self, first: Size, to: Phase) {
+  require first < @spans.size, @spans[first].phases.size == 1
+  require @phases_at(@spans[first].upstream).has(to)
+
+  is_beyond = @spans_beyond(first)
+  for at, edit span in @spans {
+    if is_beyond[at] { span.phases.fill(to) }
+  }
+
+  for edit house in @houses {
+    if is_beyond[house.span] { house.phase = to }
+  }
+}
+
 // Names a span by its two ends, as in "p1 -> p2".
 pub fn Network.span_name(self, span: Size) -> Text {
   start = if @spans[span].upstream is some(upstream) {

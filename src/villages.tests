@@ -1,5 +1,7 @@
 // Builds networks for the tests, from plain values that can be generated.
 import ./limits
+import ./listing { read_listing }
+import ./moves { Move }
 import ./network { Amps, Generator, House, Metres, Network, Ohms, Phase, Span, Volts, Wire }
 
 // With few choices, ties are common, and so are networks on each side of every limit. Each
@@ -157,7 +159,7 @@ pub fn listed(built: Network) -> List<Text> {
   }
 
   for span in built.spans {
-    from = if span.upstream is some(upstream) { "p{upstream}" } else { "hydro" }
+    from = if span.upstream is some(upstream) { built.spans[upstream].pole } else { "hydro" }
     phases = span.phases.map(phase => phase.name).join("")
     fuse = if span.fuse is some(amps) { "fuse={amps}" } else { "" }
     wires = "wire={span.wire.name} neutral={span.neutral.name}"
@@ -165,10 +167,62 @@ pub fn listed(built: Network) -> List<Text> {
   }
 
   for house in built.houses {
-    place = "pole=p{house.span} phase={house.phase.name}"
+    place = "pole={built.spans[house.span].pole} phase={house.phase.name}"
     fixed = if house.is_fixed { "fixed=yes" } else { "" }
     lines.push("house {house.name} {place} watts={house.watts} {fixed}")
   }
 
   lines
+}
+
+// Every move that the rules offer, in the order that settles a tie.
+pub fn model_moves(built: Network) -> List<Move> {
+  var found = List<Move>()
+  for at, house in built.houses {
+    for to in built.spans[house.span].phases {
+      if to == house.phase or house.is_fixed { continue }
+      found.push(Move { mover: :house(at), from: house.phase, to })
+    }
+  }
+
+  for at, span in built.spans {
+    is_held = built.houses.any(house => house.is_fixed and route(built, house.span).has(at))
+    if span.phases.size != 1 or is_held { continue }
+    for to in Phase.all {
+      if span.upstream is some(upstream) and not built.spans[upstream].phases.has(to) { continue }
+      if to != span.phases[0] {
+        found.push(Move { mover: :branch(at), from: span.phases[0], to })
+      }
+    }
+  }
+
+  found
+}
+
+// Makes a move as the technician would, by changing letters in the list and reading it again. The
+// spans of `built` have to be in the order that reading gives them.
+pub fn moved_in_list(built: Network, move: Move) -> Network {
+  var headings = List<Text>()
+  for at, span in built.spans {
+    if move.mover is :branch(first) and route(built, at).has(first) {
+      headings.push("pole {span.pole} ")
+    }
+  }
+
+  for at, house in built.houses {
+    is_moved = match move.mover {
+      :house(moved) => moved == at
+      :branch(first) => route(built, house.span).has(first)
+    }
+
+    if is_moved { headings.push("house {house.name} ") }
+  }
+
+  lines = listed(built).map(line => if headings.any(heading => line.starts_with(heading)) {
+    line.replace("={move.from.name} ", "={move.to.name} ")
+  } else {
+    line
+  })
+
+  read_listing(lines.join("\n")).network
 }
