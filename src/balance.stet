@@ -2,7 +2,7 @@
 //
 // Lines aren't judged by load, since the last span of any branch is as uneven as can be, and that
 // seldom does harm.
-import ./estimates { drop_in, drops_in, span_drops, units_per_volt }
+import ./estimates { drop_in, drops_in, share_as_drop, span_drops }
 import ./limits { Limits }
 import ./loads { Load, watts_on }
 import ./network { Network, Phase, feeds }
@@ -19,6 +19,11 @@ pub fn triple_deviation(load: Load) -> Int {
   max(3 * load.on(load.heaviest()) - load.total(), load.total() - 3 * load.on(load.lightest()))
 }
 
+// How far the phase that's furthest from the average is beyond its limit, in 3,000ths of a watt.
+pub fn excess_imbalance(load: Load, limits: Limits) -> i128 {
+  max(i128(triple_deviation(load)) * 1000 - i128(load.total()) * limits.imbalance.units, 0)
+}
+
 pub fn is_uneven(load: Load, limits: Limits) -> Bool {
   spec allowed = limits.imbalance.units * (load.a + load.b + load.c)
   claim result == [load.a, load.b, load.c].any(
@@ -28,7 +33,7 @@ pub fn is_uneven(load: Load, limits: Limits) -> Bool {
   // Equal phases, and a village with no load, are never called uneven.
   claim if load.a == load.b == load.c { not result }
 
-  i128(triple_deviation(load)) * 1000 > i128(load.total()) * limits.imbalance.units
+  excess_imbalance(load, limits) > 0
 }
 
 pub spec fn is_generator_uneven(network: Network, limits: Limits) -> Bool {
@@ -98,7 +103,7 @@ fn gaps_between(
     }
   }
 
-  allowed = units_per_volt(network.generator) * network.generator.volts * limits.gap.units
+  allowed = share_as_drop(network.generator, limits.gap)
   widening =
     List.filled_by(network.spans.size, span => drops[Int(low)][span] - drops[Int(high)][span])
   prove widening == widening_in(network, high, low)
@@ -109,7 +114,7 @@ fn gaps_between(
 
   List.filled_by(routes.size, end => {
     phases = network.spans[end].phases
-    is_wide = phases.has(high) and phases.has(low) and routes[end].total * 1000 > allowed
+    is_wide = phases.has(high) and phases.has(low) and routes[end].total > allowed
     if is_wide { Gap { end, high, low, route: routes[end] } } else { none }
   })
 }

@@ -1,5 +1,5 @@
 // Finds the dim houses, and groups them by the span where they lose the most.
-import ./estimates { drop_routes, drops_in, units_per_volt }
+import ./estimates { drop_routes, drops_in, share_as_drop }
 import ./limits { Limits }
 import ./network { Network }
 import ./routes { Route, is_largest, is_route_to, sum_along }
@@ -53,7 +53,7 @@ fn dim_houses(network: Network, limits: Limits) -> List<DimHouse> {
   a = drop_routes(network, :a)
   b = drop_routes(network, :b)
   c = drop_routes(network, :c)
-  allowed = units_per_volt(network.generator) * network.generator.volts * limits.drop.units
+  allowed = share_as_drop(network.generator, limits.drop)
   var found = List<DimHouse>()
   for at, house in network.houses {
     invariant every dim in found { dim.house < at }
@@ -67,7 +67,7 @@ fn dim_houses(network: Network, limits: Limits) -> List<DimHouse> {
       :c => c[house.span]
     }
 
-    if route.total * 1000 > allowed { found.push(DimHouse { house: at, route }) }
+    if route.total > allowed { found.push(DimHouse { house: at, route }) }
   }
 
   found

@@ -2,6 +2,7 @@
 //
 // Each house draws its watts at the generator's voltage, with a power factor of 1, and wires have
 // resistance only. The numbers are scaled to be whole, so no verdict depends on rounding.
+import ./limits { Percent }
 import ./loads { Load, span_loads, watts_beyond }
 import ./network { Generator, Metres, Network, Phase, Span, Wire }
 import ./routes { Route, follow_outward, is_route_to }
@@ -16,6 +17,13 @@ pub fn units_per_volt(generator: Generator) -> i128 {
   claim result == 2_000_000_000 * generator.volts
 
   i128(generator.volts) * 2 * nano_ohms_per_ohm
+}
+
+// The drop that takes away this share of the generator's voltage.
+pub fn share_as_drop(generator: Generator, share: Percent) -> i128 {
+  claim result * 1000 == share.units * generator.volts * (2_000_000_000 * generator.volts)
+
+  units_per_volt(generator) / 1000 * generator.volts * share.units
 }
 
 // A phase loses voltage in its own wire, and again in the neutral. The other two phases are a third
@@ -69,6 +77,39 @@ pub fn drop_routes(network: Network, phase: Phase) -> List<Route> {
   }
 
   follow_outward(network, span_drops(network, phase))
+}
+
+// What each phase has lost by some pole.
+pub data Drops { a: i128, b: i128, c: i128 }
+
+pub fn Drops.on(self, phase: Phase) -> i128 {
+  match phase {
+    :a => @a
+    :b => @b
+    :c => @c
+  }
+}
+
+// Returns just the totals of `drop_routes`, for all three phases, from the spans' loads.
+pub fn pole_drops(network: Network, loads: [Load]) -> List<Drops> {
+  require loads.size == network.spans.size
+
+  var drops = List<Drops>()
+  for at, span in network.spans {
+    before = if span.upstream is some(upstream) {
+      drops[upstream]
+    } else {
+      Drops { a: 0, b: 0, c: 0 }
+    }
+
+    drops.push(Drops {
+      a: before.a + span_drop(span, loads[at], :a),
+      b: before.b + span_drop(span, loads[at], :b),
+      c: before.c + span_drop(span, loads[at], :c),
+    })
+  }
+
+  drops
 }
 
 // The nano-ohms of each span, out on a phase and back on the neutral.

@@ -17,6 +17,11 @@ pub fn neutral_watts_squared(load: Load) -> i128 {
   a * a + b * b + c * c - a * b - b * c - c * a
 }
 
+pub fn overloads_neutral(load: Load, volts: Volts, amps: Amps) -> Bool {
+  limit = i128(amps.units) * volts
+  neutral_watts_squared(load) * 100 > limit * limit
+}
+
 // So a neutral of the phases' own wire is never the only conductor that's overloaded.
 pub proof fn neutral_carries_no_more_than_a_phase(load: Load) {
   spec heaviest = max(load.a, max(load.b, load.c))
@@ -69,12 +74,11 @@ pub fn span_overloads(network: Network) -> List<Overload> {
   loads = span_loads(network)
   List.filled_by(loads.size, at => {
     span = network.spans[at]
-    neutral_limit = i128(span.neutral.amps.units) * volts
     Overload {
       phases: Phase.all.filter(
         phase => draws_more_than(loads[at].on(phase), volts, span.wire.amps)
       ),
-      neutral: neutral_watts_squared(loads[at]) * 100 > neutral_limit * neutral_limit,
+      neutral: overloads_neutral(loads[at], volts, span.neutral.amps),
     }
   })
 }

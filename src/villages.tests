@@ -1,8 +1,10 @@
 // Builds networks for the tests, from plain values that can be generated.
+import ./estimates { units_per_volt }
 import ./limits
 import ./listing { read_listing }
 import ./moves { Move }
 import ./network { Amps, Generator, House, Metres, Network, Ohms, Phase, Span, Volts, Wire }
+import ./problems { all_problems }
 
 // With few choices, ties are common, and so are networks on each side of every limit. Each
 // table has a row that uses all of its type's decimal places.
@@ -225,4 +227,29 @@ pub fn moved_in_list(built: Network, move: Move) -> Network {
   })
 
   read_listing(lines.join("\n")).network
+}
+
+// What a move is chosen by, taken from the report's problems. It's exact, so that ties are ties:
+// the shortfall is in thousandths of a drop's unit, and the imbalance in 3,000ths of a watt.
+pub fn model_score(built: Network, chosen: limits.Limits) -> (Int, Int, i128, i128, Int) {
+  nominal = units_per_volt(built.generator) * built.generator.volts
+  lowest_allowed = nominal * (1000 - chosen.drop.units)
+  var overloads = 0, dim_houses = 0, shortfall: i128 = 0, imbalance: i128 = 0, uneven_poles = 0
+  for problem in all_problems(built, chosen) {
+    match problem {
+      :overloaded(_, _) | :undersized(_) => overloads += 1
+      :dim(group) => for dim in group {
+        dim_houses += 1
+        shortfall += lowest_allowed - (nominal - dim.route.total) * 1000
+      }
+      :uneven_load(load) => for watts in [load.a, load.b, load.c] {
+        distance = (watts * 3000 - load.total() * 1000).abs()
+        imbalance = max(imbalance, distance - load.total() * chosen.imbalance.units)
+      }
+      :uneven_line(line) => uneven_poles += line.poles
+      :unfused(_) | :blind(_) | :oversized(_) => {}
+    }
+  }
+
+  (overloads, dim_houses, shortfall, imbalance, uneven_poles)
 }

@@ -1,0 +1,63 @@
+// Measures a village, so that it can be compared with itself after a move.
+//
+// Planning does this for every move that it tries, so it leaves out whatever only a report needs.
+import ./balance { excess_imbalance }
+import ./estimates { Drops, pole_drops, share_as_drop }
+import ./limits { Limits }
+import ./loads { Load, generator_load, span_loads }
+import ./network { Network, Span, Volts }
+import ./overloads { draws_more_than, overloads_neutral }
+
+// Less is better, and each field counts for more than all those after it.
+pub data Score {
+  overloads: Int,  // "Overloaded span" and "Fuse too small" findings.
+  dim_houses: Int,
+  shortfall: i128,  // How much more the dim houses lose than they may, summed.
+  imbalance: i128,  // How far the generator's load is beyond its limit.
+  uneven_poles: Int,
+}
+
+Score is Ordered
+
+// `loads` has an entry for each span, and `drops` has what each house loses.
+pub data Survey { loads: List<Load>, drops: List<i128>, score: Score }
+
+pub fn Survey.new(network: Network, limits: Limits) -> Survey {
+  loads = span_loads(network)
+  at_poles = pole_drops(network, loads)
+  drops = network.houses.map(house => at_poles[house.span].on(house.phase))
+  allowed = share_as_drop(network.generator, limits.drop)
+  widest = share_as_drop(network.generator, limits.gap)
+  var overloads = 0, uneven_poles = 0
+  for at, span in network.spans {
+    overloads += overload_count(span, loads[at], network.generator.volts)
+    if widest_gap(span, at_poles[at]) > widest { uneven_poles += 1 }
+  }
+
+  score = Score {
+    overloads,
+    dim_houses: drops.count(drop => drop > allowed),
+    shortfall: drops.sum(drop => max(drop - allowed, 0)),
+    imbalance: excess_imbalance(generator_load(network), limits),
+    uneven_poles,
+  }
+
+  Survey { loads, drops, score }
+}
+
+// A span has at most one finding for its wires, and one for the fuses at its start.
+fn overload_count(span: Span, load: Load, volts: Volts) -> Int {
+  most = load.on(load.heaviest())
+  is_overloaded = draws_more_than(most, volts, span.wire.amps)
+    or overloads_neutral(load, volts, span.neutral.amps)
+  Int(is_overloaded) + Int(span.fuse is some(amps) and draws_more_than(most, volts, amps))
+}
+
+fn widest_gap(span: Span, drops: Drops) -> i128 {
+  var widest: i128 = 0
+  for low in span.phases {
+    for high in span.phases { widest = max(widest, drops.on(low) - drops.on(high)) }
+  }
+
+  widest
+}
