@@ -253,3 +253,44 @@ pub fn model_score(built: Network, chosen: limits.Limits) -> (Int, Int, i128, i1
 
   (overloads, dim_houses, shortfall, imbalance, uneven_poles)
 }
+
+pub fn model_house_volts(built: Network) -> List<F64> {
+  drops = Phase.all.map(
+    phase => List.filled_by(built.spans.size, at => model_span_drop(built, at, phase))
+  )
+  built.houses.map(
+    house => F64(built.generator.volts)
+      - route(built, house.span).sum(at => drops[Int(house.phase)][at])
+  )
+}
+
+fn model_neutral_size(built: Network, span: Size) -> F64 {
+  (in_step, across) = model_neutral_amps(built, span, :a)
+  (in_step * in_step + across * across).sqrt()
+}
+
+pub fn model_is_barred(before: Network, after: Network, chosen: limits.Limits, move: Move) -> Bool {
+  lowest_allowed = F64(before.generator.volts) - share_of_volts(before, chosen.drop)
+  had = model_house_volts(before)
+  for at, volts in model_house_volts(after) {
+    if not exceeds(lowest_allowed, volts) { continue }
+    if not exceeds(lowest_allowed, had[at]) or had.all(any_had => exceeds(any_had, volts)) {
+      return true
+    }
+  }
+
+  for at, span in before.spans {
+    if move.mover is :branch(first) and route(before, at).has(first) { continue }
+    for phase in Phase.all {
+      amps = model_amps(after, at, phase)
+      if not exceeds(amps, model_amps(before, at, phase)) { continue }
+      if exceeds(amps, F64(span.wire.amps)) { return true }
+      if span.fuse is some(fuse) and exceeds(amps, F64(fuse)) { return true }
+    }
+
+    neutral = model_neutral_size(after, at)
+    if exceeds(neutral, max(model_neutral_size(before, at), F64(span.neutral.amps))) { return true }
+  }
+
+  false
+}

@@ -1,0 +1,72 @@
+import ./listing { read_listing }
+import ./moves { Move, make_move, possible_moves }
+import ./villages { Hamlet, Supply, model_is_barred, village }
+
+fn bars(network: Network, limits: Limits, move: Move) -> Bool {
+  var moved = copy network
+  make_move(edit moved, move)
+  is_barred(network, Survey(network, limits), moved, Survey(moved, limits), limits)
+}
+
+// At 200 V, the thin wire carries 2,000 W. A house may lose 12 V, and in 1,000 m of either wire it
+// loses 1 V for each 100 W on its phase, less a quarter of that for each 100 W on the others.
+const start = """
+  generator g volts=200 ohms=0.1
+  wire thick ohms-per-km=1 amps=100
+  wire thin ohms-per-km=1 amps=10
+  """
+
+// Whether the first house is barred from going from A to B, when they're all on one pole.
+fn bars_first(span: Str, houses: [(Str, Int)]) -> Bool {
+  var text = "{start}\npole p from=g phases=ABC {span}"
+  for at, (phase, watts) in houses { text.add("\nhouse h{at} pole=p phase={phase} watts={watts}") }
+  bars(read_listing(text).network, Limits {}, Move { mover: :house(0), from: :a, to: :b })
+}
+
+test "a move may take a house to the limit, but not make it dim" {
+  span = "metres=1000 wire=thick"
+  expect not bars_first(span, [("A", 1000), ("B", 600), ("A", 1600)])
+  expect bars_first(span, [("A", 1000), ("B", 601), ("A", 1600)])
+}
+
+test "a dim house may get dimmer, but only down to the lowest voltage that there was" {
+  span = "metres=1000 wire=thick"
+  expect not bars_first(span, [("A", 1000), ("B", 3000), ("A", 3000)])
+  expect bars_first(span, [("A", 1000), ("B", 3001), ("A", 3000)])
+}
+
+test "a move may fill a wire or a fuse, but not overload it" {
+  span = each("metres=1 wire=thin neutral=thick", "metres=1 wire=thick fuse=10")
+  expect not bars_first(span, [("A", 1000), ("B", 1000), ("A", 5000)])
+  expect bars_first(span, [("A", 1000), ("B", 1001), ("A", 5000)])
+  expect bars_first(span, [("A", 1), ("B", 3000), ("A", 5000)])
+  expect not bars_first(span, [("A", 0), ("B", 3000), ("A", 5000)])
+}
+
+test "a move may fill a neutral, but not add to one that's then overloaded" {
+  span = "metres=1 wire=thick neutral=thin"
+  expect not bars_first(span, [("A", 1000), ("B", 1000)])
+  expect bars_first(span, [("A", 1000), ("B", 1001)])
+  expect not bars_first(span, [("A", 1000), ("B", 5000), ("A", 5000)])
+  expect bars_first(span, [("A", 1000), ("B", 5001), ("A", 5000)])
+}
+
+test "a branch's own wires and fuses carry the same as before" {
+  lines = """
+    {start}
+    pole p from=g metres=1 wire=thin phases=A fuse=6
+    pole q from=p metres=1 wire=thin phases=A fuse=6
+    house Mill pole=q phase=A watts=5000
+    """
+  move = Move { mover: :branch(0), from: :a, to: :b }
+  expect not bars(read_listing(lines).network, Limits {}, move)
+}
+
+test "the bar matches a model" (poles: Hamlet, supply: Supply, limits: Limits) {
+  built = village(poles, supply)
+  for move in possible_moves(built) {
+    var moved = copy built
+    make_move(edit moved, move)
+    expect bars(built, limits, move) == model_is_barred(built, moved, limits, move)
+  }
+}
