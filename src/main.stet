@@ -4,8 +4,11 @@ import error
 import io
 import ./findings { all_findings }
 import ./listing { read_listing }
+import ./plans { plan_moves }
 import ./problems { is_sound }
 import ./report
+
+type MoveCount = Int where 1 <= it <= 1000
 
 // Checks a village power network for low voltage, uneven phases and badly sized fuses.
 //
@@ -15,13 +18,15 @@ import ./report
 //   wire al25 ohms-per-km=1.2 amps=90
 //   pole p1 from=hydro metres=250 wire=al25 phases=ABC fuse=63
 //   house Ana Quispe pole=p1 phase=A watts=450
+//   house Clinic pole=p1 phase=B watts=1200 fixed=yes
 //   limits drop=6 fault=3 imbalance=20 gap=5
 //
 // Exits with 0 if all is well, 1 if there are findings, 2 if the list can't be used, and 3 if the
 // report couldn't be written.
 data Options {
   file: cli.FileOrDash,
-  spans: Bool,  // also print each span's load, voltage and fault current
+  spans: Bool,        // also print each span's load, voltage and fault current
+  moves: MoveCount?,  // also plan at most N moves of houses or branches to another phase
 }
 
 Options is cli.Cli { file as "FILE" }
@@ -76,10 +81,13 @@ fn main() -> u8 {
   }
 
   findings = all_findings(listed.network, listed.limits)
-  var sections: List<Text> = [report.summary(listed.network, listed.limits)]
-  if options.spans { sections.push(report.span_table(listed.network)) }
-  sections.push(report.verdict(findings))
-  io.write_stdout(sections.join("\n")) catch e {
+  var output = report.full_report(listed.network, listed.limits, findings, options.spans)
+  if options.moves is some(most) {
+    plan = plan_moves(listed.network, listed.limits, most)
+    output.add("\n{report.advice(plan, listed.limits, options.spans)}")
+  }
+
+  io.write_stdout(output) catch e {
     return io.report(3, "dimlights: the report is incomplete: {e}")
   }
 

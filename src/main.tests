@@ -1,6 +1,6 @@
 // These tests run the real main on a simulated machine.
 import tasks
-import server/scenarios { CommandResult, run_command, start_command, write_file }
+import server/scenarios { CommandResult, read_file, run_command, start_command, write_file }
 
 const hillside: Str = embed "../examples/hillside.txt"
 const hillside_report: Str = embed "../examples/hillside.report"
@@ -93,6 +93,330 @@ test "a report that's lost exits with 3" with scenarios {
     process = start_command("hillside.txt")
     process.close_output()
     expect process.wait_for_exit(1m) == 3
+  })
+}
+
+const all_on_a = """
+  generator g volts=200 ohms=0.1
+  wire w ohms-per-km=1 amps=100
+  pole p1 from=g metres=500 wire=w phases=ABC fuse=20
+  house Ana Quispe pole=p1 phase=A watts=1000
+  house Ben pole=p1 phase=A watts=1000
+  house Cruz pole=p1 phase=A watts=1000
+  """
+
+fn expect_output(options: Str, input: Str, exit_code: u8, stdout: Str) {
+  with_tool(() => {
+    write_file("v.txt", input)
+    expect run_command("{options} v.txt") == CommandResult { exit_code, stdout }
+    expect read_file("v.txt") == input
+  })
+}
+
+test "--moves adds a plan, and the report after it" with scenarios {
+  stdout = """
+    g: 200 V, 1 pole, 3 houses
+    Evening load: 3,000 W on A, 0 W on B, 0 W on C
+    Limits: at least 188 V at a house, a fault of 3 times the fuse,
+      each phase's load within 20% of the average, phases within 10 V at a pole
+
+    1. 3 dim houses, losing most in g -> p1 (500 m of w)
+       Ana Quispe (pole p1, phase A) gets 185.0 V, losing 15.0 V of 15.0 V in that span.
+       Ben (pole p1, phase A) gets 185.0 V, losing 15.0 V of 15.0 V in that span.
+       Cruz (pole p1, phase A) gets 185.0 V, losing 15.0 V of 15.0 V in that span.
+
+    2. Uneven load at the generator
+       One phase is 200.0% from the average.
+       Phase A carries 3,000 W, and phase B carries 0 W.
+
+    3. Uneven phases at 1 pole, parting most in g -> p1 (500 m of w)
+       At p1, phase A is 18.8 V below phase B.
+       That span opens 18.8 V of the gap, carrying 3,000 W on A and 0 W on B.
+
+    3 findings.
+
+    Moves, in order:
+    1. Move house Ana Quispe (pole p1, 1,000 W) from A to B, leaving 0 dim houses. Lowest: 191.2 V.
+    2. Move house Ben (pole p1, 1,000 W) from A to C, leaving 0 dim houses. Lowest: 197.5 V.
+
+    After 2 moves:
+    g: 200 V, 1 pole, 3 houses
+    Evening load: 1,000 W on A, 1,000 W on B, 1,000 W on C
+    Limits: at least 188 V at a house, a fault of 3 times the fuse,
+      each phase's load within 20% of the average, phases within 10 V at a pole
+
+    No findings.
+
+    """
+  expect_output("--moves 5", all_on_a, 1, stdout)
+}
+
+test "a plan that's cut short says so, and both reports have the table" with scenarios {
+  stdout = """
+    g: 200 V, 1 pole, 3 houses
+    Evening load: 3,000 W on A, 0 W on B, 0 W on C
+    Limits: at least 188 V at a house, a fault of 3 times the fuse,
+      each phase's load within 20% of the average, phases within 10 V at a pole
+
+    Span      Load A  Load B  Load C  Volts A  Volts B  Volts C    Fault
+    g -> p1  3,000 W     0 W     0 W  185.0 V  203.7 V  203.7 V  181.8 A
+
+    1. 3 dim houses, losing most in g -> p1 (500 m of w)
+       Ana Quispe (pole p1, phase A) gets 185.0 V, losing 15.0 V of 15.0 V in that span.
+       Ben (pole p1, phase A) gets 185.0 V, losing 15.0 V of 15.0 V in that span.
+       Cruz (pole p1, phase A) gets 185.0 V, losing 15.0 V of 15.0 V in that span.
+
+    2. Uneven load at the generator
+       One phase is 200.0% from the average.
+       Phase A carries 3,000 W, and phase B carries 0 W.
+
+    3. Uneven phases at 1 pole, parting most in g -> p1 (500 m of w)
+       At p1, phase A is 18.8 V below phase B.
+       That span opens 18.8 V of the gap, carrying 3,000 W on A and 0 W on B.
+
+    3 findings.
+
+    Moves, in order:
+    1. Move house Ana Quispe (pole p1, 1,000 W) from A to B, leaving 0 dim houses. Lowest: 191.2 V.
+    More moves would help.
+
+    After 1 move:
+    g: 200 V, 1 pole, 3 houses
+    Evening load: 2,000 W on A, 1,000 W on B, 0 W on C
+    Limits: at least 188 V at a house, a fault of 3 times the fuse,
+      each phase's load within 20% of the average, phases within 10 V at a pole
+
+    Span      Load A   Load B  Load C  Volts A  Volts B  Volts C    Fault
+    g -> p1  2,000 W  1,000 W     0 W  191.2 V  197.5 V  203.7 V  181.8 A
+
+    1. Uneven load at the generator
+       One phase is 100.0% from the average.
+       Phase A carries 2,000 W, and phase C carries 0 W.
+
+    2. Uneven phases at 1 pole, parting most in g -> p1 (500 m of w)
+       At p1, phase A is 12.5 V below phase C.
+       That span opens 12.5 V of the gap, carrying 2,000 W on A and 0 W on C.
+
+    2 findings.
+
+    """
+  expect_output("--spans --moves 1", all_on_a, 1, stdout)
+}
+
+test "a branch moves in spite of its own fuse, unless it has a fixed house" with scenarios {
+  input = """
+    generator g volts=200 ohms=0.1
+    wire w ohms-per-km=1 amps=100
+    pole p1 from=g metres=300 wire=w phases=ABC fuse=32
+    pole r1 from=p1 metres=200 wire=w phases=A
+    pole s1 from=p1 metres=100 wire=w phases=A fuse=6
+    pole s2 from=s1 metres=100 wire=w phases=A
+    house Clinic pole=r1 phase=A watts=2000 fixed=yes
+    house Ana pole=s1 phase=A watts=1000
+    house Ben pole=s2 phase=A watts=1000 fixed=no
+    house Shop pole=p1 phase=B watts=2000
+    """
+  stdout = """
+    g: 200 V, 4 poles, 4 houses
+    Evening load: 4,000 W on A, 2,000 W on B, 0 W on C
+    Limits: at least 188 V at a house, a fault of 3 times the fuse,
+      each phase's load within 20% of the average, phases within 10 V at a pole
+
+    1. Fuse too small for the evening load: 6 A on p1 -> s1
+       Phase A draws 10.0 A (2,000 W) through it.
+
+    2. 3 dim houses, losing most in g -> p1 (300 m of w)
+       Clinic (pole r1, phase A) gets 185.5 V, losing 10.5 V of 14.5 V in that span.
+       Ben (pole s2, phase A) gets 186.5 V, losing 10.5 V of 13.5 V in that span.
+       Ana (pole s1, phase A) gets 187.5 V, losing 10.5 V of 12.5 V in that span.
+
+    3. Uneven load at the generator
+       One phase is 100.0% from the average.
+       Phase A carries 4,000 W, and phase C carries 0 W.
+
+    4. Uneven phases at 1 pole, parting most in g -> p1 (300 m of w)
+       At p1, phase A is 15.0 V below phase C.
+       That span opens 15.0 V of the gap, carrying 4,000 W on A and 0 W on C.
+
+    4 findings.
+
+    Moves, in order:
+    1. Move branch p1 -> s1 (2 poles, 2 houses, 2,000 W) from A to C, leaving 0 dim houses. Lowest: 193.0 V.
+
+    After 1 move:
+    g: 200 V, 4 poles, 4 houses
+    Evening load: 2,000 W on A, 2,000 W on B, 2,000 W on C
+    Limits: at least 188 V at a house, a fault of 3 times the fuse,
+      each phase's load within 20% of the average, phases within 10 V at a pole
+
+    1. Fuse too small for the evening load: 6 A on p1 -> s1
+       Phase C draws 10.0 A (2,000 W) through it.
+
+    1 finding.
+
+    """
+  expect_output("--moves 1", input, 1, stdout)
+}
+
+test "no move may make a house dim" with scenarios {
+  input = """
+    generator g volts=200 ohms=0.1
+    wire w ohms-per-km=1 amps=100
+    pole p1 from=g metres=1000 wire=w phases=ABC fuse=20
+    house Ana pole=p1 phase=B watts=1200
+    house Ben pole=p1 phase=A watts=1000
+    house Cruz pole=p1 phase=A watts=1200
+    house Dora pole=p1 phase=C watts=1000
+    """
+  stdout = """
+    g: 200 V, 1 pole, 4 houses
+    Evening load: 2,200 W on A, 1,200 W on B, 1,000 W on C
+    Limits: at least 188 V at a house, a fault of 3 times the fuse,
+      each phase's load within 20% of the average, phases within 10 V at a pole
+
+    1. 2 dim houses, losing most in g -> p1 (1000 m of w)
+       Ben (pole p1, phase A) gets 183.5 V, losing 16.5 V of 16.5 V in that span.
+       Cruz (pole p1, phase A) gets 183.5 V, losing 16.5 V of 16.5 V in that span.
+
+    2. Uneven load at the generator
+       One phase is 50.0% from the average.
+       Phase A carries 2,200 W, and phase C carries 1,000 W.
+
+    3. Uneven phases at 1 pole, parting most in g -> p1 (1000 m of w)
+       At p1, phase A is 15.0 V below phase C.
+       That span opens 15.0 V of the gap, carrying 2,200 W on A and 1,000 W on C.
+
+    3 findings.
+
+    No move helps.
+
+    """
+  expect_output("--moves 5", input, 1, stdout)
+}
+
+test "no move may leave a dim house below the lowest voltage" with scenarios {
+  input = """
+    generator g volts=200 ohms=0.1
+    wire w ohms-per-km=1 amps=100
+    pole p1 from=g metres=1000 wire=w phases=ABC fuse=20
+    pole p2 from=p1 metres=100 wire=w phases=ABC
+    pole p3 from=p1 metres=400 wire=w phases=ABC
+    house Ana pole=p2 phase=B watts=2000
+    house Ben pole=p1 phase=A watts=400
+    house Cruz pole=p3 phase=C watts=1600
+    house Dora pole=p1 phase=A watts=600
+    house Eli pole=p3 phase=A watts=1200
+    """
+  stdout = """
+    g: 200 V, 3 poles, 5 houses
+    Evening load: 2,200 W on A, 2,000 W on B, 1,600 W on C
+    Limits: at least 188 V at a house, a fault of 3 times the fuse,
+      each phase's load within 20% of the average, phases within 10 V at a pole
+
+    1. 4 dim houses, losing most in g -> p1 (1000 m of w)
+       Eli (pole p3, phase A) gets 183.8 V, losing 13.0 V of 16.2 V in that span.
+       Ben (pole p1, phase A) gets 187.0 V, losing 13.0 V of 13.0 V in that span.
+       Dora (pole p1, phase A) gets 187.0 V, losing 13.0 V of 13.0 V in that span.
+       Ana (pole p2, phase B) gets 187.5 V, losing 10.5 V of 12.5 V in that span.
+
+    1 finding.
+
+    No move helps.
+
+    """
+  expect_output("--moves 5", input, 1, stdout)
+}
+
+test "no move may overload another phase's fuse" with scenarios {
+  input = """
+    generator g volts=200 ohms=0.1
+    wire w ohms-per-km=1 amps=100
+    pole p1 from=g metres=400 wire=w phases=ABC fuse=10
+    house Ana pole=p1 phase=C watts=2000
+    house Ben pole=p1 phase=B watts=1600
+    house Cruz pole=p1 phase=C watts=600
+    house Dora pole=p1 phase=A watts=1600
+    """
+  stdout = """
+    g: 200 V, 1 pole, 4 houses
+    Evening load: 1,600 W on A, 1,600 W on B, 2,600 W on C
+    Limits: at least 188 V at a house, a fault of 3 times the fuse,
+      each phase's load within 20% of the average, phases within 10 V at a pole
+
+    1. Fuse too small for the evening load: 10 A on g -> p1
+       Phase C draws 13.0 A (2,600 W) through it.
+
+    2. Uneven load at the generator
+       One phase is 34.5% from the average.
+       Phase C carries 2,600 W, and phase A carries 1,600 W.
+
+    2 findings.
+
+    No move helps.
+
+    """
+  expect_output("--moves 5", input, 1, stdout)
+}
+
+test "a sound village needs no moves" with scenarios {
+  input = """
+    generator g volts=200 ohms=0.1
+    wire w ohms-per-km=1 amps=100
+    pole p1 from=g metres=100 wire=w phases=ABC fuse=20
+    house Ana pole=p1 phase=A watts=1000 fixed=yes
+    house Ben pole=p1 phase=A watts=200
+    house Cruz pole=p1 phase=B watts=1000
+    house Dora pole=p1 phase=C watts=800
+    """
+  stdout = """
+    g: 200 V, 1 pole, 4 houses
+    Evening load: 1,200 W on A, 1,000 W on B, 800 W on C
+    Limits: at least 188 V at a house, a fault of 3 times the fuse,
+      each phase's load within 20% of the average, phases within 10 V at a pole
+
+    No findings.
+
+    No move helps.
+
+    """
+  expect_output("--moves 1000", input, 0, stdout)
+}
+
+test "a house that may or may not be fixed gets no plan" with scenarios {
+  input = """
+    generator g volts=200 ohms=0.1
+    wire w ohms-per-km=1 amps=100
+    pole p1 from=g metres=100 wire=w phases=ABC fuse=20
+    house Ana pole=p1 phase=A watts=1000 fixed=maybe
+    house Ben pole=p1 phase=A watts=200
+    house Cruz pole=p1 phase=B watts=1000
+    house Dora pole=p1 phase=C watts=800
+    """
+  stderr = "dimlights: line 4: fixed=maybe should be yes or no\n"
+  with_tool(() => {
+    expect run_command("--moves 5 -", input: input) == CommandResult { exit_code: 2, stderr }
+  })
+}
+
+test "a plan that needs just the moves allowed isn't cut short" with scenarios {
+  with_tool(() => {
+    expect run_command("--moves 2 -", input: all_on_a)
+      == run_command("--moves 5 -", input: all_on_a)
+  })
+}
+
+test "a hopeless line is left with no voltage" with scenarios {
+  with_tool(() => {
+    result = run_command("--moves 1 -", input: all_on_a.replace("metres=500", "metres=50000"))
+    expect result.stdout.contains("from A to B, leaving 3 dim houses. Lowest: no voltage.\n")
+  })
+}
+
+test "the number of moves is a whole number from 1 to 1000" with scenarios {
+  count = each("0", "1001", "-1", "1.5", "few", "")
+  with_tool(() => {
+    result = run_command("hillside.txt --moves {count}")
+    expect (result.exit_code, result.stdout) == (2, "")
   })
 }
 

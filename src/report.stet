@@ -2,13 +2,25 @@
 import unicode
 import ./estimates { drop_routes, fault_loop, fault_routes }
 import ./figures { plain }
-import ./findings { Finding }
+import ./findings { Finding, all_findings }
 import ./limits { Limits }
 import ./loads { generator_load, span_loads }
+import ./moves { Mover }
 import ./network { Network, Phase, Span }
+import ./plans { Plan, Step }
+
+// The whole report on one village, whose findings these are.
+pub fn full_report(network: Network, limits: Limits, findings: [Finding], has_table: Bool) -> Text {
+  claim result.ends_with(verdict(findings))
+
+  var sections: List<Text> = [summary(network, limits)]
+  if has_table { sections.push(span_table(network)) }
+  sections.push(verdict(findings))
+  sections.join("\n")
+}
 
 // Says what was checked, and against which limits.
-pub fn summary(network: Network, limits: Limits) -> Text {
+fn summary(network: Network, limits: Limits) -> Text {
   generator = network.generator
   poles = network.spans.size.with_noun("pole", "poles")
   houses = network.houses.size.with_noun("house", "houses")
@@ -26,7 +38,7 @@ pub fn summary(network: Network, limits: Limits) -> Text {
 }
 
 // A row for each span: its load, and the voltage and fault current at its far end.
-pub fn span_table(network: Network) -> Text {
+fn span_table(network: Network) -> Text {
   generator = network.generator
   loads = span_loads(network)
   drops = Phase.all.map(phase => drop_routes(network, phase))
@@ -81,4 +93,39 @@ fn numbered(number: Int, finding: Finding) -> Text {
   }
 
   text + "\n"
+}
+
+// Lists a plan's moves, and then reports on the village that they leave.
+pub fn advice(plan: Plan, limits: Limits, has_table: Bool) -> Text {
+  if plan.steps.is_empty() { return "No move helps.\n" }
+  var text = "Moves, in order:\n"
+  for index, step in plan.steps { text.add("{index + 1}. {instruction(plan.after, step)}\n") }
+  if plan.is_cut_short { text.add("More moves would help.\n") }
+  text.add("\nAfter {plan.steps.size.with_noun("move", "moves")}:\n")
+  text + full_report(plan.after, limits, all_findings(plan.after, limits), has_table)
+}
+
+fn instruction(network: Network, step: Step) -> Text {
+  mover = mover_name(network, step.move.mover)
+  phases = "from {step.move.from.letter} to {step.move.to.letter}"
+  dim = step.dim_houses.with_noun("dim house", "dim houses")
+  lowest = figures.volts_left(network.generator, step.worst_drop)
+  "Move {mover} {phases}, leaving {dim}. Lowest: {lowest}."
+}
+
+fn mover_name(network: Network, mover: Mover) -> Text {
+  match mover {
+    :house(at) => {
+      house = network.houses[at]
+      "house {house.name} (pole {network.spans[house.span].pole}, {figures.watts(house.watts)})"
+    }
+    :branch(first) => {
+      is_beyond = network.spans_beyond(first)
+      on_branch = network.houses.filter(house => is_beyond[house.span])
+      poles = is_beyond.count(is_on => is_on).with_noun("pole", "poles")
+      houses = on_branch.size.with_noun("house", "houses")
+      watts = figures.watts(on_branch.sum(house => house.watts))
+      "branch {network.span_name(first)} ({poles}, {houses}, {watts})"
+    }
+  }
 }
