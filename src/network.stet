@@ -151,15 +151,15 @@ pub fn Network.spans_beyond(self, first: Size) -> List<Bool> {
 }
 
 pub fn Network.move_house(edit self, house: Size, to: Phase) {
-  require house < @houses.size, @spans[@houses[house].span].phases.has(to)
+  proved require house < @houses.size, @spans[@houses[house].span].phases.has(to)
 
   @houses[house].phase = to
 }
 
 // Moves a one-phase span, with all the spans and houses beyond it.
 pub fn Network.move_branch(edit self, first: Size, to: Phase) {
-  require first < @spans.size, @spans[first].phases.size == 1
-  require @phases_at(@spans[first].upstream).has(to)
+  proved require first < @spans.size, @spans[first].phases.size == 1
+  proved require @phases_at(@spans[first].upstream).has(to)
 
   is_beyond = @spans_beyond(first)
   for at, edit span in @spans {

@@ -54,10 +54,12 @@ fn overload_count(span: Span, load: Load, volts: Volts) -> Int {
 }
 
 fn widest_gap(span: Span, drops: Drops) -> i128 {
-  var widest: i128 = 0
-  for low in span.phases {
-    for high in span.phases { widest = max(widest, drops.on(low) - drops.on(high)) }
+  [first, _, ..] = span.phases else return 0
+  var least = drops.on(first), most = least
+  for phase in span.phases[1..] {
+    least = min(least, drops.on(phase))
+    most = max(most, drops.on(phase))
   }
 
-  widest
+  most - least
 }
