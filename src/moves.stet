@@ -22,7 +22,7 @@ pub fn possible_moves(network: Network) -> List<Move> {
   for at, span in network.spans {
     [from] = span.phases else continue
     onward = moves_to(network.phases_at(span.upstream), :branch(at), from)
-    if not onward.is_empty() and not has_fixed_house(network, at) { moves += onward }
+    if not onward.is_empty() and is_movable(network, at) { moves += onward }
   }
 
   moves
@@ -32,9 +32,11 @@ fn moves_to(offered: [Phase], mover: Mover, from: Phase) -> List<Move> {
   Phase.all.filter(to => to != from and offered.has(to)).map(to => Move { mover, from, to })
 }
 
-fn has_fixed_house(network: Network, first: Size) -> Bool {
+// A branch with no houses is left out too, since moving it would change nothing.
+fn is_movable(network: Network, first: Size) -> Bool {
   is_beyond = network.spans_beyond(first)
-  network.houses.any(house => house.is_fixed and is_beyond[house.span])
+  network.houses.any(house => is_beyond[house.span])
+    and not network.houses.any(house => is_beyond[house.span] and house.is_fixed)
 }
 
 pub fn make_move(edit network: Network, move: Move) {

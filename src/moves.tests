@@ -1,5 +1,5 @@
 import ./listing { read_listing }
-import ./villages { Hamlet, listed, model_moves, moved_in_list, village }
+import ./villages { Hamlet, listed, model_moves, moved_in_list, route, village }
 
 const forked = """
   generator g volts=230 ohms=1
@@ -10,6 +10,7 @@ const forked = """
   pole lone from=g metres=50 wire=w phases=B
   house Ana pole=tip phase=A watts=100
   house Ben pole=fork phase=C watts=200
+  house Cai pole=lone phase=B watts=300
   """
 
 const move_ben = Move { mover: :house(1), from: :c, to: :a }
@@ -33,16 +34,25 @@ test "a fixed house doesn't move, and nor does the branch that it's on" {
     == [move_ben, move_lone[0], move_lone[1]]
 }
 
+test "a branch with no houses isn't offered" {
+  expect moves_in(forked.replace("house Cai", "# house Cai")) == [move_ben, move_spur]
+}
+
 test "a branch takes all its poles and houses with it" {
   var network = read_listing(forked).network
   make_move(edit network, move_spur)
   expect network == read_listing(forked.replace("=A\n", "=C\n").replace("=A ", "=C ")).network
 }
 
+fn has_a_house(built: Network, mover: Mover) -> Bool {
+  :branch(first) = mover else return true
+  built.houses.any(house => route(built, house.span).has(first))
+}
+
 test "moves match a model that edits the list, and can be undone" (poles: Hamlet) {
   built = read_listing(listed(village(poles)).join("\n")).network
-  expect possible_moves(built) == model_moves(built)
-  for move in possible_moves(built) {
+  expect possible_moves(built) == model_moves(built).filter(move => has_a_house(built, move.mover))
+  for move in model_moves(built) {
     var changed = copy built
     make_move(edit changed, move)
     expect changed == moved_in_list(built, move)

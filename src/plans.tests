@@ -103,6 +103,24 @@ test "a dim house with no load is moved if that makes it bright" {
   expect planned(lines) == [Move { mover: :house(1), from: :a, to: :b }]
 }
 
+// The plan leaves 1,100 W, 700 W and 1,000 W, which moving Dee on to B would even out further.
+test "nothing moves twice" {
+  lines = """
+    limits imbalance=0
+    pole p from=g metres=1 wire=w phases=ABC
+    house Ana pole=p phase=C watts=400
+    house Ben pole=p phase=B watts=400
+    house Cai pole=p phase=A watts=1100
+    house Dee pole=p phase=A watts=200
+    house Eli pole=p phase=A watts=700
+    """
+  expect planned(lines) == [
+    Move { mover: :house(4), from: :a, to: :b },
+    Move { mover: :house(3), from: :a, to: :c },
+    Move { mover: :house(1), from: :b, to: :c },
+  ]
+}
+
 test "a village with no houses needs no moves" {
   expect planned("") == []
   expect planned("pole p from=g metres=1 wire=w phases=A") == []

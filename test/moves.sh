@@ -1,0 +1,57 @@
+#!/bin/sh
+# Has the built program, $PROGRAM, plan moves in large villages.
+set -eu
+
+# Checks a list that has findings. A release build has to take under ten seconds, but $PROGRAM may
+# be a development build, which is four times as slow.
+check() {
+  code=0
+  (ulimit -t 40; exec "$PROGRAM" "$@") || code=$?
+  [ "$code" = 1 ] || { echo "expected exit code 1, but got $code" >&2; exit 1; }
+}
+
+expect_line() {
+  grep -qE -- "$1" out || { echo "expected '$1', but the plan is:"; grep 'Move' out; exit 1; }
+}
+
+# Ten lines, with 1,000 poles and 1,000 houses. A fifth are on spurs, and every one of them can move.
+awk 'BEGIN {
+  print "generator p0 volts=230 ohms=0.01"
+  print "wire w ohms-per-km=0.3 amps=2000"
+  for (i = 1; i <= 1000; i++) {
+    phase = substr("AAAAABC", i % 7 + 1, 1)
+    row = int((i - 1) / 10)
+    from = row == 0 ? 0 : row % 5 == 0 ? i - 20 : i - 10
+    phases = row % 5 == 4 ? phase : "ABC"
+    print "pole p" i " from=p" from " metres=" 5 + i % 11 " wire=w phases=" phases " fuse=2000"
+    print "house h" i " pole=p" i " phase=" phase " watts=" 50 + i * 37 % 350
+  }
+}' > list
+check --spans --moves 20 list > out
+expect_line '^20\. Move '
+expect_line '\. Move house '
+expect_line '\. Move branch '
+expect_line '^More moves would help\.$'
+
+# Making the printed moves in the list gives the report that follows them.
+sed -nE \
+  -e 's|^[0-9]+\. Move house (h[0-9]+) .* from (.) to (.),.*|/^house \1 /s/=\2 /=\3 /|p' \
+  -e 's|^[0-9]+\. Move branch .* -> (p[0-9]+) .* from (.) to (.),.*|/pole.\1 /s/=\2 /=\3 /|p' \
+  out > edits
+sed -f edits list > moved
+check --spans moved > again
+sed '1,/^After 20 moves:$/d' out | cmp - again
+
+# One line of 100,000 poles, with every number at the end of its range, and one house that can move.
+awk 'BEGIN {
+  print "generator p0 volts=1 ohms=1000"
+  print "wire w ohms-per-km=1000 amps=0.1"
+  print "limits drop=0 fault=100 imbalance=0 gap=0"
+  print "house free pole=p100000 phase=A watts=0"
+  for (i = 1; i <= 100000; i++) {
+    print "pole p" i " from=p" i - 1 " metres=100000 wire=w phases=ABC fuse=100000"
+    print "house h" i " pole=p" i " phase=A watts=10000000 fixed=yes"
+  }
+}' > list
+check --moves 1000 list > out
+expect_line '^1\. Move house free .* to B, leaving 100,000 dim houses\. Lowest: no voltage\.$'
