@@ -1,10 +1,74 @@
 // Decides whether a move does harm, however much good it does elsewhere.
+import ./dim { drop_at, is_dim }
 import ./estimates { share_as_drop }
 import ./limits { Limits }
-import ./loads { Load }
-import ./network { Network, Span, Volts }
+import ./loads { Load, watts_beyond }
+import ./network { Network, Span, Volts, is_same_village }
 import ./overloads { draws_more_than, neutral_watts_squared, overloads_neutral }
-import ./surveys { Survey }
+import ./surveys { Survey, is_survey_of }
+
+// The watts on one of a span's phase wires, and on that wire's fuse.
+spec fn wire_watts(network: Network, span: Int, wire: Int) -> Int {
+  if not (0 <= span < network.spans.size and 0 <= wire < network.spans[span].phases.size) {
+    return 0
+  }
+
+  watts_beyond(network.spans, network.houses, span, network.spans[span].phases[wire])
+}
+
+// Twice the square of the watts on a span's neutral.
+spec fn neutral_strain(network: Network, span: Int) -> Int {
+  a = watts_beyond(network.spans, network.houses, span, :a)
+  b = watts_beyond(network.spans, network.houses, span, :b)
+  c = watts_beyond(network.spans, network.houses, span, :c)
+  (a - b) * (a - b) + (b - c) * (b - c) + (c - a) * (c - a)
+}
+
+// Whether each of a span's wires and fuses is within its rating, or carries no more than it did.
+spec fn spares(before: Network, after: Network, at: Int) -> Bool {
+  if not 0 <= at < before.spans.size { return true }
+  span = before.spans[at]
+  volts = before.generator.volts
+  limit = span.neutral.amps.units * volts
+  (neutral_strain(after, at) <= neutral_strain(before, at)
+      or neutral_strain(after, at) * 50 <= limit * limit)
+    and every wire in 0..span.phases.size {
+      wire_watts(after, at, wire) <= wire_watts(before, at, wire)
+        or (wire_watts(after, at, wire) * 10 <= span.wire.amps.units * volts
+          and if span.fuse is some(amps) { wire_watts(after, at, wire) * 10 <= amps.units * volts })
+    }
+}
+
+// Whether no house is newly dim, and no wire or fuse is newly or further overloaded.
+pub spec fn is_unharmed(before: Network, after: Network, limits: Limits) -> Bool {
+  (every house in 0..before.houses.size {
+    if is_dim(after, limits, house) { is_dim(before, limits, house) }
+  }) and every span in 0..before.spans.size { spares(before, after, span) }
+}
+
+// Whether no dim house is below the lowest voltage that any house had.
+pub spec fn sets_no_new_low(before: Network, after: Network, limits: Limits) -> Bool {
+  every house in 0..before.houses.size {
+    if is_dim(after, limits, house) {
+      any other in 0..before.houses.size { drop_at(after, house) <= drop_at(before, other) }
+    }
+  }
+}
+
+pub proof fn harm_does_not_build_up(
+  first: Network,
+  second: Network,
+  third: Network,
+  limits: Limits,
+) {
+  require is_same_village(first, second)
+  require is_unharmed(first, second, limits), is_unharmed(second, third, limits)
+  claim is_unharmed(first, third, limits)
+
+  prove every span in 0..first.spans.size { spares(first, third, span) } by {
+    prove spares(first, second, span), spares(second, third, span)
+  }
+}
 
 // `before` is the survey of `network`, and `after` is that of `moved`.
 pub fn is_barred(
@@ -14,10 +78,19 @@ pub fn is_barred(
   after: Survey,
   limits: Limits,
 ) -> Bool {
+  proved require is_same_village(network, moved)
+  proved require is_survey_of(network, before), is_survey_of(moved, after)
+  claim if not result { is_unharmed(network, moved, limits) }
+  claim if not result { sets_no_new_low(network, moved, limits) }
+
   allowed = share_as_drop(network.generator, limits.drop)
   if harms_a_house(before.drops, after.drops, allowed) { return true }
   volts = network.generator.volts
   for at, span in network.spans {
+    invariant every done in 0..at { spares(network, moved, done) }
+
+    prove neutral_strain(network, at) == 2 * neutral_watts_squared(before.loads[at])
+    prove neutral_strain(moved, at) == 2 * neutral_watts_squared(after.loads[at])
     if strains(span, before.loads[at], moved.spans[at], after.loads[at], volts) { return true }
   }
 

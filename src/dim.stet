@@ -7,7 +7,7 @@ import ./routes { Route, is_largest, is_route_to, sum_along }
 // `house` is a position in the network's houses. `route` has what it loses on the way there.
 pub data DimHouse { house: Size, route: Route }
 
-spec fn drop_at(network: Network, house: Int) -> Int {
+pub spec fn drop_at(network: Network, house: Int) -> Int {
   if not 0 <= house < network.houses.size { return 0 }
   sum_along(
     network.spans,

@@ -5,7 +5,7 @@
 import ./limits { Percent }
 import ./loads { Load, span_loads, watts_beyond }
 import ./network { Generator, Metres, Network, Phase, Span, Wire }
-import ./routes { Route, follow_outward, is_route_to }
+import ./routes { Route, follow_outward, is_route_to, sum_along }
 
 pub const nano_ohms_per_ohm = 1_000_000_000
 
@@ -90,12 +90,33 @@ pub fn Drops.on(self, phase: Phase) -> i128 {
   }
 }
 
+pub spec fn are_loads_of(network: Network, loads: [Load]) -> Bool {
+  loads.size == network.spans.size and every span, load in loads {
+    load.a == watts_beyond(network.spans, network.houses, span, :a)
+      and load.b == watts_beyond(network.spans, network.houses, span, :b)
+      and load.c == watts_beyond(network.spans, network.houses, span, :c)
+  }
+}
+
+spec fn are_drops_at(network: Network, drops: Drops, end: Int) -> Bool {
+  drops.a == sum_along(network.spans, drops_in(network, :a), end)
+    and drops.b == sum_along(network.spans, drops_in(network, :b), end)
+    and drops.c == sum_along(network.spans, drops_in(network, :c), end)
+}
+
 // Returns just the totals of `drop_routes`, for all three phases, from the spans' loads.
 pub fn pole_drops(network: Network, loads: [Load]) -> List<Drops> {
-  require loads.size == network.spans.size
+  proved require are_loads_of(network, loads)
+  claim result.size == network.spans.size
+  claim every end, drops in result { are_drops_at(network, drops, end) }
 
   var drops = List<Drops>()
   for at, span in network.spans {
+    invariant every end in 0..at { are_drops_at(network, drops[end], end) }
+
+    prove span_drop(span, loads[at], :a) == drop_in(network, at, :a),
+      span_drop(span, loads[at], :b) == drop_in(network, at, :b),
+      span_drop(span, loads[at], :c) == drop_in(network, at, :c)
     before = if span.upstream is some(upstream) {
       drops[upstream]
     } else {

@@ -41,13 +41,42 @@ fn read_input(file: cli.FileOrDash) -> Text {
 }
 
 fn main() -> u8 {
-  // 0 means that the village is sound, and 1 that it isn't. Either way, the output ends with its
-  // findings. --help doesn't get this far, since `cli.read` ends the program.
+  // 0 means that the village as listed is sound, and 1 that it isn't. Either way, the output ends
+  // with its findings, unless a plan follows. --help doesn't get this far, since `cli.read` ends
+  // the program.
   claim if result <= 1 {
     any read_listing(_) returned listed {
       (result == 0) == is_sound(listed.network, listed.limits)
         and io.printed() is some(out)
-        and out.ends_with(report.verdict(all_findings(listed.network, listed.limits)))
+        and (plan_moves called
+          or out.ends_with(report.verdict(all_findings(listed.network, listed.limits))))
+    }
+  }
+
+  // With or without a plan, the output begins with the whole report on the village as listed.
+  claim if result <= 1 {
+    any report.full_report(network, limits, findings, _) returned usual {
+      (any read_listing(_) returned listed {
+        listed.network == network and listed.limits == limits
+      })
+        and findings == all_findings(network, limits)
+        and io.printed() is some(out)
+        and out.starts_with(usual)
+    }
+  }
+
+  // A plan is made only if it's asked for, and for the village as listed.
+  claim before plan_moves(network, limits, most) {
+    (any read_listing(_) returned listed { listed.network == network and listed.limits == limits })
+      and any cli.read<Options>(_) returned options { options.moves == most }
+  }
+
+  // If it has moves, the output ends with the findings of the village that they leave.
+  claim if result <= 1 {
+    every plan_moves(_, limits, _) returned plan {
+      plan.steps.is_empty()
+        or (io.printed() is some(out)
+          and out.ends_with(report.verdict(all_findings(plan.after, limits))))
     }
   }
 

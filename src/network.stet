@@ -93,7 +93,7 @@ pub proof fn supply_is_unbroken(network: Network, house: House, span: Int) {
   phase_comes_from_upstream(network.spans, span, house.span, house.phase)
 }
 
-proof fn phase_comes_from_upstream(spans: [Span], span: Int, end: Int, phase: Phase) {
+pub proof fn phase_comes_from_upstream(spans: [Span], span: Int, end: Int, phase: Phase) {
   require gains_no_phase(spans), 0 <= span < spans.size, 0 <= end < spans.size
   require feeds(spans, span, end), spans[end].phases.has(phase)
   claim spans[span].phases.has(phase)
@@ -142,27 +142,93 @@ pub fn Network.phases_at(self, span: Size?) -> List<Phase> {
 
 // For each span, whether it's `first` or gets its power through it.
 pub fn Network.spans_beyond(self, first: Size) -> List<Bool> {
+  claim result.size == @spans.size
+  claim every span in 0..result.size { result[span] == feeds(@spans, first, span) }
+
   var is_beyond = List<Bool>()
   for at, span in @spans {
+    invariant every done in 0..at { is_beyond[done] == feeds(@spans, first, done) }
+
     is_beyond.push(at == first or (span.upstream is some(upstream) and is_beyond[upstream]))
   }
 
   is_beyond
 }
 
+// Whether a span is as it was, apart from its phases.
+pub spec fn is_same_line(before: Span, after: Span) -> Bool {
+  after == Span { ..before, phases: after.phases } and after.phases.size == before.phases.size
+}
+
+// Whether two networks differ only in their phases.
+pub spec fn is_same_village(before: Network, after: Network) -> Bool {
+  after.generator == before.generator
+    and after.houses.size == before.houses.size
+    and after.spans.size == before.spans.size
+    and (every at, house in before.houses {
+      after.houses[at] == House { ..house, phase: after.houses[at].phase }
+    })
+    and every at, span in before.spans { is_same_line(span, after.spans[at]) }
+}
+
+// Whether `after` is `before` with the chosen houses and spans on phase `to`, and no other change.
+pub spec fn is_rephased(
+  before: Network,
+  after: Network,
+  to: Phase,
+  is_house_moved: fn(Int) -> Bool,
+  is_span_moved: fn(Int) -> Bool,
+) -> Bool {
+  after.generator == before.generator
+    and after.houses.size == before.houses.size
+    and after.spans.size == before.spans.size
+    and (every at, house in before.houses {
+      after.houses[at]
+        == House { ..house, phase: if is_house_moved(at) { to } else { house.phase } }
+    })
+    and every at, span in before.spans {
+      is_span_rephased(span, after.spans[at], to, is_span_moved(at))
+    }
+}
+
+pub spec fn is_span_rephased(before: Span, after: Span, to: Phase, is_moved: Bool) -> Bool {
+  is_same_line(before, after)
+    and if is_moved {
+      every phase in after.phases { phase == to }
+    } else {
+      after.phases == before.phases
+    }
+}
+
 pub fn Network.move_house(edit self, house: Size, to: Phase) {
   proved require house < @houses.size, @spans[@houses[house].span].phases.has(to)
+  claim is_rephased(old self, self, to, at => at == house, _ => false)
 
   @houses[house].phase = to
+}
+
+pub spec fn is_on_branch(network: Network, first: Int, house: Int) -> Bool {
+  0 <= house < network.houses.size and feeds(network.spans, first, network.houses[house].span)
 }
 
 // Moves a one-phase span, with all the spans and houses beyond it.
 pub fn Network.move_branch(edit self, first: Size, to: Phase) {
   proved require first < @spans.size, @spans[first].phases.size == 1
   proved require @phases_at(@spans[first].upstream).has(to)
+  claim is_rephased(
+    old self,
+    self,
+    to,
+    at => is_on_branch(old self, first, at),
+    at => feeds(old @spans, first, at),
+  )
 
   is_beyond = @spans_beyond(first)
   for at, edit span in @spans {
+    invariant every done in 0..@spans.size {
+      is_span_rephased((old @spans)[done], @spans[done], to, done < at and is_beyond[done])
+    }
+
     if is_beyond[at] { span.phases.fill(to) }
   }
 

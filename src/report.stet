@@ -97,6 +97,8 @@ fn numbered(number: Int, finding: Finding) -> Text {
 
 // Lists a plan's moves, and then reports on the village that they leave.
 pub fn advice(plan: Plan, limits: Limits, has_table: Bool) -> Text {
+  claim plan.steps.is_empty() or result.ends_with(verdict(all_findings(plan.after, limits)))
+
   if plan.steps.is_empty() { return "No move helps.\n" }
   var text = "Moves, in order:\n"
   for index, step in plan.steps { text.add("{index + 1}. {instruction(plan.after, step)}\n") }

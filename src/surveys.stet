@@ -2,7 +2,8 @@
 //
 // Planning does this for every move that it tries, so it leaves out whatever only a report needs.
 import ./balance { excess_imbalance }
-import ./estimates { Drops, pole_drops, share_as_drop }
+import ./dim { drop_at, is_dim }
+import ./estimates { Drops, are_loads_of, pole_drops, share_as_drop }
 import ./limits { Limits }
 import ./loads { Load, generator_load, span_loads }
 import ./network { Network, Span, Volts }
@@ -22,12 +23,27 @@ Score is Ordered
 // `loads` has an entry for each span, and `drops` has what each house loses.
 pub data Survey { loads: List<Load>, drops: List<i128>, score: Score }
 
+pub spec fn is_survey_of(network: Network, survey: Survey) -> Bool {
+  are_loads_of(network, survey.loads)
+    and survey.drops.size == network.houses.size
+    and every house, drop in survey.drops { drop == drop_at(network, house) }
+}
+
+pub spec fn dim_count(network: Network, limits: Limits) -> Int {
+  range_list(0, network.houses.size).count(house => is_dim(network, limits, house))
+}
+
 pub fn Survey.new(network: Network, limits: Limits) -> Survey {
+  claim is_survey_of(network, result)
+  claim result.score.dim_houses == dim_count(network, limits)
+
   loads = span_loads(network)
   at_poles = pole_drops(network, loads)
   drops = network.houses.map(house => at_poles[house.span].on(house.phase))
   allowed = share_as_drop(network.generator, limits.drop)
   widest = share_as_drop(network.generator, limits.gap)
+  prove drops == range_list(0, network.houses.size).map(house => drop_at(network, house))
+  prove drops.count(drop => drop > allowed) == dim_count(network, limits)
   var overloads = 0, uneven_poles = 0
   for at, span in network.spans {
     overloads += overload_count(span, loads[at], network.generator.volts)
