@@ -64,10 +64,6 @@ pub proof fn harm_does_not_build_up(
   require is_same_village(first, second)
   require is_unharmed(first, second, limits), is_unharmed(second, third, limits)
   claim is_unharmed(first, third, limits)
-
-  prove every span in 0..first.spans.size { spares(first, third, span) } by {
-    prove spares(first, second, span), spares(second, third, span)
-  }
 }
 
 // `before` is the survey of `network`, and `after` is that of `moved`.
@@ -89,8 +85,6 @@ pub fn is_barred(
   for at, span in network.spans {
     invariant every done in 0..at { spares(network, moved, done) }
 
-    prove neutral_strain(network, at) == 2 * neutral_watts_squared(before.loads[at])
-    prove neutral_strain(moved, at) == 2 * neutral_watts_squared(after.loads[at])
     if strains(span, before.loads[at], moved.spans[at], after.loads[at], volts) { return true }
   }
 

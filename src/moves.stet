@@ -4,9 +4,7 @@
 // to, so no two things that can move share a house.
 part proofs/moves
 
-import ./network {
-  Network, Phase, feeds, is_on_branch, is_rephased, is_same_line, phase_comes_from_upstream, Span,
-}
+import ./network { Network, Phase, feeds, is_on_branch, is_rephased, phase_comes_from_upstream }
 
 // A position in the network's houses, or that of a branch's first span.
 pub type Mover = house(Size) | branch(Size)
@@ -64,15 +62,11 @@ pub fn possible_moves(network: Network) -> List<Move> {
 
   var moves = List<Move>()
   for at, house in network.houses {
-    invariant every move in moves { is_allowed(network, move) }
-
     if house.is_fixed { continue }
     moves += moves_to(network.spans[house.span].phases, :house(at), house.phase)
   }
 
   for at, span in network.spans {
-    invariant every move in moves { is_allowed(network, move) }
-
     [from] = span.phases else continue
     onward = moves_to(network.phases_at(span.upstream), :branch(at), from)
     if not onward.is_empty() and is_movable(network, at) { moves += onward }

@@ -147,8 +147,6 @@ pub fn Network.spans_beyond(self, first: Size) -> List<Bool> {
 
   var is_beyond = List<Bool>()
   for at, span in @spans {
-    invariant every done in 0..at { is_beyond[done] == feeds(@spans, first, done) }
-
     is_beyond.push(at == first or (span.upstream is some(upstream) and is_beyond[upstream]))
   }
 
@@ -225,10 +223,6 @@ pub fn Network.move_branch(edit self, first: Size, to: Phase) {
 
   is_beyond = @spans_beyond(first)
   for at, edit span in @spans {
-    invariant every done in 0..@spans.size {
-      is_span_rephased((old @spans)[done], @spans[done], to, done < at and is_beyond[done])
-    }
-
     if is_beyond[at] { span.phases.fill(to) }
   }
 

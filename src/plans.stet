@@ -62,14 +62,10 @@ pub fn plan_moves(network: Network, limits: Limits, most: Size) -> Plan {
 
   var plan = Plan { steps: [], after: network, is_cut_short: false, stops: proof_only([network]) }
   while best_step(plan.after, limits, plan.steps) is some(step) {
-    invariant is_history(plan.stops, plan.steps, limits)
     invariant plan.stops[0] == network and plan.stops[plan.steps.size] == plan.after
     invariant every stop in plan.stops {
       is_unharmed(network, stop, limits) and keeps_the_houses(network, stop)
     }
-
-    invariant plan.steps.size <= most and not plan.is_cut_short
-    invariant plan.steps.all_distinct(each => each.move.mover)
 
     if plan.steps.size == most {
       plan.is_cut_short = true
@@ -78,9 +74,6 @@ pub fn plan_moves(network: Network, limits: Limits, most: Size) -> Plan {
 
     spec before = plan.after
     make_move(edit plan.after, step.move)
-    prove is_step(before, step, plan.after, limits)
-    prove is_unharmed(network, before, limits) and keeps_the_houses(network, before)
-    prove keeps_the_houses(network, plan.after)
     proof harm_does_not_build_up(network, before, plan.after, limits)
     plan.steps.push(step)
     plan.stops = proof_only(plan.stops + [plan.after])

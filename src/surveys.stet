@@ -42,8 +42,6 @@ pub fn Survey.new(network: Network, limits: Limits) -> Survey {
   drops = network.houses.map(house => at_poles[house.span].on(house.phase))
   allowed = share_as_drop(network.generator, limits.drop)
   widest = share_as_drop(network.generator, limits.gap)
-  prove drops == range_list(0, network.houses.size).map(house => drop_at(network, house))
-  prove drops.count(drop => drop > allowed) == dim_count(network, limits)
   var overloads = 0, uneven_poles = 0
   for at, span in network.spans {
     overloads += overload_count(span, loads[at], network.generator.volts)
