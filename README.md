@@ -6,11 +6,12 @@ at the far end.
     stet release -o out/dimlights
     out/dimlights examples/hillside.txt
     out/dimlights --spans examples/hillside.txt
+    out/dimlights --moves 5 examples/hillside.txt
 
-`--spans` adds a table of every span's load, voltage and fault current. A file name of `-` reads
-standard input. The exit code is 0 if all is well, 1 if there are findings, 2 if the list can't be
-used, and 3 if the report couldn't be written. Here's one finding from
-[the example's report](examples/hillside.report):
+`--spans` adds a table of every span's load, voltage and fault current, and `--moves` says which
+houses to move to another phase. A file name of `-` reads standard input. The exit code is 0 if all
+is well, 1 if there are findings, 2 if the list can't be used, and 3 if the report couldn't be
+written. Here's one finding from [the example's report](examples/hillside.report):
 
     3. 3 dim houses, losing most in school -> ridge1 (420 m of cu6)
        Rosa Condori (pole ridge2, phase A) gets 204.3 V, losing 17.5 V of 25.7 V in that span.
@@ -60,6 +61,41 @@ of 1, the generator holds that voltage, and wires have only the resistance that'
 neutral's drop is counted, and a fault is a dead short from phase to neutral. Motors, hot wire and
 bad joints all make things worse than this, so leave a margin.
 
+## Moving houses to another phase
+`--moves N` plans at most N moves, from 1 to 1000. After the usual report it lists them, and then
+gives the whole report on the changed village. The file isn't changed, and the exit code is still
+that of the village as listed.
+
+    Moves, in order:
+    1. Move house Ana Quispe (pole school, 450 W) from A to C, leaving 3 dim houses. Lowest: 206.1 V.
+    2. Move house School (pole school, 800 W) from B to C, leaving 3 dim houses. Lowest: 206.1 V.
+
+A move takes a house to another phase of its pole, or a branch to another phase of the pole or
+generator that feeds it. A branch is a one-phase span, with all the poles and houses beyond it.
+Nothing moves twice. A fixed house never moves, and nor does a branch that it's on.
+
+A move is barred if it makes a house dim, or leaves a dim house below the lowest voltage that any
+house had. It's also barred if it adds current to a phase wire, a neutral or a fuse that's then above
+its rating. A branch's own wires and fuses carry the same as before. So make the moves in order, and
+stop wherever you like.
+
+Each move is the unbarred one that leaves the least of these, compared in order:
+1. "Overloaded span" and "Fuse too small" findings, counted together.
+2. Dim houses.
+3. The volts by which the dim houses fall short, summed.
+4. The watts by which the generator's load is beyond the `imbalance` limit.
+5. Poles with uneven phases.
+
+A tie goes to houses in the list's order, then branches in the order of `--spans`, and then to the
+earlier new phase. The plan ends when no move makes the village better, or else at N moves with "More
+moves would help."
+
+**The plan may not be the best possible.** It looks only one move ahead, so it can miss a swap of two
+houses that would help, even when it says "No move helps."
+
+Twenty moves on 1,000 poles and 1,000 houses take about three seconds. Each move tries every choice
+on the whole village, so one that's ten times as large takes over a hundred times as long.
+
 ## What's proved, and what's tested
 **Reading the list.** These are proved for every list that's accepted:
 - Every word of a line before its comment is used. Each `key=value` sets the value of that name.
@@ -82,10 +118,21 @@ bad joints all make things worse than this, so leave a margin.
   covered by a problem that blames a span on the way to it.
 - No problem is made up. Each has the right loads, drops and resistances, and blames the right span.
 
+**Planning moves.** These are proved for every network and all limits:
+- Wherever the plan is stopped, no house is newly dim, and no wire or fuse is newly or further
+  overloaded. Every house is on its pole, with its watts, on a phase that reaches it, and a fixed
+  house has its phase.
+- Each move is of one of the two kinds, and leaves no dim house below the lowest voltage that there
+  was. Its count of dim houses is right, and so is its lowest voltage before that's rounded.
+- There are at most N moves, and nothing moves twice.
+- The changed village is the listed one with just those moves made.
+
 **The verdict.** These are proved of the command:
 - Each problem gets one finding, and with exit code 0 or 1, every finding's text has been written.
-- Apart from `--help`, the exit code is 0 only if the village has none of the problems above, and 1
-  only if it has one. A list that's accepted gets one of those, or 3 if the writing failed.
+  After a plan with moves, the output ends with the changed village's findings.
+- Apart from `--help`, the exit code is 0 only if the village as listed has none of the problems
+  above, and 1 only if it has one. A list that's accepted gets one of those, or 3 if the writing
+  failed.
 - The exit code is 2 exactly if the command line is wrong, or the list can't be read or is refused.
   There's then no report.
 - The text that's checked is every byte that was read.
@@ -100,6 +147,11 @@ bad joints all make things worse than this, so leave a margin.
 - The order of the findings, that a fuse or a span isn't reported twice for the same thing, how many
   poles share an uneven span, and the advice on a fuse that would notice a far fault. A test fits
   that fuse in drawn villages, and checks them again.
+- That each move is the best one, that none is barred without cause, and that the plan ends only when
+  it should. The proofs would allow a plan with no moves. On drawn villages, plans are compared with
+  those of a slow model, which makes each move in the list and reads it again.
+- The words of each move, and that the whole report after the moves is the one that the edited list
+  gives.
 - The formulas for a drop and a fault, which the proofs take as given. They're compared with a
   separate model that uses phase angles, and with cases worked out by hand, but not with
   measurements.
