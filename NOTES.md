@@ -1,12 +1,19 @@
 # Notes
 
 ## Open questions about the spec
-None.
+1. Which phases should take the odd watts of a three-phase house? Its load is to be shared evenly,
+   but may be any whole number, such as 1,000 W, and rule 1 keeps each phase's load in whole watts.
+   For now the first odd watt goes to A and the second to B, so that's 334, 333 and 333 W. Those
+   watts count like any others. They can decide which phase is lowest, or tip a figure over a limit
+   such as `imbalance=0`.
 
 ## Rules that must always hold
-1. Each span's load is the exact sum of the whole watts beyond it on that phase.
-2. A house is never supplied by a phase that's missing anywhere between it and the generator.
-3. Every dim house is reported, once, and no other house is.
+1. Each span's load is the exact sum of the whole watts beyond it on that phase. A three-phase
+   house's shares add up to its watts.
+2. A house is never supplied by a phase that's missing anywhere between it and the generator. So a
+   three-phase house is refused unless its pole has all three.
+3. Every dim house is reported, once, and no other house is. A three-phase house is one house, and
+   is judged by the lowest phase at its pole, or in a tie the first of A, B and C.
 4. Houses that suffer from the same weak span are in one finding, and the span that's named is the
    one where they lose the most.
 5. No span is passed as safe if it's overloaded, has no fuse, or has a fuse too large for its wire
@@ -15,7 +22,7 @@ None.
 7. Wherever a plan of moves is stopped, no house is newly dim, and no wire or fuse is newly or
    further overloaded. A moved branch's own wires and fuses carry the same as before.
 8. In a plan, every house stays on its pole, with its watts, on a phase that reaches it. A fixed
-   house keeps its phase.
+   house keeps its phase, and a three-phase house never moves.
 9. The report after the moves is exactly what making them in the list and checking it again gives.
 
 ## Other rules
@@ -25,6 +32,7 @@ None.
 - A network that's exactly at a limit passes. Verdicts use exact arithmetic, and printed figures are
   rounded toward trouble.
 - If two spans on a route contribute the same, the one nearer the generator is named.
+- A three-phase house's lowest phase is found by the exact estimates, and not the printed figures.
 - A house with no load can still be dim. A voltage that's too high isn't a finding of its own.
 - An estimate below zero is printed as "no voltage".
 - Each fuse is judged by itself, even if a smaller one upstream would blow first. It's compared with
