@@ -1,19 +1,31 @@
 // Finds the dim houses, and groups them by the span where they lose the most.
-import ./estimates { drop_routes, drops_in, share_as_drop }
+import ./estimates { Drops, drop_routes, drops_in, share_as_drop }
 import ./limits { Limits }
-import ./network { Network }
+import ./network { Network, Phase }
 import ./routes { Route, is_largest, is_route_to, sum_along }
 
-// `house` is a position in the network's houses. `route` has what it loses on the way there.
-pub data DimHouse { house: Size, route: Route }
+// `house` is a position in the network's houses. `phase` is its lowest, and `route` has what that
+// loses on the way there.
+pub data DimHouse { house: Size, phase: Phase, route: Route }
+
+// What `phase` has lost by a house's pole.
+spec fn drop_on(network: Network, house: Int, phase: Phase) -> Int {
+  if not 0 <= house < network.houses.size { return 0 }
+  sum_along(network.spans, drops_in(network, phase), network.houses[house].span)
+}
+
+// The phase that a house is judged by.
+spec fn lowest_phase(network: Network, house: Int) -> Phase {
+  if not 0 <= house < network.houses.size { return :a }
+  if network.houses[house].hookup is :one(phase) { return phase }
+  a = drop_on(network, house, :a)
+  b = drop_on(network, house, :b)
+  c = drop_on(network, house, :c)
+  if c > max(a, b) { :c } else if b > a { :b } else { :a }
+}
 
 pub spec fn drop_at(network: Network, house: Int) -> Int {
-  if not 0 <= house < network.houses.size { return 0 }
-  sum_along(
-    network.spans,
-    drops_in(network, network.houses[house].phase),
-    network.houses[house].span,
-  )
+  drop_on(network, house, lowest_phase(network, house))
 }
 
 pub spec fn is_dim(network: Network, limits: Limits, house: Int) -> Bool {
@@ -25,18 +37,19 @@ spec fn loses_most_in(network: Network, house: Int, span: Int) -> Bool {
   0 <= house < network.houses.size
     and is_largest(
       network.spans,
-      drops_in(network, network.houses[house].phase),
+      drops_in(network, lowest_phase(network, house)),
       span,
       network.houses[house].span,
     )
 }
 
-// Whether the route that's kept with a house is the one to its pole, on its phase.
+// Whether the route that's kept with a house is the one to its pole, on its lowest phase.
 pub spec fn has_own_route(network: Network, dim: DimHouse) -> Bool {
   dim.house < network.houses.size
+    and dim.phase == lowest_phase(network, dim.house)
     and is_route_to(
       network.spans,
-      drops_in(network, network.houses[dim.house].phase),
+      drops_in(network, dim.phase),
       dim.route,
       network.houses[dim.house].span,
     )
@@ -61,13 +74,15 @@ fn dim_houses(network: Network, limits: Limits) -> List<DimHouse> {
       found.count(dim => dim.house == done) == if is_dim(network, limits, done) { 1 } else { 0 }
     }
 
-    route = match house.phase {
+    drops = Drops { a: a[house.span].total, b: b[house.span].total, c: c[house.span].total }
+    phase = drops.dimmest(house.hookup)
+    route = match phase {
       :a => a[house.span]
       :b => b[house.span]
       :c => c[house.span]
     }
 
-    if route.total > allowed { found.push(DimHouse { house: at, route }) }
+    if route.total > allowed { found.push(DimHouse { house: at, phase, route }) }
   }
 
   found

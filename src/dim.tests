@@ -1,5 +1,5 @@
 import ./villages {
-  Pole, Resident, Supply, exceeds, first_largest, model_span_drop, plain_pole, route,
+  Pole, Resident, Supply, exceeds, first_largest, model_phase, model_span_drop, plain_pole, route,
   share_of_volts, village,
 }
 
@@ -31,7 +31,7 @@ test "a house that's exactly at the limit isn't dim" {
     fuse: none,
   })
 
-  built.add_house(network.House { name: "mill", span: 0, phase: :a, watts: 9200 })
+  built.add_house(network.House { name: "mill", span: 0, hookup: :one(:a), watts: 9200 })
   expect names(built, Limits { drop: 10 }) == [[]]
   expect names(built, Limits { drop: 9.9 }) == [["mill"]]
 }
@@ -39,6 +39,31 @@ test "a house that's exactly at the limit isn't dim" {
 test "an empty house is dim if its neighbours pull the voltage down" {
   far = Pole { ..plain_pole(0, [cooker, Resident { ..cooker, demand: :empty }]), length: :long }
   expect names(village([far]), Limits {}) == [["h0", "h1"]]
+}
+
+fn with_mill(poles: [Pole], watts: network.Watts) -> Network {
+  var built = village(poles)
+  span = built.spans.size - 1
+  built.add_house(network.House { name: "mill", span, hookup: :all_three, watts })
+  built
+}
+
+test "a three-phase house is judged by its lowest phase, and in a tie by the first" {
+  (loaded, lowest): (List<Phase>, Phase) =
+    each(([], :a), ([:b], :b), ([:c], :c), ([:a, :b], :a), ([:a, :c], :a), ([:b, :c], :b))
+  residents = loaded.map(phase => Resident { ..cooker, phase })
+  built = with_mill([Pole { ..plain_pole(0, residents), length: :long }], 6900)
+  mills = dim_houses(built, Limits {}).filter(dim => built.houses[dim.house].name == "mill")
+  expect mills.map(dim => dim.phase) == [lowest]
+}
+
+// A loses 80 V in the first span and gains 16 V in the second. B loses 40 V, and then 64 V.
+test "a three-phase house is grouped by the span where its lowest phase loses most" {
+  on_b = Resident { ..cooker, phase: :b }
+  first = Pole { ..plain_pole(0, [cooker, cooker, cooker]), length: :long }
+  second = Pole { ..plain_pole(0, [on_b, on_b]), length: :long }
+  expect names(with_mill([first, second], 0), Limits {})
+    == [["h0", "h1", "h2"], ["h3", "h4", "mill"]]
 }
 
 test "the groups match a model" (poles: List<Pole>, supply: Supply, limits: Limits) {
@@ -50,7 +75,7 @@ test "the groups match a model" (poles: List<Pole>, supply: Supply, limits: Limi
   )
   for house in built.houses {
     spans = route(built, house.span)
-    lost = drops[Int(house.phase)]
+    lost = drops[Int(model_phase(house))]
     if not exceeds(spans.sum(span => lost[span]), allowed) { continue }
     worst = first_largest(spans, span => lost[span]) else panic("a route has a span")
     expected[worst].push(house.name)

@@ -4,7 +4,7 @@
 // resistance only. The numbers are scaled to be whole, so no verdict depends on rounding.
 import ./limits { Percent }
 import ./loads { Load, span_loads, watts_beyond }
-import ./network { Generator, Metres, Network, Phase, Span, Wire }
+import ./network { Generator, Hookup, Metres, Network, Phase, Span, Wire }
 import ./routes { Route, follow_outward, is_route_to, sum_along }
 
 pub const nano_ohms_per_ohm = 1_000_000_000
@@ -87,6 +87,14 @@ pub fn Drops.on(self, phase: Phase) -> i128 {
     :a => @a
     :b => @b
     :c => @c
+  }
+}
+
+// The phase of a hookup that has lost most. A tie goes to the earlier phase.
+pub fn Drops.dimmest(self, hookup: Hookup) -> Phase {
+  match hookup {
+    :one(phase) => phase
+    :all_three => if @a >= @b and @a >= @c { :a } else if @b >= @c { :b } else { :c }
   }
 }
 

@@ -161,7 +161,8 @@ fn dim_finding(network: Network, group: [DimHouse]) -> Finding {
 
 fn dim_detail(network: Network, dim: DimHouse) -> Text {
   house = network.houses[dim.house]
-  place = "pole {network.spans[house.span].pole}, phase {house.phase.letter}"
+  among = if house.hookup is :all_three { " of ABC" } else { "" }
+  place = "pole {network.spans[house.span].pole}, phase {dim.phase.letter}{among}"
   left = figures.volts_left(network.generator, dim.route.total)
   part = figures.volts_lost(network.generator, dim.route.largest_part)
   whole = figures.volts_lost(network.generator, dim.route.total)

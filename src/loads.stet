@@ -31,7 +31,7 @@ pub fn Load.lightest(self) -> Phase {
 pub fn Load.total(self) -> Int { @a + @b + @c }
 
 pub spec fn watts_on(network: Network, phase: Phase) -> Int {
-  network.houses.filter(house => house.phase == phase).sum(house => house.watts)
+  network.houses.sum(house => house.watts_on(phase))
 }
 
 pub fn generator_load(network: Network) -> Load {
@@ -41,16 +41,12 @@ pub fn generator_load(network: Network) -> Load {
 }
 
 fn phase_watts(network: Network, phase: Phase) -> Size {
-  network.houses.sum(house => if house.phase == phase { house.watts } else { 0 })
+  network.houses.sum(house => house.watts_on(phase))
 }
 
-// The watts of all the houses on `phase` that get their power through `span`.
+// The watts on `phase` of all the houses that get their power through `span`.
 pub spec fn watts_beyond(spans: [Span], houses: [House], span: Int, phase: Phase) -> Int {
-  houses.sum(house => if house.phase == phase and feeds(spans, span, house.span) {
-    house.watts
-  } else {
-    0
-  })
+  houses.sum(house => if feeds(spans, span, house.span) { house.watts_on(phase) } else { 0 })
 }
 
 // Returns the load on each of the network's spans.
@@ -82,7 +78,7 @@ fn phase_totals(network: Network, phase: Phase) -> List<Size> {
       totals[span] == gathered(spans, network.houses[..at], span, phase, spans.size)
     }
 
-    if house.phase == phase { totals[house.span] += house.watts }
+    totals[house.span] += house.watts_on(phase)
   }
 
   // A span comes after the one that feeds it, so its total is complete before it's passed on.

@@ -1,7 +1,7 @@
 // The ways to move load to another phase: a house by itself, or a branch with all that's on it.
 //
 // A branch is a one-phase span and everything beyond it. Nothing inside one has another phase to go
-// to, so no two things that can move share a house.
+// to, so no two things that can move share a house, and no three-phase house is on a branch.
 part proofs/moves
 
 import ./network { Network, Phase, feeds, is_on_branch, is_rephased, phase_comes_from_upstream }
@@ -39,7 +39,7 @@ pub spec fn is_made(before: Network, move: Move, after: Network) -> Bool {
 pub spec fn can_be_wired(network: Network, move: Move) -> Bool {
   match move.mover {
     :house(at) => at < network.houses.size
-      and network.houses[at].phase == move.from
+      and network.houses[at].hookup == :one(move.from)
       and network.spans[network.houses[at].span].phases.has(move.to)
     :branch(first) => first < network.spans.size
       and network.spans[first].phases.size == 1
@@ -63,7 +63,8 @@ pub fn possible_moves(network: Network) -> List<Move> {
   var moves = List<Move>()
   for at, house in network.houses {
     if house.is_fixed { continue }
-    moves += moves_to(network.spans[house.span].phases, :house(at), house.phase)
+    :one(from) = house.hookup else continue
+    moves += moves_to(network.spans[house.span].phases, :house(at), from)
   }
 
   for at, span in network.spans {

@@ -1,5 +1,5 @@
 import ./listing { read_listing }
-import ./villages { Hamlet, listed, model_moves, moved_in_list, route, village }
+import ./villages { Hamlet, listed, model_moves, moved_in_list, plain_pole, route, village }
 
 const forked = """
   generator g volts=230 ohms=1
@@ -32,6 +32,12 @@ test "a fixed house doesn't move, and nor does the branch that it's on" {
     == [move_spur, move_lone[0], move_lone[1]]
   expect moves_in(forked.replace("watts=100", "watts=100 fixed=yes"))
     == [move_ben, move_lone[0], move_lone[1]]
+}
+
+test "a three-phase house doesn't move, though it isn't fixed" {
+  var built = village([plain_pole(0, [])])
+  built.add_house(network.House { name: "Mill", span: 0, hookup: :all_three, watts: 6000 })
+  expect possible_moves(built) == []
 }
 
 test "a branch with no houses isn't offered" {

@@ -33,8 +33,26 @@ pub data Span {
   fuse: Amps?,  // The rating of the fuse on each phase, at the end nearer the generator.
 }
 
+// The phases that a house is wired to.
+pub type Hookup = one(Phase) | all_three
+
+pub fn Hookup.has(self, phase: Phase) -> Bool {
+  match self {
+    :one(own) => own == phase
+    :all_three => true
+  }
+}
+
 // A house is connected to the pole at the far end of `span`. A fixed one has to keep its phase.
-pub data House { name: Text, span: Size, phase: Phase, watts: Watts, is_fixed: Bool = false }
+pub data House { name: Text, span: Size, hookup: Hookup, watts: Watts, is_fixed: Bool = false }
+
+// Loads are whole watts, so any that are left over from three equal shares go to A and then to B.
+pub fn House.watts_on(self, phase: Phase) -> Watts {
+  match @hookup {
+    :one(own) => if own == phase { @watts } else { 0 }
+    :all_three => @watts / 3 + Int(Int(phase) < @watts % 3)
+  }
+}
 
 pub data MissingPhase { phase: Phase }
 
@@ -46,8 +64,14 @@ pub type Network {
   claim is_outward(@spans)
   claim gains_no_phase(@spans)
   claim every house in @houses {
-    house.span < @spans.size and @spans[house.span].phases.has(house.phase)
+    house.span < @spans.size and can_supply(@spans[house.span], house.hookup)
   }
+
+spec fn can_supply(span: Span, hookup: Hookup) -> Bool {
+  every phase: Phase {
+    if hookup.has(phase) { span.phases.has(phase) }
+  }
+}
 
 // Each span comes after the one that feeds it, so there are no loops.
 pub spec fn is_outward(spans: [Span]) -> Bool {
@@ -84,13 +108,13 @@ pub proof fn feeding_carries_on(spans: [Span], span: Int, middle: Int, end: Int)
   }
 }
 
-// A house's phase is on every span between it and the generator.
-pub proof fn supply_is_unbroken(network: Network, house: House, span: Int) {
-  require network.houses.has(house), 0 <= span < network.spans.size
+// Each of a house's phases is on every span between it and the generator.
+pub proof fn supply_is_unbroken(network: Network, house: House, span: Int, phase: Phase) {
+  require network.houses.has(house), house.hookup.has(phase), 0 <= span < network.spans.size
   require feeds(network.spans, span, house.span)
-  claim network.spans[span].phases.has(house.phase)
+  claim network.spans[span].phases.has(phase)
 
-  phase_comes_from_upstream(network.spans, span, house.span, house.phase)
+  phase_comes_from_upstream(network.spans, span, house.span, phase)
 }
 
 pub proof fn phase_comes_from_upstream(spans: [Span], span: Int, end: Int, phase: Phase) {
@@ -125,13 +149,18 @@ pub fn Network.add_span(edit self, take span: Span) {
   @spans.push(span)
 }
 
-// Fails if the house's phase doesn't reach its pole.
+// Fails if one of the house's phases doesn't reach its pole.
 pub fn Network.add_house(edit self, take house: House) {
   require house.span < @spans.size
-  claim succeeds == @spans[house.span].phases.has(house.phase)
+  claim succeeds == can_supply(@spans[house.span], house.hookup)
   claim @houses == if succeeds { old @houses + [house] } else { old @houses }
 
-  if not @spans[house.span].phases.has(house.phase) { fail MissingPhase { phase: house.phase } }
+  for phase in Phase.all {
+    if house.hookup.has(phase) and not @spans[house.span].phases.has(phase) {
+      fail MissingPhase { phase }
+    }
+  }
+
   @houses.push(house)
 }
 
@@ -164,7 +193,7 @@ pub spec fn is_same_village(before: Network, after: Network) -> Bool {
     and after.houses.size == before.houses.size
     and after.spans.size == before.spans.size
     and (every at, house in before.houses {
-      after.houses[at] == House { ..house, phase: after.houses[at].phase }
+      after.houses[at] == House { ..house, hookup: after.houses[at].hookup }
     })
     and every at, span in before.spans { is_same_line(span, after.spans[at]) }
 }
@@ -182,7 +211,7 @@ pub spec fn is_rephased(
     and after.spans.size == before.spans.size
     and (every at, house in before.houses {
       after.houses[at]
-        == House { ..house, phase: if is_house_moved(at) { to } else { house.phase } }
+        == House { ..house, hookup: if is_house_moved(at) { :one(to) } else { house.hookup } }
     })
     and every at, span in before.spans {
       is_span_rephased(span, after.spans[at], to, is_span_moved(at))
@@ -202,7 +231,7 @@ pub fn Network.move_house(edit self, house: Size, to: Phase) {
   proved require house < @houses.size, @spans[@houses[house].span].phases.has(to)
   claim is_rephased(old self, self, to, at => at == house, _ => false)
 
-  @houses[house].phase = to
+  @houses[house].hookup = :one(to)
 }
 
 pub spec fn is_on_branch(network: Network, first: Int, house: Int) -> Bool {
@@ -227,7 +256,7 @@ pub fn Network.move_branch(edit self, first: Size, to: Phase) {
   }
 
   for edit house in @houses {
-    if is_beyond[house.span] { house.phase = to }
+    if is_beyond[house.span] { house.hookup = :one(to) }
   }
 }
 

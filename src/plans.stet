@@ -23,7 +23,7 @@ pub data Plan {
 // own claim says that a house's phase reaches it.
 spec fn keeps_the_houses(before: Network, after: Network) -> Bool {
   is_same_village(before, after) and every at, house in before.houses {
-    if house.is_fixed { after.houses[at].phase == house.phase }
+    if house.is_fixed { after.houses[at].hookup == house.hookup }
   }
 }
 

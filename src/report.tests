@@ -7,7 +7,7 @@ import ./overloads
 import ./problems { Problem, all_problems }
 import ./villages {
   Gauge, Hamlet, Supply, exceeds, first_largest, model_amps, model_drop, model_loop_ohms,
-  model_neutral_amps, model_span_drop, model_span_ohms, model_watts, village,
+  model_neutral_amps, model_phase, model_span_drop, model_span_ohms, model_watts, village,
 }
 
 // What a figure, a name or a phase's letter should be.
@@ -141,10 +141,11 @@ fn dim_words(built: Network, group: [dim.DimHouse]) -> List<Word> {
   words += stretch(built, weak)
   for each in group {
     house = built.houses[each.house]
-    words += [:name(house.name), pole(house.span), letter(house.phase)]
-    words += volts_left(built, house.span, house.phase)
-    words.push(:up(model_span_drop(built, weak, house.phase), 0.1))
-    words.push(:up(model_drop(built, house.span, house.phase), 0.1))
+    phase = model_phase(house)
+    words += [:name(house.name), pole(house.span), letter(phase)]
+    words += volts_left(built, house.span, phase)
+    words.push(:up(model_span_drop(built, weak, phase), 0.1))
+    words.push(:up(model_drop(built, house.span, phase), 0.1))
   }
 
   words
@@ -163,7 +164,9 @@ fn gap_words(built: Network, line: balance.UnevenLine) -> List<Word> {
 
 fn phase_watts(built: Network) -> List<F64> {
   Phase.all.map(
-    phase => F64(built.houses.filter(house => house.phase == phase).sum(house => house.watts))
+    phase => F64(
+      built.houses.filter(house => house.hookup == :one(phase)).sum(house => house.watts)
+    )
   )
 }
 

@@ -20,7 +20,7 @@ pub data Score {
 
 Score is Ordered
 
-// `loads` has an entry for each span, and `drops` has what each house loses.
+// `loads` has an entry for each span, and `drops` has what each house's lowest phase loses.
 pub data Survey { loads: List<Load>, drops: List<i128>, score: Score }
 
 pub spec fn is_survey_of(network: Network, survey: Survey) -> Bool {
@@ -39,7 +39,11 @@ pub fn Survey.new(network: Network, limits: Limits) -> Survey {
 
   loads = span_loads(network)
   at_poles = pole_drops(network, loads)
-  drops = network.houses.map(house => at_poles[house.span].on(house.phase))
+  drops = network.houses.map(house => {
+    at_pole = at_poles[house.span]
+    at_pole.on(at_pole.dimmest(house.hookup))
+  })
+
   allowed = share_as_drop(network.generator, limits.drop)
   widest = share_as_drop(network.generator, limits.gap)
   var overloads = 0, uneven_poles = 0

@@ -82,7 +82,7 @@ pub fn village(poles: [Pole], supply: Supply = :usual) -> Network {
       if not phases.has(resident.phase) { continue }
       name = "h{built.houses.size}"
       Resident { phase, demand, is_fixed } = resident
-      built.add_house(House { name, span: at, phase, watts: demand.watts, is_fixed })
+      built.add_house(House { name, span: at, hookup: :one(phase), watts: demand.watts, is_fixed })
     }
   }
 
@@ -94,9 +94,15 @@ pub fn route(built: Network, end: Size) -> List<Size> {
   if built.spans[end].upstream is some(upstream) { route(built, upstream) + [end] } else { [end] }
 }
 
+// The drawn villages have only one-phase houses.
+pub fn model_phase(house: House) -> Phase {
+  :one(phase) = house.hookup else panic("expected one phase")
+  phase
+}
+
 pub fn model_watts(built: Network, span: Size, phase: Phase) -> Int {
   built.houses
-    .filter(house => house.phase == phase and route(built, house.span).has(span))
+    .filter(house => house.hookup == :one(phase) and route(built, house.span).has(span))
     .sum(house => house.watts)
 }
 
@@ -169,7 +175,7 @@ pub fn listed(built: Network) -> List<Text> {
   }
 
   for house in built.houses {
-    place = "pole={built.spans[house.span].pole} phase={house.phase.name}"
+    place = "pole={built.spans[house.span].pole} phase={model_phase(house).name}"
     fixed = if house.is_fixed { "fixed=yes" } else { "" }
     lines.push("house {house.name} {place} watts={house.watts} {fixed}")
   }
@@ -182,8 +188,8 @@ pub fn model_moves(built: Network) -> List<Move> {
   var found = List<Move>()
   for at, house in built.houses {
     for to in built.spans[house.span].phases {
-      if to == house.phase or house.is_fixed { continue }
-      found.push(Move { mover: :house(at), from: house.phase, to })
+      if to == model_phase(house) or house.is_fixed { continue }
+      found.push(Move { mover: :house(at), from: model_phase(house), to })
     }
   }
 
@@ -260,7 +266,7 @@ pub fn model_house_volts(built: Network) -> List<F64> {
   )
   built.houses.map(
     house => F64(built.generator.volts)
-      - route(built, house.span).sum(at => drops[Int(house.phase)][at])
+      - route(built, house.span).sum(at => drops[Int(model_phase(house))][at])
   )
 }
 

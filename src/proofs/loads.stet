@@ -17,8 +17,8 @@ spec fn has_reached(spans: [Span], span: Int, end: Int, done: Int) -> Bool {
 }
 
 spec fn gathered(spans: [Span], houses: [House], span: Int, phase: Phase, done: Int) -> Int {
-  houses.sum(house => if house.phase == phase and has_reached(spans, span, house.span, done) {
-    house.watts
+  houses.sum(house => if has_reached(spans, span, house.span, done) {
+    house.watts_on(phase)
   } else {
     0
   })
