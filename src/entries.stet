@@ -3,7 +3,8 @@ import printf
 import unicode
 import ./limits { Limits, Multiple, Percent }
 import ./network {
-  Amps, Generator, Hundredths, Metres, Ohms, Phase, TenThousandths, Tenths, Volts, Watts, Wire,
+  Amps, Generator, Hookup, Hundredths, Metres, Ohms, Phase, TenThousandths, Tenths, Volts, Watts,
+  Wire,
 }
 
 // A pole, and the span that feeds it. Other entries are still referred to by name.
@@ -17,7 +18,7 @@ pub data PoleEntry {
   fuse: Amps?,
 }
 
-pub data HouseEntry { name: Text, pole: Text, phase: Phase, watts: Watts, is_fixed: Bool = false }
+pub data HouseEntry { name: Text, pole: Text, hookup: Hookup, watts: Watts, is_fixed: Bool = false }
 
 pub type Entry =
   | generator(Generator)
@@ -190,8 +191,14 @@ fn Line.multiple(self, key: Str) -> Multiple {
   fail @refusal(key, "from 1 to 100, with at most 1 decimal place")
 }
 
-fn Line.phase(self) -> Phase {
-  Phase.from_name(@text("phase").lower_ascii()) else fail @refusal("phase", "A, B or C")
+fn Line.hookup(self) -> Hookup {
+  letters = @text("phase").lower_ascii()
+  if Phase.from_name(letters) is some(phase) { return :one(phase) }
+  if letters.size == 3 and Phase.all.all(phase => letters.contains(phase.name)) {
+    return :all_three
+  }
+
+  fail @refusal("phase", "A, B or C, or ABC for all three")
 }
 
 fn Line.phases(self) -> List<Phase> {
@@ -233,6 +240,13 @@ fn Line.limits(self) -> Limits {
   chosen
 }
 
+spec fn is_spelled(hookup: Hookup, letters: Str) -> Bool {
+  match hookup {
+    :one(phase) => letters == phase.name
+    :all_three => letters is "abc" | "acb" | "bac" | "bca" | "cab" | "cba"
+  }
+}
+
 // Whether `entry` has the value that `key=value` gives it.
 spec fn is_set(entry: Entry, key: Str, value: Str) -> Bool {
   match entry {
@@ -249,7 +263,7 @@ spec fn is_set(entry: Entry, key: Str, value: Str) -> Bool {
       })
       or (key == "fuse" and pole.fuse is some(amps) and Tenths.read(value) == amps)
     :house(house) => (key == "pole" and value == house.pole)
-      or (key == "phase" and value.lower_ascii() == house.phase.name)
+      or (key == "phase" and is_spelled(house.hookup, value.lower_ascii()))
       or (key == "watts" and value.parse_digits(10) == house.watts)
       or (key == "fixed" and value == if house.is_fixed { "yes" } else { "no" })
     :limits(limits) => (key == "drop" and Tenths.read(value.trim_suffix("%")) == limits.drop)
@@ -306,7 +320,7 @@ fn Line.entry(self) -> Entry {
     :house => Entry.house(HouseEntry {
       name: @name(),
       pole: @text("pole"),
-      phase: @phase(),
+      hookup: @hookup(),
       watts: @watts(),
       is_fixed: @values.has("fixed") and @yes_or_no("fixed"),
     })

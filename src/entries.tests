@@ -10,7 +10,7 @@ test "each kind of line is read" {
   expect read_entry("wire al16\tamps=70 ohms-per-km=1.91  # overhead")
     == Entry.wire(Wire { name: "al16", ohms_per_km: 1.91, amps: 70 })
   expect read_entry("house Ana  Ñusta pole=p#1 phase=b watts=0")
-    == Entry.house(HouseEntry { name: "Ana Ñusta", pole: "p#1", phase: :b, watts: 0 })
+    == Entry.house(HouseEntry { name: "Ana Ñusta", pole: "p#1", hookup: :one(:b), watts: 0 })
   expect read_entry("limits drop=7.5% gap=4") == Entry.limits(Limits { drop: 7.5, gap: 4 })
   expect read_entry("limits fault=2.5 imbalance=30")
     == Entry.limits(Limits { fault: 2.5, imbalance: 30 })
@@ -35,13 +35,28 @@ test "a pole's neutral and fuse are optional" {
 
 test "a house is fixed only if it says so" {
   line = "house Ana pole=p phase=A watts=1"
-  free = HouseEntry { name: "Ana", pole: "p", phase: :a, watts: 1, is_fixed: false }
+  free = HouseEntry { name: "Ana", pole: "p", hookup: :one(:a), watts: 1, is_fixed: false }
   expect read_entry(line) == Entry.house(free)
   expect read_entry("{line} fixed=no") == Entry.house(free)
   expect read_entry("{line} fixed=yes") == Entry.house(HouseEntry { ..free, is_fixed: true })
 
   other = each("maybe", "Yes", "NO", "y", "true", "1")
   expect complaint("{line} fixed={other}") == "fixed={other} should be yes or no"
+}
+
+test "a house may have all three phases, in any order and either case" {
+  letters = each("ABC", "acb", "Bac", "bCA", "cab", "CBA")
+  mill = HouseEntry { name: "Grain Mill", pole: "p", hookup: :all_three, watts: 1000 }
+  line = "house Grain Mill pole=p phase={letters} watts=1000"
+  expect read_entry(line) == Entry.house(mill)
+  expect read_entry("{line} fixed=no") == Entry.house(mill)
+  expect read_entry("{line} fixed=yes") == Entry.house(HouseEntry { ..mill, is_fixed: true })
+}
+
+test "any other run of letters is refused as a house's phase" {
+  letters = each("N", "AA", "bc", "AAB", "AAA", "AaB", "ABD", "ABCA", "ABCN", "A,B,C", "AÑ")
+  expect complaint("house Mill pole=p phase={letters} watts=1")
+    == "phase={letters} should be A, B or C, or ABC for all three"
 }
 
 // The claims would let a reader refuse a good line.
@@ -61,7 +76,7 @@ test "any number in its range is accepted" (
       is some(:pole(pole))
     and (pole.metres, pole.fuse) == (metres, some(amps))
   expect read_entry("house h pole=p phase=C watts={watts}")
-    == Entry.house(HouseEntry { name: "h", pole: "p", phase: :c, watts })
+    == Entry.house(HouseEntry { name: "h", pole: "p", hookup: :one(:c), watts })
 
   Limits { drop, fault, imbalance, gap } = limits
   expect read_entry("limits drop={drop} fault={fault} imbalance={imbalance}% gap={gap}")
@@ -113,7 +128,8 @@ test "other values are checked too" {
   expect complaint("wire w ohms-per-km=1 amps=0").starts_with("amps=0 should be")
   expect complaint("limits fault=0.9").starts_with("fault=0.9 should be")
   expect complaint("limits drop=101").starts_with("drop=101 should be")
-  expect complaint("house Ana pole=p phase=AB watts=1") == "phase=AB should be A, B or C"
+  expect complaint("house Ana pole=p phase=AB watts=1")
+    == "phase=AB should be A, B or C, or ABC for all three"
   phases = each("AA", "ABN", "D")
   expect complaint("pole p from=g metres=1 wire=w phases={phases}")
     .starts_with("phases={phases} should be")
@@ -122,7 +138,7 @@ test "other values are checked too" {
 test "any kind of space parts two words, and can't join a number's digits" {
   space = each(" ", "\t", "\u{a0}", "\u{202f}", "\u{3000}")
   expect read_entry("house Ana Paz pole=p phase=A watts=1 # a note".replace(" ", space))
-    == Entry.house(HouseEntry { name: "Ana Paz", pole: "p", phase: :a, watts: 1 })
+    == Entry.house(HouseEntry { name: "Ana Paz", pole: "p", hookup: :one(:a), watts: 1 })
   expect complaint("house Ana pole=p phase=A watts=1{space}200")
     == `expected key=value with no spaces, not "200"`
 }

@@ -287,7 +287,7 @@ fn Draft.connect(self, generator: Generator) -> Network {
     built.add_house(House {
       name: house.name,
       span,
-      hookup: :one(house.phase),
+      hookup: house.hookup,
       watts: house.watts,
       is_fixed: house.is_fixed,
     }) catch e {
@@ -326,7 +326,7 @@ spec fn is_house_for(network: Network, house: House, listed: HouseEntry) -> Bool
   house.name == listed.name
     and house.span < network.spans.size
     and network.spans[house.span].pole == listed.pole
-    and house.hookup == :one(listed.phase)
+    and house.hookup == listed.hookup
     and house.watts == listed.watts
     and house.is_fixed == listed.is_fixed
 }

@@ -118,6 +118,12 @@ test "a phase that's missing upstream is refused where it's first needed" {
     ]
 }
 
+test "a three-phase house is refused at a pole that lacks a phase" {
+  (phases, missing) = each(("AB", "C"), ("AC", "B"), ("BC", "A"), ("B", "A"))
+  expect complaints([pole("p", "g", phases), "house Mill pole=p phase=ABC watts=0"])
+    == ["4: house Mill needs phase {missing}, but pole p has only {phases}"]
+}
+
 // Describes a network in a way that doesn't depend on its order.
 fn facts(built: Network) -> List<Text> {
   spans = List.filled_by(
