@@ -35,6 +35,21 @@ test "a dim house may get dimmer, but only down to the lowest voltage that there
   expect bars_first(span, [("A", 1000), ("B", 3001), ("A", 3000)])
 }
 
+// The mill's own 2,700 W loses 9 V. Its lowest phase loses 1.75 V more on A, and then 3 V on B.
+test "a three-phase house is judged by whichever phase is lowest after the move" {
+  lines = """
+    {start}
+    pole p from=g metres=1000 wire=thick phases=ABC
+    pole q from=p metres=1000 wire=thick phases=ABC
+    house Ana pole=p phase=A watts=200
+    house Ben pole=p phase=B watts=100
+    """
+  move = Move { mover: :house(0), from: :a, to: :b }
+  with_mill = "{lines}\nhouse Mill pole=q phase=ABC watts="
+  expect not bars(read_listing("{with_mill}2700").network, Limits {}, move)
+  expect bars(read_listing("{with_mill}2703").network, Limits {}, move)
+}
+
 test "a move may fill a wire or a fuse, but not overload it" {
   span = each("metres=1 wire=thin neutral=thick", "metres=1 wire=thick fuse=10")
   expect not bars_first(span, [("A", 1000), ("B", 1000), ("A", 5000)])

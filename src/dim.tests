@@ -1,5 +1,5 @@
 import ./villages {
-  Pole, Resident, Supply, exceeds, first_largest, model_phase, model_span_drop, plain_pole, route,
+  Pole, Resident, Supply, exceeds, first_largest, model_phases, model_span_drop, plain_pole, route,
   share_of_volts, village,
 }
 
@@ -75,7 +75,9 @@ test "the groups match a model" (poles: List<Pole>, supply: Supply, limits: Limi
   )
   for house in built.houses {
     spans = route(built, house.span)
-    lost = drops[Int(model_phase(house))]
+    lowest = first_largest(model_phases(house), phase => spans.sum(span => drops[Int(phase)][span]))
+      else panic("a house has a phase")
+    lost = drops[Int(lowest)]
     if not exceeds(spans.sum(span => lost[span]), allowed) { continue }
     worst = first_largest(spans, span => lost[span]) else panic("a route has a span")
     expected[worst].push(house.name)

@@ -3,8 +3,8 @@ import ./estimates { units_per_volt }
 import ./listing { read_listing }
 import ./network { Phase }
 import ./villages {
-  Demand, Gauge, Hamlet, Length, Pole, Rating, Resident, Supply, exceeds, listed, model_house_volts,
-  model_is_barred, model_moves, model_score, moved_in_list, village,
+  Demand, Gauge, Hamlet, Length, Motor, Pole, Rating, Resident, Supply, exceeds, listed,
+  model_house_volts, model_is_barred, model_moves, model_score, moved_in_list, village,
 }
 
 // Tries each move in the list itself, and judges it by the report's problems.
@@ -52,6 +52,7 @@ fn pick<T: Copy>(edit rng: random.Rng, items: [T]) -> T { items[rng.below(items.
 
 // Generated limits are mostly far from a village's figures, and half of its houses are fixed.
 test "a plan matches a model where many moves help" (seed: u64, supply: Supply) {
+  has_motors = each(false, true)
   var rng = random.new(seed), poles = List<Pole>()
   for _ in 0..6 {
     var residents = List<Resident>()
@@ -61,6 +62,7 @@ test "a plan matches a model where many moves help" (seed: u64, supply: Supply) 
       residents.push(Resident { phase, demand, is_fixed: rng.below(10) == 0 })
     }
 
+    motor = Motor { demand: pick(edit rng, Demand.all) }
     poles.push(Pole {
       back: u8(rng.below(2)),
       length: pick(edit rng, Length.all),
@@ -69,6 +71,7 @@ test "a plan matches a model where many moves help" (seed: u64, supply: Supply) 
       dropped: if rng.below(2) == 0 { pick(edit rng, [Phase.b, :c]) } else { none },
       fuse: if rng.below(3) == 0 { pick(edit rng, Rating.all) } else { none },
       residents,
+      motor: if has_motors and rng.below(2) == 0 { motor } else { none },
     })
   }
 

@@ -7,7 +7,8 @@ import ./overloads
 import ./problems { Problem, all_problems }
 import ./villages {
   Gauge, Hamlet, Supply, exceeds, first_largest, model_amps, model_drop, model_loop_ohms,
-  model_neutral_amps, model_phase, model_span_drop, model_span_ohms, model_watts, village,
+  model_neutral_amps, model_lowest_phase, model_share, model_span_drop, model_span_ohms,
+  model_watts, village,
 }
 
 // What a figure, a name or a phase's letter should be.
@@ -27,6 +28,7 @@ fn Word.fits(self, printed: Str) -> Bool {
 // The word before tells phase A from amps.
 fn is_checked(before: Str, word: Str) -> Bool {
   word.bytes.any(byte => byte.is_digit())
+    or word == "ABC"
     or Gauge.from_name(word) is not none
     or (before is "phase" | "Phase" | "on" and word is "A" | "B" | "C")
 }
@@ -141,8 +143,9 @@ fn dim_words(built: Network, group: [dim.DimHouse]) -> List<Word> {
   words += stretch(built, weak)
   for each in group {
     house = built.houses[each.house]
-    phase = model_phase(house)
+    phase = model_lowest_phase(built, house)
     words += [:name(house.name), pole(house.span), letter(phase)]
+    if house.hookup is :all_three { words.push(:name("ABC")) }
     words += volts_left(built, house.span, phase)
     words.push(:up(model_span_drop(built, weak, phase), 0.1))
     words.push(:up(model_drop(built, house.span, phase), 0.1))
@@ -163,11 +166,7 @@ fn gap_words(built: Network, line: balance.UnevenLine) -> List<Word> {
 }
 
 fn phase_watts(built: Network) -> List<F64> {
-  Phase.all.map(
-    phase => F64(
-      built.houses.filter(house => house.hookup == :one(phase)).sum(house => house.watts)
-    )
-  )
+  Phase.all.map(phase => F64(built.houses.sum(house => model_share(house, phase))))
 }
 
 fn uneven_load_words(built: Network) -> List<Word> {

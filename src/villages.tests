@@ -44,6 +44,9 @@ pub table Demand | watts: Int {
 
 pub data Resident { phase: Phase, demand: Demand, is_fixed: Bool = false }
 
+// A house on all three phases.
+pub data Motor { demand: Demand, is_fixed: Bool = false }
+
 pub data Pole {
   back: u8,  // Chooses which earlier pole feeds this one, counting back from the latest.
   length: Length,
@@ -52,6 +55,7 @@ pub data Pole {
   dropped: Phase?,  // A phase that ends before this span, unless it's the only one.
   fuse: Rating?,
   residents: List<Resident>,  // Those whose phase doesn't reach the pole are left out.
+  motor: Motor? = none,       // It's left out unless the pole has all three phases.
 }
 
 pub type Hamlet = List<Pole> where it.size <= 12
@@ -78,6 +82,11 @@ pub fn village(poles: [Pole], supply: Supply = :usual) -> Network {
       fuse: pole.fuse?.amps,
     })
 
+    if pole.motor is some(Motor { demand, is_fixed }) and phases.size == 3 {
+      name = "h{built.houses.size}"
+      built.add_house(House { name, span: at, hookup: :all_three, watts: demand.watts, is_fixed })
+    }
+
     for resident in pole.residents {
       if not phases.has(resident.phase) { continue }
       name = "h{built.houses.size}"
@@ -94,16 +103,27 @@ pub fn route(built: Network, end: Size) -> List<Size> {
   if built.spans[end].upstream is some(upstream) { route(built, upstream) + [end] } else { [end] }
 }
 
-// The drawn villages have only one-phase houses.
-pub fn model_phase(house: House) -> Phase {
-  :one(phase) = house.hookup else panic("expected one phase")
-  phase
+pub fn model_phases(house: House) -> List<Phase> {
+  if house.hookup is :one(phase) { [phase] } else { [:a, :b, :c] }
+}
+
+// Each of a house's phases in turn takes an even share of what's left, rounded up.
+pub fn model_share(house: House, phase: Phase) -> Int {
+  phases = model_phases(house)
+  var left = Int(house.watts)
+  for at, taker in phases {
+    share = left.ceil_div(phases.size - at)
+    if taker == phase { return share }
+    left -= share
+  }
+
+  0
 }
 
 pub fn model_watts(built: Network, span: Size, phase: Phase) -> Int {
   built.houses
-    .filter(house => house.hookup == :one(phase) and route(built, house.span).has(span))
-    .sum(house => house.watts)
+    .filter(house => route(built, house.span).has(span))
+    .sum(house => model_share(house, phase))
 }
 
 pub fn model_amps(built: Network, span: Size, phase: Phase) -> F64 {
@@ -150,6 +170,11 @@ pub fn model_drop(built: Network, end: Size, phase: Phase) -> F64 {
   route(built, end).sum(span => model_span_drop(built, span, phase))
 }
 
+pub fn model_lowest_phase(built: Network, house: House) -> Phase {
+  first_largest(model_phases(house), phase => model_drop(built, house.span, phase))
+    else panic("a house has a phase")
+}
+
 pub fn model_span_ohms(span: Span) -> F64 {
   model_ohms(span, span.wire) + model_ohms(span, span.neutral)
 }
@@ -175,7 +200,8 @@ pub fn listed(built: Network) -> List<Text> {
   }
 
   for house in built.houses {
-    place = "pole={built.spans[house.span].pole} phase={model_phase(house).name}"
+    letters = model_phases(house).map(phase => phase.name).join("")
+    place = "pole={built.spans[house.span].pole} phase={letters}"
     fixed = if house.is_fixed { "fixed=yes" } else { "" }
     lines.push("house {house.name} {place} watts={house.watts} {fixed}")
   }
@@ -187,9 +213,10 @@ pub fn listed(built: Network) -> List<Text> {
 pub fn model_moves(built: Network) -> List<Move> {
   var found = List<Move>()
   for at, house in built.houses {
+    [from] = model_phases(house) else continue
     for to in built.spans[house.span].phases {
-      if to == model_phase(house) or house.is_fixed { continue }
-      found.push(Move { mover: :house(at), from: model_phase(house), to })
+      if to == from or house.is_fixed { continue }
+      found.push(Move { mover: :house(at), from, to })
     }
   }
 
@@ -264,10 +291,11 @@ pub fn model_house_volts(built: Network) -> List<F64> {
   drops = Phase.all.map(
     phase => List.filled_by(built.spans.size, at => model_span_drop(built, at, phase))
   )
-  built.houses.map(
-    house => F64(built.generator.volts)
-      - route(built, house.span).sum(at => drops[Int(model_phase(house))][at])
-  )
+  built.houses.map(house => {
+    spans = route(built, house.span)
+    lost = model_phases(house).map(phase => spans.sum(at => drops[Int(phase)][at]))
+    F64(built.generator.volts) - (lost.max() else panic("a house has a phase"))
+  })
 }
 
 fn model_neutral_size(built: Network, span: Size) -> F64 {
