@@ -42,3 +42,17 @@ awk 'BEGIN {
 check
 expect_line '^g -> hub +100,032,333 W +100,035,334 W +100,032,333 W '
 expect_line '^100,000 findings\.$'
+
+# One line of 100,000 poles, each with the largest three-phase house. The odd watts are all on A.
+awk 'BEGIN {
+  print "generator p0 volts=1 ohms=1000"
+  print "wire w ohms-per-km=1000 amps=0.1"
+  for (i = 1; i <= 100000; i++) {
+    print "pole p" i " from=p" i - 1 " metres=100000 wire=w phases=ABC fuse=100000"
+    print "house h" i " pole=p" i " phase=ABC watts=10000000"
+  }
+}' > list
+check
+expect_line '^p0 -> p1 +333,333,400,000 W +333,333,300,000 W +333,333,300,000 W '
+expect_line '^[0-9]+\. 100,000 dim houses, losing most in p0 -> p1 '
+expect_line '^ +h100000 \(pole p100000, phase A of ABC\) gets no voltage'

@@ -42,6 +42,13 @@ sed -f edits list > moved
 check --spans moved > again
 sed '1,/^After 20 moves:$/d' out | cmp - again
 
+# The same village, with a tenth of the houses on each line wired to all three phases.
+sed -E '/^house h[0-9]*1[0-9] /s/phase=. /phase=ABC /' list > mills
+check --moves 5 mills > out
+expect_line '^5\. Move '
+expect_line ' phase . of ABC\) '
+if grep -E 'Move house h[0-9]*1[0-9] ' out; then echo "a three-phase house was moved"; exit 1; fi
+
 # One line of 100,000 poles, with every number at the end of its range, and one house that can move.
 awk 'BEGIN {
   print "generator p0 volts=1 ohms=1000"
