@@ -33,6 +33,17 @@ pub spec fn is_dim(network: Network, limits: Limits, house: Int) -> Bool {
   drop_at(network, house) * 1000 > limits.drop.units * volts * (2_000_000_000 * volts)
 }
 
+// A house is judged by the lowest of its own phases, and in a tie by the first. So it's never
+// passed while one of them is too low.
+pub proof fn no_low_phase_is_missed(network: Network, house: Int, phase: Phase) {
+  require 0 <= house < network.houses.size, network.houses[house].hookup.has(phase)
+  claim network.houses[house].hookup.has(lowest_phase(network, house))
+  claim drop_on(network, house, phase) <= drop_at(network, house)
+  claim if drop_on(network, house, phase) == drop_at(network, house) {
+    Int(lowest_phase(network, house)) <= Int(phase)
+  }
+}
+
 spec fn loses_most_in(network: Network, house: Int, span: Int) -> Bool {
   0 <= house < network.houses.size
     and is_largest(

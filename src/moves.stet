@@ -52,7 +52,7 @@ pub spec fn can_be_wired(network: Network, move: Move) -> Bool {
 
 pub spec fn is_allowed(network: Network, move: Move) -> Bool {
   move.to != move.from and can_be_wired(network, move) and every at, house in network.houses {
-    not (house.is_fixed and takes_house(network, move.mover, at))
+    if takes_house(network, move.mover, at) { not house.is_fixed and house.hookup is :one(_) }
   }
 }
 
@@ -69,6 +69,7 @@ pub fn possible_moves(network: Network) -> List<Move> {
 
   for at, span in network.spans {
     [from] = span.phases else continue
+    proof a_branch_has_no_three_phase_house(network, at)
     onward = moves_to(network.phases_at(span.upstream), :branch(at), from)
     if not onward.is_empty() and is_movable(network, at) { moves += onward }
   }

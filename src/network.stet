@@ -37,6 +37,8 @@ pub data Span {
 pub type Hookup = one(Phase) | all_three
 
 pub fn Hookup.has(self, phase: Phase) -> Bool {
+  claim result == (self == :one(phase) or self == :all_three)
+
   match self {
     :one(own) => own == phase
     :all_three => true
@@ -48,10 +50,21 @@ pub data House { name: Text, span: Size, hookup: Hookup, watts: Watts, is_fixed:
 
 // Loads are whole watts, so any that are left over from three equal shares go to A and then to B.
 pub fn House.watts_on(self, phase: Phase) -> Watts {
+  claim if not @hookup.has(phase) { result == 0 }
+
   match @hookup {
     :one(own) => if own == phase { @watts } else { 0 }
     :all_three => @watts / 3 + Int(Int(phase) < @watts % 3)
   }
+}
+
+// No watt is lost or counted twice, and three shares are as even as whole watts can be.
+pub proof fn shares_are_fair(house: House) {
+  spec a = house.watts_on(:a)
+  spec b = house.watts_on(:b)
+  spec c = house.watts_on(:c)
+  claim a + b + c == house.watts
+  claim if house.hookup is :all_three { c <= b <= a <= c + 1 }
 }
 
 pub data MissingPhase { phase: Phase }

@@ -19,11 +19,12 @@ pub data Plan {
   stops: ProofOnly<List<Network>>,  // The village at first, and after each step.
 }
 
-// Whether every house is on its pole with its watts, and each fixed one has its phase. A Network's
-// own claim says that a house's phase reaches it.
+// Whether every house is on its pole with its watts, each fixed one has its phase, and just the
+// same ones have all three. A Network's own claim says that a house's phases reach it.
 spec fn keeps_the_houses(before: Network, after: Network) -> Bool {
   is_same_village(before, after) and every at, house in before.houses {
-    if house.is_fixed { after.houses[at].hookup == house.hookup }
+    (after.houses[at].hookup is :all_three) == (house.hookup is :all_three)
+      and if house.is_fixed { after.houses[at].hookup == house.hookup }
   }
 }
 

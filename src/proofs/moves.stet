@@ -1,5 +1,17 @@
-// Why a move has just one outcome, and its reverse puts everything back.
+// Why a move takes no three-phase house, has just one outcome, and is undone by its reverse.
 part of moves
+
+proof fn a_branch_has_no_three_phase_house(network: Network, first: Size) {
+  require first < network.spans.size, network.spans[first].phases.size == 1
+  claim every at, house in network.houses {
+    if is_on_branch(network, first, at) { house.hookup is :one(_) }
+  } by {
+    if is_on_branch(network, first, at) and house.hookup is :all_three {
+      phase_comes_from_upstream(network.spans, first, house.span, :a)
+      phase_comes_from_upstream(network.spans, first, house.span, :b)
+    }
+  }
+}
 
 pub proof fn a_move_has_one_outcome(before: Network, move: Move, one: Network, other: Network) {
   require is_made(before, move, one), is_made(before, move, other)
