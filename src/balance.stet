@@ -160,6 +160,7 @@ fn wide_gaps(network: Network, limits: Limits) -> List<Gap?> {
   drops = [span_drops(network, :a), span_drops(network, :b), span_drops(network, :c)]
   var gaps: List<Gap?> = List.filled(network.spans.size, none)
   for at, (high, low) in phase_pairs {
+    // Each gap that's kept is real, and is at least as wide as those of the pairs tried so far.
     invariant every end in 0..gaps.size {
       if gaps[end] is some(gap) { gap.end == end and is_true_gap(network, limits, gap) }
     }

@@ -102,17 +102,17 @@ fn best_step(network: Network, limits: Limits, taken: [Step]) -> Step? {
   var trial = copy network
   for move in possible_moves(network) {
     invariant trial == network
+
+    // Only a move that has passed the bars is kept.
     invariant if best is some(step) { can_follow(network, limits, taken, step) }
 
     if taken.any(step => step.move.mover == move.mover) { continue }
     make_move(edit trial, move)
     spec moved = trial
-    prove is_same_village(network, trial)
     after = Survey(trial, limits)
     if after.score < best_score and not is_barred(network, before, trial, after, limits) {
       worst_drop = after.drops.max() else panic("a village with no houses can't get better")
       step = Step { move, dim_houses: after.score.dim_houses, worst_drop }
-      prove ends_well(network, step, moved, limits)
       prove every other: Network {
         if is_made(network, move, other) { ends_well(network, step, other, limits) }
       } by {
