@@ -26,6 +26,7 @@ It's a text file, with its lines in any order. A word that starts with `#` begin
     pole p1 from=hydro metres=250 wire=al25 phases=ABC fuse=63
     pole p2 from=p1 metres=80 wire=al25 phases=A
     house Ana Quispe pole=p2 phase=A watts=450
+    house Grain Mill pole=p1 phase=ABC watts=6000
     limits drop=6 fault=3 imbalance=20 gap=5   # optional, and these are the defaults
 
 - **generator:** `volts` is from phase to neutral. `ohms` is its own impedance in a fault, which is
@@ -35,6 +36,13 @@ It's a text file, with its lines in any order. A word that starts with `#` begin
   phase at the span's start. Add `neutral=WIRE` if the neutral is a different wire.
 - **house:** its evening load, in whole watts. Its name may have several words. Add `fixed=yes` if
   it has to stay on its phase.
+
+A mill or a pump that's wired to all three phases is one house with `phase=ABC`, in any order of the
+letters. Its `watts` are its whole load, and each phase takes a third. If one or two watts are left
+over, they go to A and then to B. Its voltage is that of the lowest phase at its pole, or in a tie
+the first of A, B and C, and a finding names that phase:
+
+    Mill (pole p2, phase C of ABC) gets 186.0 V, losing 10.5 V of 14.0 V in that span.
 
 A list with a mistake, such as a house on a phase that doesn't reach its pole, is refused with the
 line's number.
@@ -72,7 +80,9 @@ that of the village as listed.
 
 A move takes a house to another phase of its pole, or a branch to another phase of the pole or
 generator that feeds it. A branch is a one-phase span, with all the poles and houses beyond it.
-Nothing moves twice. A fixed house never moves, and nor does a branch that it's on.
+Nothing moves twice. A fixed house never moves, and nor does a branch that it's on. A three-phase
+house never moves either, whatever its `fixed` says. It counts like any other house below, by
+whichever phase is then its lowest.
 
 A move is barred if it makes a house dim, or leaves a dim house below the lowest voltage that any
 house had. It's also barred if it adds current to a phase wire, a neutral or a fuse that's then above
@@ -102,14 +112,16 @@ on the whole village, so one that's ten times as large takes over a hundred time
   Only `neutral`, `fuse`, `fixed` and the limits can be left out, and they then have their defaults.
 - Every pole and house is in the network once, as it was listed, with the listed wires, generator and
   limits. The network has nothing else, and no line was skipped for being unreadable.
-- A house's phase is on every span between it and the generator.
+- Each of a house's phases is on every span between it and the generator.
 
 **Finding the problems.** These are proved for every network and all limits:
 - Each span's load is the exact sum of the watts beyond it on that phase, and the generator's is the
-  sum of all the houses on that phase.
+  sum of all the houses on that phase. A three-phase house's shares add up to its watts, and differ
+  by at most one.
 - A house is in a group of dim houses exactly if its estimated drop is over the limit. It's in just
   one, that of the span where it loses most, and each span has just one group. The drops that are
-  kept with a house are those on its own route and phase.
+  kept with a house are those on its own route and phase. For a three-phase house, that's the lowest
+  of the three, and in a tie the first.
 - Each span is judged by the nearest fuse before it. If it has none, its line is among the problems.
   If that fuse is too large for its wire or for the estimated fault at its end, the fuse is.
   Whatever the limits, no span passes with a fault current below its fuse's rating.
@@ -121,7 +133,7 @@ on the whole village, so one that's ten times as large takes over a hundred time
 **Planning moves.** These are proved for every network and all limits:
 - Wherever the plan is stopped, no house is newly dim, and no wire or fuse is newly or further
   overloaded. Every house is on its pole, with its watts, on a phase that reaches it, and a fixed
-  house has its phase.
+  house has its phase. A three-phase house still has all three, and no move takes one.
 - Each move is of one of the two kinds, and leaves no dim house below the lowest voltage that there
   was. Its count of dim houses is right, and so is its lowest voltage before that's rounded.
 - There are at most N moves, and nothing moves twice.

@@ -19,6 +19,7 @@ type MoveCount = Int where 1 <= it <= 1000
 //   pole p1 from=hydro metres=250 wire=al25 phases=ABC fuse=63
 //   house Ana Quispe pole=p1 phase=A watts=450
 //   house Clinic pole=p1 phase=B watts=1200 fixed=yes
+//   house Grain Mill pole=p1 phase=ABC watts=6000
 //   limits drop=6 fault=3 imbalance=20 gap=5
 //
 // Exits with 0 if all is well, 1 if there are findings, 2 if the list can't be used, and 3 if the

@@ -85,6 +85,7 @@ test "a bad command line exits with 2, and --help with 0" with scenarios {
     expect run_command("hillside.txt hillside.txt").exit_code == 2
     help = run_command("--help")
     expect help.exit_code == 0 and help.stdout.starts_with("usage: dimlights")
+    expect help.stdout.contains("house Grain Mill pole=p1 phase=ABC watts=6000\n")
   })
 }
 
