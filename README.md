@@ -107,66 +107,70 @@ Twenty moves on 1,000 poles and 1,000 houses take about three seconds. Each move
 on the whole village, so one that's ten times as large takes over a hundred times as long.
 
 ## What's proved, and what's tested
+The proofs cover what the checker works out. The words and figures that it prints from that are only
+tested, as the last list here says.
+
 **Reading the list.** These are proved for every list that's accepted:
 - Every word of a line before its comment is used. Each `key=value` sets the value of that name.
   Only `neutral`, `fuse`, `fixed` and the limits can be left out, and they then have their defaults.
-- Every pole and house is in the network once, as it was listed, with the listed wires, generator and
-  limits. The network has nothing else, and no line was skipped for being unreadable.
+- Every pole and house is checked once, as it was listed, with the listed wires, generator and
+  limits. Nothing is added, and no line is skipped for being unreadable.
 - Each of a house's phases is on every span between it and the generator.
 
-**Finding the problems.** These are proved for every network and all limits:
+**Finding what's wrong.** These are proved for every network and all limits:
 - Each span's load is the exact sum of the watts beyond it on that phase, and the generator's is the
   sum of all the houses on that phase. A three-phase house's shares add up to its watts, and differ
   by at most one.
-- A house is in a group of dim houses exactly if its estimated drop is over the limit. It's in just
-  one, that of the span where it loses most, and each span has just one group. The drops that are
-  kept with a house are those on its own route and phase. For a three-phase house, that's the lowest
-  of the three, and in a tie the first.
-- Each span is judged by the nearest fuse before it. If it has none, its line is among the problems.
-  If that fuse is too large for its wire or for the estimated fault at its end, the fuse is.
-  Whatever the limits, no span passes with a fault current below its fuse's rating.
-- Every overloaded phase or neutral, and every fuse that's too small for the load, is among the
-  problems. So is an uneven load at the generator. Every gap between phases that's over the limit is
-  covered by a problem that blames a span on the way to it.
-- No problem is made up. Each has the right loads, drops and resistances, and blames the right span.
+- A house is found dim exactly if its estimated drop is over the limit. A three-phase house is judged
+  by its lowest phase, and in a tie by the first.
+- Each dim house is in just one group, that of the span where it loses most. No span has two groups.
+- Each span is judged by the nearest fuse before it. A line with no fuse is always found. So is a
+  fuse that's too large for a span's wire, or for the estimated fault at the span's end. Whatever the
+  limits, no span passes if that fault would draw less than its fuse's rating.
+- Every overloaded phase or neutral is found, and so is every fuse that's too small for the load, and
+  an uneven load at the generator. Every gap between phases that's over the limit is blamed on a span
+  on the way to it.
+- Nothing is found that isn't there. What's found has the right loads, drops and resistances, and
+  blames the right span.
 
 **Planning moves.** These are proved for every network and all limits:
 - Wherever the plan is stopped, no house is newly dim, and no wire or fuse is newly or further
-  overloaded. Every house is on its pole, with its watts, on a phase that reaches it, and a fixed
-  house has its phase. A three-phase house still has all three, and no move takes one.
-- Each move is of one of the two kinds, and leaves no dim house below the lowest voltage that there
-  was. Its count of dim houses is right, and so is its lowest voltage before that's rounded.
+  overloaded. Other harm isn't ruled out: a dim house may get dimmer, a voltage may rise too high,
+  and the phases at a pole may get further apart, even at a mill.
+- No move leaves a dim house below the lowest voltage that any house had before it.
+- Each move takes one house or one branch to a phase that reaches it. Every house keeps its pole and
+  its watts. A fixed house never moves, and nor does a three-phase house.
+- Each move's count of dim houses is right, and so is its lowest voltage before that's rounded.
 - There are at most N moves, and nothing moves twice.
 - The changed village is the listed one with just those moves made.
 
 **The verdict.** These are proved of the command:
-- Each problem gets one finding, and with exit code 0 or 1, every finding's text has been written.
+- The text that's checked is every byte that was read.
+- Each thing that's found gets one finding. With exit code 0 or 1, every finding has been printed.
   After a plan with moves, the output ends with the changed village's findings.
-- Apart from `--help`, the exit code is 0 only if the village as listed has none of the problems
-  above, and 1 only if it has one. A list that's accepted gets one of those, or 3 if the writing
-  failed.
+- A list that's accepted gets exit code 0 if nothing is found in the village as listed, 1 if
+  something is, or 3 if the report couldn't be written. Otherwise only `--help` gives 0.
 - The exit code is 2 exactly if the command line is wrong, or the list can't be read or is refused.
   There's then no report.
-- The text that's checked is every byte that was read.
 
 **Where the proofs stop.** The rest is only tested:
-- Reading the file, finding where its lines end, and which spellings count as the same name.
-- That a good list is accepted, and what's said about a bad one. The proofs would allow a good list
-  to be refused, but not part of one to be dropped.
-- The words and rounded figures of each finding, the summary and the `--spans` table. On drawn
+- Reading the file, splitting it into lines and words, and which spellings count as the same name.
+  The proofs that nothing in a list is dropped start from those lines and words.
+- That a good list is accepted, and what's said about a bad one.
+- The words and rounded figures of each finding, the summary and the `--spans` table. On random
   villages, with three generators and any limits, each figure, name and phase is compared with a
   model's.
 - The order of the findings, that a fuse or a span isn't reported twice for the same thing, how many
   poles share an uneven span, and the advice on a fuse that would notice a far fault. A test fits
-  that fuse in drawn villages, and checks them again.
+  that fuse in random villages, and checks them again.
 - That each move is the best one, that none is barred without cause, and that the plan ends only when
-  it should. The proofs would allow a plan with no moves. On drawn villages, plans are compared with
+  it should. The proofs would allow a plan with no moves. On random villages, plans are compared with
   those of a slow model, which makes each move in the list and reads it again.
-- The words of each move, and that the whole report after the moves is the one that the edited list
-  gives.
-- The formulas for a drop and a fault, which the proofs take as given. They're compared with a
-  separate model that uses phase angles, and with cases worked out by hand, but not with
-  measurements.
+- That the printed plan has every move, in order, with the right names, phases and figures, and that
+  the whole report after it is the one that the edited list gives.
+- The formulas for a drop, a neutral's current and a fault, which the proofs take as given. They're
+  compared with a separate model that uses phase angles, and with cases worked out by hand, but not
+  with measurements.
 
 The proofs are about runs that finish. Overflow and indexes are checked at run time, and a failed
 check stops the program with exit code 101.
