@@ -615,6 +615,42 @@ test "a plan judges a three-phase house by the phase that's then its lowest" wit
   expect_output("--moves 5", input, 1, stdout)
 }
 
+test "no move may put a house on too high a voltage" with scenarios {
+  input = """
+    generator g volts=230 ohms=0.1
+    wire w ohms-per-km=3 amps=40
+    pole p from=g metres=500 wire=w phases=ABC fuse=20
+    house Dairy pole=p phase=A watts=4000 fixed=yes
+    house Shop pole=p phase=B watts=4000 fixed=yes
+    house Ana pole=p phase=A watts=100
+    """
+  stdout = """
+    g: 230 V, 1 pole, 3 houses
+    Evening load: 4,100 W on A, 4,000 W on B, 0 W on C
+    Limits: at least 216.2 V at a house, a fault of 3 times the fuse,
+      each phase's load within 20% of the average, phases within 11.5 V at a pole
+
+    1. 3 dim houses, losing most in g -> p (500 m of w)
+       Dairy (pole p, phase A) gets 189.5 V, losing 40.5 V of 40.5 V in that span.
+       Ana (pole p, phase A) gets 189.5 V, losing 40.5 V of 40.5 V in that span.
+       Shop (pole p, phase B) gets 191.1 V, losing 38.9 V of 38.9 V in that span.
+
+    2. Uneven load at the generator
+       One phase is 100.0% from the average.
+       Phase A carries 4,100 W, and phase C carries 0 W.
+
+    3. Uneven phases at 1 pole, parting most in g -> p (500 m of w)
+       At p, phase A is 66.9 V below phase C.
+       That span opens 66.9 V of the gap, carrying 4,100 W on A and 0 W on C.
+
+    3 findings.
+
+    No move helps.
+
+    """
+  expect_output("--moves 5", input, 1, stdout)
+}
+
 fn findings_or_mistakes(text: Str) -> Int {
   listed = read_listing(text) catch refused { return refused.mistakes.size }
   all_findings(listed.network, listed.limits).size
