@@ -1,5 +1,5 @@
 // Decides whether a move does harm, however much good it does elsewhere.
-import ./dim { drop_at, is_dim }
+import ./dim { drop_at, drop_on, is_dim }
 import ./estimates { share_as_drop }
 import ./limits { Limits }
 import ./loads { Load, watts_beyond }
@@ -39,11 +39,28 @@ spec fn spares(before: Network, after: Network, at: Int) -> Bool {
     }
 }
 
-// Whether no house is newly dim, and no wire or fuse is newly or further overloaded.
+// What a house's highest phase loses. It's negative if that phase is above the generator's voltage.
+spec fn least_drop_at(network: Network, house: Int) -> Int {
+  if not 0 <= house < network.houses.size { return 0 }
+  if network.houses[house].hookup is :one(phase) { return drop_on(network, house, phase) }
+  min(drop_on(network, house, :a), min(drop_on(network, house, :b), drop_on(network, house, :c)))
+}
+
+// Whether a house's voltage isn't too high, or is no higher than it was.
+spec fn spares_voltage(before: Network, after: Network, limits: Limits, house: Int) -> Bool {
+  volts = before.generator.volts
+  least_drop_at(after, house) >= least_drop_at(before, house)
+    or -least_drop_at(after, house) * 1000 <= limits.drop.units * volts * (2_000_000_000 * volts)
+}
+
+// Whether no house is newly dim, no house's voltage is newly or further too high, and no wire or
+// fuse is newly or further overloaded.
 pub spec fn is_unharmed(before: Network, after: Network, limits: Limits) -> Bool {
   (every house in 0..before.houses.size {
     if is_dim(after, limits, house) { is_dim(before, limits, house) }
-  }) and every span in 0..before.spans.size { spares(before, after, span) }
+  })
+    and (every house in 0..before.houses.size { spares_voltage(before, after, limits, house) })
+    and every span in 0..before.spans.size { spares(before, after, span) }
 }
 
 // Whether no dim house is below the lowest voltage that any house had.

@@ -9,7 +9,7 @@ import ./routes { Route, is_largest, is_route_to, sum_along }
 pub data DimHouse { house: Size, phase: Phase, route: Route }
 
 // What `phase` has lost by a house's pole.
-spec fn drop_on(network: Network, house: Int, phase: Phase) -> Int {
+pub spec fn drop_on(network: Network, house: Int, phase: Phase) -> Int {
   if not 0 <= house < network.houses.size { return 0 }
   sum_along(network.spans, drops_in(network, phase), network.houses[house].span)
 }

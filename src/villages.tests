@@ -287,15 +287,21 @@ pub fn model_score(built: Network, chosen: limits.Limits) -> (Int, Int, i128, i1
   (overloads, dim_houses, shortfall, imbalance, uneven_poles)
 }
 
-pub fn model_house_volts(built: Network) -> List<F64> {
+// For each house, the volts on its lowest phase and on its highest.
+fn model_volt_ranges(built: Network) -> List<(F64, F64)> {
   drops = Phase.all.map(
     phase => List.filled_by(built.spans.size, at => model_span_drop(built, at, phase))
   )
   built.houses.map(house => {
     spans = route(built, house.span)
     lost = model_phases(house).map(phase => spans.sum(at => drops[Int(phase)][at]))
-    F64(built.generator.volts) - (lost.max() else panic("a house has a phase"))
+    volts = lost.map(drop => F64(built.generator.volts) - drop)
+    (volts.min() else panic("a house has a phase"), volts.max() else panic("a house has a phase"))
   })
+}
+
+pub fn model_house_volts(built: Network) -> List<F64> {
+  model_volt_ranges(built).map(((lowest, _)) => lowest)
 }
 
 fn model_neutral_size(built: Network, span: Size) -> F64 {
@@ -311,6 +317,13 @@ pub fn model_is_barred(before: Network, after: Network, chosen: limits.Limits, m
     if not exceeds(lowest_allowed, had[at]) or had.all(any_had => exceeds(any_had, volts)) {
       return true
     }
+  }
+
+  highest_allowed = F64(before.generator.volts) + share_of_volts(before, chosen.drop)
+  ranges = model_volt_ranges(before)
+  for at, (_, highest) in model_volt_ranges(after) {
+    (_, had_highest) = ranges[at]
+    if exceeds(highest, had_highest) and exceeds(highest, highest_allowed) { return true }
   }
 
   for at, span in before.spans {
