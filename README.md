@@ -85,9 +85,13 @@ house never moves either, whatever its `fixed` says. It counts like any other ho
 whichever phase is then its lowest.
 
 A move is barred if it makes a house dim, or leaves a dim house below the lowest voltage that any
-house had. It's also barred if it adds current to a phase wire, a neutral or a fuse that's then above
-its rating. A branch's own wires and fuses carry the same as before. So make the moves in order, and
-stop wherever you like.
+house had. It's also barred if it:
+- Raises a house's voltage, and leaves it more than `drop` percent above the generator's. For this, a
+  three-phase house goes by its highest phase, before and after.
+- Adds current to a phase wire, a neutral or a fuse that's then above its rating. A branch's own
+  wires and fuses carry the same as before.
+
+So make the moves in order, and stop wherever you like.
 
 Each move is the unbarred one that leaves the least of these, compared in order:
 1. "Overloaded span" and "Fuse too small" findings, counted together.
@@ -134,9 +138,9 @@ tested, as the last list here says.
   blames the right span.
 
 **Planning moves.** These are proved for every network and all limits:
-- Wherever the plan is stopped, no house is newly dim, and no wire or fuse is newly or further
-  overloaded. Other harm isn't ruled out: a dim house may get dimmer, a voltage may rise too high,
-  and the phases at a pole may get further apart, even at a mill.
+- Wherever the plan is stopped, no house is newly dim, no house's voltage is newly or further too
+  high, and no wire or fuse is newly or further overloaded. Other harm isn't ruled out: a dim house
+  may get dimmer, and the phases at a pole may get further apart, even at a mill.
 - No move leaves a dim house below the lowest voltage that any house had before it.
 - Each move takes one house or one branch to a phase that reaches it. Every house keeps its pole and
   its watts. A fixed house never moves, and nor does a three-phase house.

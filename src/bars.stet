@@ -97,7 +97,15 @@ pub fn is_barred(
   claim if not result { sets_no_new_low(network, moved, limits) }
 
   allowed = share_as_drop(network.generator, limits.drop)
-  if harms_a_house(before.drops, after.drops, allowed) { return true }
+  if dims_a_house(before.drops, after.drops, allowed) { return true }
+  for at, house in network.houses {
+    invariant every done in 0..at { spares_voltage(network, moved, limits, done) }
+
+    had = before.at_poles[house.span].least(house.hookup)
+    has = after.at_poles[house.span].least(moved.houses[at].hookup)
+    if grows_past(-had, -has, allowed) { return true }
+  }
+
   volts = network.generator.volts
   for at, span in network.spans {
     invariant every done in 0..at { spares(network, moved, done) }
@@ -108,8 +116,10 @@ pub fn is_barred(
   false
 }
 
+fn grows_past(before: i128, after: i128, limit: i128) -> Bool { after > before and after > limit }
+
 // Whether a house is newly dim, or is dim and loses more than any house did.
-fn harms_a_house(before: [i128], after: [i128], allowed: i128) -> Bool {
+fn dims_a_house(before: [i128], after: [i128], allowed: i128) -> Bool {
   worst = before.max() else return false
   for at, drop in after {
     if drop > allowed and (before[at] <= allowed or drop > worst) { return true }

@@ -50,6 +50,33 @@ test "a three-phase house is judged by whichever phase is lowest after the move"
   expect bars(read_listing("{with_mill}2703").network, Limits {}, move)
 }
 
+// 4,800 W on the other phases lifts B by 12 V.
+test "a move may take a house up to the limit, but not above it" {
+  span = "metres=1000 wire=thick"
+  expect not bars_first(span, [("A", 0), ("A", 2400), ("C", 2400)])
+  expect bars_first(span, [("A", 0), ("A", 2401), ("C", 2400)])
+}
+
+// The move takes the second house from 1.5 V above the generator to 12 V above it.
+test "a move may not lift another house too high" {
+  span = "metres=1000 wire=thick"
+  expect not bars_first(span, [("A", 840), ("A", 0), ("C", 3960)])
+  expect bars_first(span, [("A", 841), ("A", 0), ("C", 3960)])
+}
+
+// C is 16 V above the generator, before and after.
+test "a house that's too high may stay as it is" {
+  expect not bars_first("metres=1000 wire=thick", [("A", 100), ("A", 3150), ("B", 3150), ("C", 0)])
+}
+
+// B is at first the mill's highest phase, 17.5 V above the generator. Then A is, by as much or
+// more.
+test "a three-phase house is too high by whichever phase is highest, before and after" {
+  span = "metres=1000 wire=thick"
+  expect not bars_first(span, [("A", 1000), ("C", 6000), ("ABC", 0)])
+  expect bars_first(span, [("A", 1000), ("B", 1), ("C", 6000), ("ABC", 0)])
+}
+
 test "a move may fill a wire or a fuse, but not overload it" {
   span = each("metres=1 wire=thin neutral=thick", "metres=1 wire=thick fuse=10")
   expect not bars_first(span, [("A", 1000), ("B", 1000), ("A", 5000)])

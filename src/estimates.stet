@@ -98,6 +98,14 @@ pub fn Drops.dimmest(self, hookup: Hookup) -> Phase {
   }
 }
 
+// What the highest phase of a hookup has lost.
+pub fn Drops.least(self, hookup: Hookup) -> i128 {
+  match hookup {
+    :one(phase) => @on(phase)
+    :all_three => min(@a, min(@b, @c))
+  }
+}
+
 pub spec fn are_loads_of(network: Network, loads: [Load]) -> Bool {
   loads.size == network.spans.size and every span, load in loads {
     load.a == watts_beyond(network.spans, network.houses, span, :a)
@@ -106,7 +114,7 @@ pub spec fn are_loads_of(network: Network, loads: [Load]) -> Bool {
   }
 }
 
-spec fn are_drops_at(network: Network, drops: Drops, end: Int) -> Bool {
+pub spec fn are_drops_at(network: Network, drops: Drops, end: Int) -> Bool {
   drops.a == sum_along(network.spans, drops_in(network, :a), end)
     and drops.b == sum_along(network.spans, drops_in(network, :b), end)
     and drops.c == sum_along(network.spans, drops_in(network, :c), end)

@@ -3,7 +3,7 @@
 // Planning does this for every move that it tries, so it leaves out whatever only a report needs.
 import ./balance { excess_imbalance }
 import ./dim { drop_at, is_dim }
-import ./estimates { Drops, are_loads_of, pole_drops, share_as_drop }
+import ./estimates { Drops, are_drops_at, are_loads_of, pole_drops, share_as_drop }
 import ./limits { Limits }
 import ./loads { Load, generator_load, span_loads }
 import ./network { Network, Span, Volts }
@@ -20,11 +20,14 @@ pub data Score {
 
 Score is Ordered
 
-// `loads` has an entry for each span, and `drops` has what each house's lowest phase loses.
-pub data Survey { loads: List<Load>, drops: List<i128>, score: Score }
+// `loads` and `at_poles` have an entry for each span, and `drops` has what each house's lowest
+// phase loses.
+pub data Survey { loads: List<Load>, at_poles: List<Drops>, drops: List<i128>, score: Score }
 
 pub spec fn is_survey_of(network: Network, survey: Survey) -> Bool {
   are_loads_of(network, survey.loads)
+    and survey.at_poles.size == network.spans.size
+    and (every end, drops in survey.at_poles { are_drops_at(network, drops, end) })
     and survey.drops.size == network.houses.size
     and every house, drop in survey.drops { drop == drop_at(network, house) }
 }
@@ -60,7 +63,7 @@ pub fn Survey.new(network: Network, limits: Limits) -> Survey {
     uneven_poles,
   }
 
-  Survey { loads, drops, score }
+  Survey { loads, at_poles, drops, score }
 }
 
 // A span has at most one finding for its wires, and one for the fuses at its start.
