@@ -651,6 +651,99 @@ test "no move may put a house on too high a voltage" with scenarios {
   expect_output("--moves 5", input, 1, stdout)
 }
 
+test "no move may unbalance a mill's supply" with scenarios {
+  input = """
+    generator g volts=230 ohms=0.1
+    wire w ohms-per-km=1 amps=90
+    pole p from=g metres=700 wire=w phases=ABC fuse=32
+    pole q from=g metres=10 wire=w phases=ABC fuse=32
+    house Mill pole=p phase=ABC watts=900
+    house Ana pole=p phase=A watts=1000
+    house Ben pole=p phase=B watts=1000
+    house Cruz pole=p phase=C watts=1000
+    house Shop pole=q phase=A watts=2000 fixed=yes
+    """
+  stdout = """
+    g: 230 V, 2 poles, 5 houses
+    Evening load: 3,300 W on A, 1,300 W on B, 1,300 W on C
+    Limits: at least 216.2 V at a house, a fault of 3 times the fuse,
+      each phase's load within 20% of the average, phases within 11.5 V at a pole
+
+    1. Uneven load at the generator
+       One phase is 67.8% from the average.
+       Phase A carries 3,300 W, and phase B carries 1,300 W.
+
+    1 finding.
+
+    No move helps.
+
+    """
+  expect_output("--moves 5", input, 1, stdout)
+}
+
+test "a move may narrow a mill's gap, and leave it over the limit" with scenarios {
+  input = """
+    generator g volts=200 ohms=0.1
+    wire w ohms-per-km=1 amps=90
+    pole p from=g metres=1000 wire=w phases=ABC fuse=25
+    house Mill pole=p phase=ABC watts=600
+    house Ana pole=p phase=A watts=2000 fixed=yes
+    house Ben pole=p phase=A watts=2000
+    house Cruz pole=p phase=A watts=2000 fixed=yes
+    """
+  stdout = """
+    g: 200 V, 1 pole, 4 houses
+    Evening load: 6,200 W on A, 200 W on B, 200 W on C
+    Limits: at least 188 V at a house, a fault of 3 times the fuse,
+      each phase's load within 20% of the average, phases within 10 V at a pole
+
+    1. Fuse too small for the evening load: 25 A on g -> p
+       Phase A draws 31.0 A (6,200 W) through it.
+
+    2. 4 dim houses, losing most in g -> p (1000 m of w)
+       Mill (pole p, phase A of ABC) gets 139.0 V, losing 61.0 V of 61.0 V in that span.
+       Ana (pole p, phase A) gets 139.0 V, losing 61.0 V of 61.0 V in that span.
+       Ben (pole p, phase A) gets 139.0 V, losing 61.0 V of 61.0 V in that span.
+       Cruz (pole p, phase A) gets 139.0 V, losing 61.0 V of 61.0 V in that span.
+
+    3. Uneven load at the generator
+       One phase is 181.9% from the average.
+       Phase A carries 6,200 W, and phase B carries 200 W.
+
+    4. Uneven phases at 1 pole, parting most in g -> p (1000 m of w)
+       At p, phase A is 75.0 V below phase B.
+       That span opens 75.0 V of the gap, carrying 6,200 W on A and 200 W on B.
+
+    4 findings.
+
+    Moves, in order:
+    1. Move house Ben (pole p, 2,000 W) from A to B, leaving 3 dim houses. Lowest: 164.0 V.
+
+    After 1 move:
+    g: 200 V, 1 pole, 4 houses
+    Evening load: 4,200 W on A, 2,200 W on B, 200 W on C
+    Limits: at least 188 V at a house, a fault of 3 times the fuse,
+      each phase's load within 20% of the average, phases within 10 V at a pole
+
+    1. 3 dim houses, losing most in g -> p (1000 m of w)
+       Mill (pole p, phase A of ABC) gets 164.0 V, losing 36.0 V of 36.0 V in that span.
+       Ana (pole p, phase A) gets 164.0 V, losing 36.0 V of 36.0 V in that span.
+       Cruz (pole p, phase A) gets 164.0 V, losing 36.0 V of 36.0 V in that span.
+
+    2. Uneven load at the generator
+       One phase is 91.0% from the average.
+       Phase A carries 4,200 W, and phase C carries 200 W.
+
+    3. Uneven phases at 1 pole, parting most in g -> p (1000 m of w)
+       At p, phase A is 50.0 V below phase C.
+       That span opens 50.0 V of the gap, carrying 4,200 W on A and 200 W on C.
+
+    3 findings.
+
+    """
+  expect_output("--moves 5", input, 1, stdout)
+}
+
 fn findings_or_mistakes(text: Str) -> Int {
   listed = read_listing(text) catch refused { return refused.mistakes.size }
   all_findings(listed.network, listed.limits).size
