@@ -53,13 +53,23 @@ spec fn spares_voltage(before: Network, after: Network, limits: Limits, house: I
     or -least_drop_at(after, house) * 1000 <= limits.drop.units * volts * (2_000_000_000 * volts)
 }
 
-// Whether no house is newly dim, no house's voltage is newly or further too high, and no wire or
-// fuse is newly or further overloaded.
+// Whether a house's highest and lowest phases are within the limit, or no further apart than they
+// were. A house on one phase has no gap.
+spec fn spares_motor(before: Network, after: Network, limits: Limits, house: Int) -> Bool {
+  volts = before.generator.volts
+  gap = drop_at(after, house) - least_drop_at(after, house)
+  gap <= drop_at(before, house) - least_drop_at(before, house)
+    or gap * 1000 <= limits.gap.units * volts * (2_000_000_000 * volts)
+}
+
+// Whether no house is newly dim, and no voltage, gap, wire or fuse is newly or further past its
+// limit.
 pub spec fn is_unharmed(before: Network, after: Network, limits: Limits) -> Bool {
   (every house in 0..before.houses.size {
     if is_dim(after, limits, house) { is_dim(before, limits, house) }
   })
     and (every house in 0..before.houses.size { spares_voltage(before, after, limits, house) })
+    and (every house in 0..before.houses.size { spares_motor(before, after, limits, house) })
     and every span in 0..before.spans.size { spares(before, after, span) }
 }
 

@@ -321,9 +321,11 @@ pub fn model_is_barred(before: Network, after: Network, chosen: limits.Limits, m
 
   highest_allowed = F64(before.generator.volts) + share_of_volts(before, chosen.drop)
   ranges = model_volt_ranges(before)
-  for at, (_, highest) in model_volt_ranges(after) {
-    (_, had_highest) = ranges[at]
+  for at, (lowest, highest) in model_volt_ranges(after) {
+    (had_lowest, had_highest) = ranges[at]
     if exceeds(highest, had_highest) and exceeds(highest, highest_allowed) { return true }
+    widest_allowed = max(had_highest - had_lowest, share_of_volts(before, chosen.gap))
+    if exceeds(highest - lowest, widest_allowed) { return true }
   }
 
   for at, span in before.spans {
