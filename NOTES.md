@@ -22,6 +22,7 @@
 7. Wherever a plan of moves is stopped, no house is newly dim, and no wire or fuse is newly or
    further overloaded. A moved branch's own wires and fuses carry the same as before. No house's
    voltage is newly or further too high, and for that a three-phase house goes by its highest phase.
+   No three-phase house's phases are newly or further over the `gap` limit.
 8. In a plan, every house stays on its pole, with its watts, on a phase that reaches it. A fixed
    house keeps its phase, and a three-phase house never moves.
 9. The report after the moves is exactly what making them in the list and checking it again gives.

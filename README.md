@@ -88,6 +88,8 @@ A move is barred if it makes a house dim, or leaves a dim house below the lowest
 house had. It's also barred if it:
 - Raises a house's voltage, and leaves it more than `drop` percent above the generator's. For this, a
   three-phase house goes by its highest phase, before and after.
+- Widens the gap between a three-phase house's highest and lowest phases, and leaves it over the
+  `gap` limit.
 - Adds current to a phase wire, a neutral or a fuse that's then above its rating. A branch's own
   wires and fuses carry the same as before.
 
@@ -139,8 +141,9 @@ tested, as the last list here says.
 
 **Planning moves.** These are proved for every network and all limits:
 - Wherever the plan is stopped, no house is newly dim, no house's voltage is newly or further too
-  high, and no wire or fuse is newly or further overloaded. Other harm isn't ruled out: a dim house
-  may get dimmer, and the phases at a pole may get further apart, even at a mill.
+  high, no three-phase house's phases are newly or further over the `gap` limit, and no wire or fuse
+  is newly or further overloaded. Other harm isn't ruled out: a dim house may get dimmer, and the
+  phases may get further apart at a pole with no three-phase house.
 - No move leaves a dim house below the lowest voltage that any house had before it.
 - Each move takes one house or one branch to a phase that reaches it. Every house keeps its pole and
   its watts. A fixed house never moves, and nor does a three-phase house.

@@ -62,8 +62,8 @@ spec fn spares_motor(before: Network, after: Network, limits: Limits, house: Int
     or gap * 1000 <= limits.gap.units * volts * (2_000_000_000 * volts)
 }
 
-// Whether no house is newly dim, and no voltage, gap, wire or fuse is newly or further past its
-// limit.
+// Whether no house is newly dim, and nothing is newly or further too high, too far apart at a
+// three-phase house, or overloaded.
 pub spec fn is_unharmed(before: Network, after: Network, limits: Limits) -> Bool {
   (every house in 0..before.houses.size {
     if is_dim(after, limits, house) { is_dim(before, limits, house) }
@@ -108,12 +108,18 @@ pub fn is_barred(
 
   allowed = share_as_drop(network.generator, limits.drop)
   if dims_a_house(before.drops, after.drops, allowed) { return true }
+  widest = share_as_drop(network.generator, limits.gap)
   for at, house in network.houses {
     invariant every done in 0..at { spares_voltage(network, moved, limits, done) }
+    invariant every done in 0..at { spares_motor(network, moved, limits, done) }
 
-    had = before.at_poles[house.span].least(house.hookup)
-    has = after.at_poles[house.span].least(moved.houses[at].hookup)
-    if grows_past(-had, -has, allowed) { return true }
+    least_before = before.at_poles[house.span].least(house.hookup)
+    least_after = after.at_poles[house.span].least(moved.houses[at].hookup)
+    if grows_past(-least_before, -least_after, allowed) { return true }
+
+    gap_before = before.drops[at] - least_before
+    gap_after = after.drops[at] - least_after
+    if grows_past(gap_before, gap_after, widest) { return true }
   }
 
   volts = network.generator.volts

@@ -17,10 +17,10 @@ const start = """
   """
 
 // Whether the first house is barred from going from A to B, when they're all on one pole.
-fn bars_first(span: Str, houses: [(Str, Int)]) -> Bool {
+fn bars_first(span: Str, houses: [(Str, Int)], limits: Limits = Limits {}) -> Bool {
   var text = "{start}\npole p from=g phases=ABC {span}"
   for at, (phase, watts) in houses { text.add("\nhouse h{at} pole=p phase={phase} watts={watts}") }
-  bars(read_listing(text).network, Limits {}, Move { mover: :house(0), from: :a, to: :b })
+  bars(read_listing(text).network, limits, Move { mover: :house(0), from: :a, to: :b })
 }
 
 test "a move may take a house to the limit, but not make it dim" {
@@ -69,12 +69,26 @@ test "a house that's too high may stay as it is" {
   expect not bars_first("metres=1000 wire=thick", [("A", 100), ("A", 3150), ("B", 3150), ("C", 0)])
 }
 
-// B is at first the mill's highest phase, 17.5 V above the generator. Then A is, by as much or
-// more.
+// At first the mill's highest phase is B, 17.5 V above the generator. After the move it's A.
 test "a three-phase house is too high by whichever phase is highest, before and after" {
   span = "metres=1000 wire=thick"
-  expect not bars_first(span, [("A", 1000), ("C", 6000), ("ABC", 0)])
-  expect bars_first(span, [("A", 1000), ("B", 1), ("C", 6000), ("ABC", 0)])
+  any_gap = Limits { gap: 100 }
+  expect not bars_first(span, [("A", 1000), ("C", 6000), ("ABC", 0)], any_gap)
+  expect bars_first(span, [("A", 1000), ("B", 1), ("C", 6000), ("ABC", 0)], any_gap)
+}
+
+// The phases may be 10 V apart, which takes a difference of 800 W.
+test "a move may widen a mill's gap to the limit, but not beyond it" {
+  span = "metres=1000 wire=thick"
+  expect not bars_first(span, [("A", 400), ("B", 400), ("ABC", 0)])
+  expect bars_first(span, [("A", 400), ("B", 401), ("ABC", 0)])
+  expect not bars_first(span, [("A", 400), ("B", 401), ("C", 0)])
+}
+
+test "a mill's gap that's over the limit may stay as wide, between other phases" {
+  span = "metres=1000 wire=thick"
+  expect not bars_first(span, [("A", 1000), ("ABC", 0)])
+  expect bars_first(span, [("A", 1000), ("B", 1), ("ABC", 0)])
 }
 
 test "a move may fill a wire or a fuse, but not overload it" {
