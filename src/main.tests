@@ -744,6 +744,77 @@ test "a move may narrow a mill's gap, and leave it over the limit" with scenario
   expect_output("--moves 5", input, 1, stdout)
 }
 
+test "a load above the generator's short-circuit current is a finding" with scenarios {
+  input = """
+    generator g volts=230 ohms=2
+    wire w ohms-per-km=1 amps=90
+    pole p1 from=g metres=50 wire=w phases=ABC fuse=32
+    house m1 pole=p1 phase=ABC watts=18000
+    pole p2 from=g metres=50 wire=w phases=ABC fuse=32
+    house m2 pole=p2 phase=ABC watts=18000
+    pole p3 from=g metres=50 wire=w phases=ABC fuse=32
+    house m3 pole=p3 phase=ABC watts=18000
+    pole p4 from=g metres=50 wire=w phases=ABC fuse=32
+    house m4 pole=p4 phase=ABC watts=18000
+    pole p5 from=g metres=50 wire=w phases=ABC fuse=32
+    house m5 pole=p5 phase=ABC watts=18000
+    """
+  stdout = """
+    g: 230 V, 5 poles, 5 houses
+    Evening load: 30,000 W on A, 30,000 W on B, 30,000 W on C
+    Limits: at least 216.2 V at a house, a fault of 3 times the fuse,
+      each phase's load within 20% of the average, phases within 11.5 V at a pole
+
+    1. Overloaded generator: g
+       Phase A draws 130.5 A (30,000 W), and a dead short draws only 115.0 A.
+       Phase B draws 130.5 A (30,000 W), and a dead short draws only 115.0 A.
+       Phase C draws 130.5 A (30,000 W), and a dead short draws only 115.0 A.
+
+    1 finding.
+
+    """
+  expect_output("", input, 1, stdout)
+}
+
+test "a plan ends a generator's overload, and may fill a phase exactly" with scenarios {
+  input = """
+    generator g volts=200 ohms=10
+    wire w ohms-per-km=1 amps=90
+    limits fault=1 imbalance=100
+    pole p from=g metres=10 wire=w phases=ABC fuse=16
+    pole q from=g metres=10 wire=w phases=ABC fuse=16
+    house Mill pole=p phase=ABC watts=6000
+    house Ana pole=q phase=A watts=400
+    house Ben pole=q phase=A watts=2000 fixed=yes
+    house Cruz pole=q phase=B watts=2000 fixed=yes
+    house Dora pole=q phase=C watts=1600 fixed=yes
+    """
+  stdout = """
+    g: 200 V, 2 poles, 5 houses
+    Evening load: 4,400 W on A, 4,000 W on B, 3,600 W on C
+    Limits: at least 188 V at a house, a fault of 1 times the fuse,
+      each phase's load within 100% of the average, phases within 10 V at a pole
+
+    1. Overloaded generator: g
+       Phase A draws 22.0 A (4,400 W), and a dead short draws only 20.0 A.
+
+    1 finding.
+
+    Moves, in order:
+    1. Move house Ana (pole q, 400 W) from A to C, leaving 0 dim houses. Lowest: 199.9 V.
+
+    After 1 move:
+    g: 200 V, 2 poles, 5 houses
+    Evening load: 4,000 W on A, 4,000 W on B, 4,000 W on C
+    Limits: at least 188 V at a house, a fault of 1 times the fuse,
+      each phase's load within 100% of the average, phases within 10 V at a pole
+
+    No findings.
+
+    """
+  expect_output("--moves 5", input, 1, stdout)
+}
+
 fn findings_or_mistakes(text: Str) -> Int {
   listed = read_listing(text) catch refused { return refused.mistakes.size }
   all_findings(listed.network, listed.limits).size
