@@ -165,7 +165,7 @@ tested, as the last list here says.
   The proofs that nothing in a list is dropped start from those lines and words.
 - That a good list is accepted, and what's said about a bad one.
 - The words and rounded figures of each finding, the summary and the `--spans` table. On random
-  villages, with three generators and any limits, each figure, name and phase is compared with a
+  villages, with four generators and any limits, each figure, name and phase is compared with a
   model's.
 - The order of the findings, that a fuse or a span isn't reported twice for the same thing, how many
   poles share an uneven span, and the advice on a fuse that would notice a far fault. A test fits

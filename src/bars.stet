@@ -2,9 +2,9 @@
 import ./dim { drop_at, drop_on, is_dim }
 import ./estimates { share_as_drop }
 import ./limits { Limits }
-import ./loads { Load, watts_beyond }
-import ./network { Network, Span, Volts, is_same_village }
-import ./overloads { draws_more_than, neutral_watts_squared, overloads_neutral }
+import ./loads { Load, watts_beyond, watts_on }
+import ./network { Network, Phase, Span, Volts, is_same_village }
+import ./overloads { draws_more_than, is_beyond_supply, neutral_watts_squared, overloads_neutral }
 import ./surveys { Survey, is_survey_of }
 
 // The watts on one of a span's phase wires, and on that wire's fuse.
@@ -39,6 +39,13 @@ spec fn spares(before: Network, after: Network, at: Int) -> Bool {
     }
 }
 
+// Whether the generator can supply each of its phases, or that phase draws no more than it did.
+spec fn spares_generator(before: Network, after: Network) -> Bool {
+  every phase: Phase {
+    watts_on(after, phase) <= watts_on(before, phase) or not is_beyond_supply(after, phase)
+  }
+}
+
 // What a house's highest phase loses. It's negative if that phase is above the generator's voltage.
 spec fn least_drop_at(network: Network, house: Int) -> Int {
   if not 0 <= house < network.houses.size { return 0 }
@@ -70,6 +77,7 @@ pub spec fn is_unharmed(before: Network, after: Network, limits: Limits) -> Bool
   })
     and (every house in 0..before.houses.size { spares_voltage(before, after, limits, house) })
     and (every house in 0..before.houses.size { spares_motor(before, after, limits, house) })
+    and spares_generator(before, after)
     and every span in 0..before.spans.size { spares(before, after, span) }
 }
 
@@ -88,7 +96,7 @@ pub proof fn harm_does_not_build_up(
   third: Network,
   limits: Limits,
 ) {
-  require is_same_village(first, second)
+  require is_same_village(first, second), is_same_village(second, third)
   require is_unharmed(first, second, limits), is_unharmed(second, third, limits)
   claim is_unharmed(first, third, limits)
 }

@@ -5,7 +5,7 @@ import ./listing { read_listing }
 import ./loads { generator_load }
 import ./overloads { span_overloads }
 import ./protection { span_protection }
-import ./villages { Hamlet, Pole, Supply, village }
+import ./villages { Hamlet, Pole, Supply, exceeds, model_generator_amps, model_short_amps, village }
 
 // Every number below was worked out by hand. 100 m of thin wire has 0.2 ohms, and 2,300 W is 10 A.
 const start = """
@@ -197,6 +197,17 @@ test "every problem that a check finds becomes a finding" (
     expect finding.details.map(detail => Text(detail.cut(' ').0)).sorted()
       == group.map(dim => built.houses[dim.house].name).sorted()
   }
+}
+
+test "the first finding blames the generator just if a phase draws more than a dead short" (
+  poles: Hamlet,
+  supply: Supply,
+  limits: Limits,
+) {
+  built = village(poles, supply)
+  is_blamed = all_findings(built, limits).first()?.heading == "Overloaded generator: hydro"
+  expect is_blamed
+    == Phase.all.any(phase => exceeds(model_generator_amps(built, phase), model_short_amps(built)))
 }
 
 fn with_fuse(built: Network, place: Size, amps: network.Amps) -> Network {

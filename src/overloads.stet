@@ -1,5 +1,5 @@
 // Finds the spans that carry more current than their wire is rated for.
-import ./loads { Load, span_loads, watts_beyond }
+import ./loads { Load, span_loads, watts_beyond, watts_on }
 import ./network { Amps, Network, Phase, Volts }
 
 // Which of a span's conductors are overloaded.
@@ -115,4 +115,10 @@ pub fn busiest_branches(network: Network, phase: Phase) -> List<Size?> {
   }
 
   busiest
+}
+
+// Whether a phase draws more than the generator gives into a dead short.
+pub spec fn is_beyond_supply(network: Network, phase: Phase) -> Bool {
+  volts = network.generator.volts
+  watts_on(network, phase) * network.generator.ohms.units > volts * volts * 10_000
 }

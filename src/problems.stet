@@ -12,7 +12,7 @@ import ./fuses {
 import ./limits { Limits }
 import ./loads { Load, generator_load, watts_on }
 import ./network { Network, Phase, feeds }
-import ./overloads { Overload, is_overloaded, is_true_overload, span_overloads }
+import ./overloads { Overload, is_beyond_supply, is_overloaded, is_true_overload, span_overloads }
 import ./protection { fuse_of, is_fault_missed, is_wire_exceeded }
 
 pub type Problem =
@@ -52,7 +52,8 @@ spec fn has_wide_gap(network: Network, limits: Limits, end: Int) -> Bool {
 
 // Whether a village deserves "No findings".
 pub spec fn is_sound(network: Network, limits: Limits) -> Bool {
-  not is_generator_uneven(network, limits)
+  (every phase: Phase { not is_beyond_supply(network, phase) })
+    and not is_generator_uneven(network, limits)
     and (every house in 0..network.houses.size { not is_dim(network, limits, house) })
     and every span in 0..network.spans.size {
       fuse_of(network, span) is not none

@@ -12,6 +12,7 @@ pub table Supply | volts: Volts | ohms: Ohms {
   usual          | 230          | 0.5
   low            | 120          | 0.0375
   high           | 401          | 2.1003
+  weak           | 230          | 11.5
 }
 
 pub table Gauge | ohms_per_km: Ohms | amps: Amps {
@@ -128,6 +129,14 @@ pub fn model_watts(built: Network, span: Size, phase: Phase) -> Int {
 
 pub fn model_amps(built: Network, span: Size, phase: Phase) -> F64 {
   F64(model_watts(built, span, phase)) / F64(built.generator.volts)
+}
+
+pub fn model_generator_amps(built: Network, phase: Phase) -> F64 {
+  F64(built.houses.sum(house => model_share(house, phase))) / F64(built.generator.volts)
+}
+
+pub fn model_short_amps(built: Network) -> F64 {
+  F64(built.generator.volts) / F64(built.generator.ohms)
 }
 
 // The model works in floats, so it takes two figures that are this close to be equal.
@@ -326,6 +335,11 @@ pub fn model_is_barred(before: Network, after: Network, chosen: limits.Limits, m
     if exceeds(highest, had_highest) and exceeds(highest, highest_allowed) { return true }
     widest_allowed = max(had_highest - had_lowest, share_of_volts(before, chosen.gap))
     if exceeds(highest - lowest, widest_allowed) { return true }
+  }
+
+  for phase in Phase.all {
+    most_allowed = max(model_generator_amps(before, phase), model_short_amps(before))
+    if exceeds(model_generator_amps(after, phase), most_allowed) { return true }
   }
 
   for at, span in before.spans {
