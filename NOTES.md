@@ -19,13 +19,14 @@
 5. No span is passed as safe if it's overloaded, has no fuse, or has a fuse too large for its wire
    or to notice a fault at its end.
 6. Nothing that the technician wrote is silently left out. A file with a mistake gets no verdict.
-7. Wherever a plan of moves is stopped, no house is newly dim, and no wire or fuse is newly or
-   further overloaded. A moved branch's own wires and fuses carry the same as before. No house's
-   voltage is newly or further too high, and for that a three-phase house goes by its highest phase.
-   No three-phase house's phases are newly or further over the `gap` limit.
+7. Wherever a plan of moves is stopped, no house is newly dim, and no wire, fuse or phase of the
+   generator is newly or further overloaded. A moved branch's own wires and fuses carry the same as
+   before. No house's voltage is newly or further too high, and for that a three-phase house goes by
+   its highest phase. No three-phase house's phases are newly or further over the `gap` limit.
 8. In a plan, every house stays on its pole, with its watts, on a phase that reaches it. A fixed
    house keeps its phase, and a three-phase house never moves.
 9. The report after the moves is exactly what making them in the list and checking it again gives.
+10. A village never passes if any phase draws more than the generator's short-circuit current.
 
 ## Other rules
 - Only a short from phase to neutral counts. Near a weak generator, one between phases can draw up

@@ -50,6 +50,7 @@ line's number.
 ## What it reports
 | Finding | When | It names |
 |-|-|-|
+| Overloaded generator | A phase draws more than the generator gives into a dead short, which is its `volts` divided by its `ohms` | Each such phase |
 | No fuse | A line leaves the generator without one | That span |
 | Fuse too large to notice a far fault | A fault before the next fuse would draw less than `fault` times its rating | The span with the most resistance on the way, and the largest fuse that would notice that fault |
 | Fuse too large for its wire | It's above the rating of a wire before the next fuse | The weakest such span |
@@ -58,6 +59,9 @@ line's number.
 | Dim houses | They lose more than `drop` percent of the voltage | The span where they lose most |
 | Uneven load | A phase at the generator is more than `imbalance` percent from the average | The heaviest and lightest phases |
 | Uneven phases | Two phases at a pole are more than `gap` percent of the voltage apart | The span where they part most |
+
+**The generator's real rating is lower than its short-circuit current, and isn't checked.** So
+compare the evening load with its nameplate too.
 
 The largest fuse that would notice a fault is only an upper limit. The finding says if the evening
 load would blow it. If it's too large for the wire, so is the present fuse, which has a finding for
@@ -92,11 +96,12 @@ house had. It's also barred if it:
   `gap` limit.
 - Adds current to a phase wire, a neutral or a fuse that's then above its rating. A branch's own
   wires and fuses carry the same as before.
+- Adds load to a phase of the generator that's then overloaded.
 
 So make the moves in order, and stop wherever you like.
 
 Each move is the unbarred one that leaves the least of these, compared in order:
-1. "Overloaded span" and "Fuse too small" findings, counted together.
+1. "Overloaded generator", "Overloaded span" and "Fuse too small" findings, counted together.
 2. Dim houses.
 3. The volts by which the dim houses fall short, summed.
 4. The watts by which the generator's load is beyond the `imbalance` limit.
@@ -133,6 +138,8 @@ tested, as the last list here says.
 - Each span is judged by the nearest fuse before it. A line with no fuse is always found. So is a
   fuse that's too large for a span's wire, or for the estimated fault at the span's end. Whatever the
   limits, no span passes if that fault would draw less than its fuse's rating.
+- A village never passes if a phase draws more than the generator's short-circuit current. That's
+  found first, with just the phases that do.
 - Every overloaded phase or neutral is found, and so is every fuse that's too small for the load, and
   an uneven load at the generator. Every gap between phases that's over the limit is blamed on a span
   on the way to it.
@@ -141,9 +148,9 @@ tested, as the last list here says.
 
 **Planning moves.** These are proved for every network and all limits:
 - Wherever the plan is stopped, no house is newly dim, no house's voltage is newly or further too
-  high, no three-phase house's phases are newly or further over the `gap` limit, and no wire or fuse
-  is newly or further overloaded. Other harm isn't ruled out: a dim house may get dimmer, and the
-  phases may get further apart at a pole with no three-phase house.
+  high, no three-phase house's phases are newly or further over the `gap` limit, and no wire, fuse
+  or phase of the generator is newly or further overloaded. Other harm isn't ruled out: a dim house
+  may get dimmer, and the phases may get further apart at a pole with no three-phase house.
 - No move leaves a dim house below the lowest voltage that any house had before it.
 - Each move takes one house or one branch to a phase that reaches it. Every house keeps its pole and
   its watts. A fixed house never moves, and nor does a three-phase house.

@@ -3,8 +3,11 @@ import ./dim { drop_at, drop_on, is_dim }
 import ./estimates { share_as_drop }
 import ./limits { Limits }
 import ./loads { Load, watts_beyond, watts_on }
-import ./network { Network, Phase, Span, Volts, is_same_village }
-import ./overloads { draws_more_than, is_beyond_supply, neutral_watts_squared, overloads_neutral }
+import ./network { Generator, Network, Phase, Span, Volts, is_same_village }
+import ./overloads {
+  draws_more_than, draws_more_than_a_short, is_beyond_supply, neutral_watts_squared,
+  overloads_neutral,
+}
 import ./surveys { Survey, is_survey_of }
 
 // The watts on one of a span's phase wires, and on that wire's fuse.
@@ -130,6 +133,7 @@ pub fn is_barred(
     if grows_past(gap_before, gap_after, widest) { return true }
   }
 
+  if strains_generator(network.generator, before.at_generator, after.at_generator) { return true }
   volts = network.generator.volts
   for at, span in network.spans {
     invariant every done in 0..at { spares(network, moved, done) }
@@ -150,6 +154,13 @@ fn dims_a_house(before: [i128], after: [i128], allowed: i128) -> Bool {
   }
 
   false
+}
+
+// Whether a phase gains load, and then draws more than the generator can give.
+fn strains_generator(generator: Generator, before: Load, after: Load) -> Bool {
+  Phase.all.any(phase => {
+    after.on(phase) > before.on(phase) and draws_more_than_a_short(after.on(phase), generator)
+  })
 }
 
 // Whether one of a span's wires or fuses gains current, and is then above its rating.

@@ -107,6 +107,22 @@ test "a move may fill a neutral, but not add to one that's then overloaded" {
   expect bars_first(span, [("A", 1000), ("B", 5001), ("A", 5000)])
 }
 
+// A dead short draws 2,000 A, which is 400,000 W. The branch's own wire doesn't bar it.
+test "a move may fill a generator's phase, but not add to one that's then overloaded" {
+  (moved, on_b, is_refused) =
+    each((1000, 399_000, false), (1001, 399_000, true), (1, 500_000, true), (0, 500_000, false))
+  lines = """
+    {start}
+    pole p from=g metres=0.01 wire=thick phases=A
+    pole q from=g metres=0.01 wire=thick phases=AB
+    house Ana pole=p phase=A watts={moved}
+    house Ben pole=q phase=A watts=600000
+    house Cai pole=q phase=B watts={on_b}
+    """
+  move = Move { mover: :branch(0), from: :a, to: :b }
+  expect bars(read_listing(lines).network, Limits {}, move) == is_refused
+}
+
 test "a branch's own wires and fuses carry the same as before" {
   lines = """
     {start}

@@ -169,7 +169,10 @@ pub fn fault_routes(network: Network) -> List<Route> {
   follow_outward(network, loops)
 }
 
+// The nano-ohms that limit the current in a fault at the generator itself.
+pub fn own_nano_ohms(generator: Generator) -> i128 { generator.ohms.units * 100_000 }
+
 // The nano-ohms that limit the current in a fault at the end of `route`.
 pub fn fault_loop(generator: Generator, route: Route) -> i128 {
-  generator.ohms.units * 100_000 + route.total
+  own_nano_ohms(generator) + route.total
 }

@@ -1,7 +1,7 @@
 // Puts each problem into words.
 import ./balance { Gap, UnevenLine, triple_deviation }
 import ./dim { DimHouse }
-import ./estimates { fault_loop }
+import ./estimates { fault_loop, own_nano_ohms }
 import ./figures { plain }
 import ./fuses { BlindFuse, OversizedFuse, UndersizedFuse }
 import ./limits { Limits }
@@ -39,6 +39,7 @@ pub fn all_findings(network: Network, limits: Limits) -> List<Finding> {
 
 fn finding_for(network: Network, limits: Limits, flows: Flows, problem: Problem) -> Finding {
   match problem {
+    :overloaded_generator(phases, load) => supply_finding(network, phases, load)
     :unfused(span) => unfused_finding(network, span)
     :blind(blind) => blind_finding(network, limits, flows.loads, blind)
     :oversized(oversized) => oversized_finding(network, oversized)
@@ -58,6 +59,17 @@ fn stretch(network: Network, at: Size) -> Text {
 
 fn fuse_name(network: Network, fuse: Fuse) -> Text {
   "{plain(fuse.amps)} A on {network.span_name(fuse.span)}"
+}
+
+fn supply_finding(network: Network, phases: [Phase], load: Load) -> Finding {
+  generator = network.generator
+  short = figures.fault_amps(generator, own_nano_ohms(generator))
+  details = phases.map(phase => {
+    drawn = current(network, load.on(phase))
+    "Phase {phase.letter} draws {drawn}, and a dead short draws only {short}."
+  })
+
+  Finding { heading: "Overloaded generator: {generator.name}", details }
 }
 
 fn unfused_finding(network: Network, span: Size) -> Finding {

@@ -20,6 +20,22 @@ fn found(lines: [Str]) -> List<Text> {
     .flat_map(finding => [finding.heading] + finding.details)
 }
 
+// A dead short draws 460 A, which is 105,800 W.
+test "an overloaded generator comes first, with just the phases that are over" {
+  expect found([
+    "pole p from=g metres=1 wire=thick phases=ABC",
+    "house Cai pole=p phase=C watts=230000",
+    "house Ben pole=p phase=B watts=105800",
+    "house Ana pole=p phase=A watts=105801",
+  ])[..4]
+    == [
+      "Overloaded generator: g",
+      "Phase A draws 460.1 A (105,801 W), and a dead short draws only 460.0 A.",
+      "Phase C draws 1000.0 A (230,000 W), and a dead short draws only 460.0 A.",
+      "No fuse: g -> p (1 m of thick)",
+    ]
+}
+
 test "a line with no fuse" {
   expect found(["pole p from=g metres=100 wire=thin phases=A"]) == [
     "No fuse: g -> p (100 m of thin)",
@@ -170,6 +186,10 @@ test "two phases may be exactly the gap apart" {
     == "Uneven phases at 1 pole, parting most in g -> p (230 m of thin)"
 }
 
+fn is_beyond_a_short(built: Network) -> Bool {
+  Phase.all.any(phase => exceeds(model_generator_amps(built, phase), model_short_amps(built)))
+}
+
 test "every problem that a check finds becomes a finding" (
   poles: List<Pole>,
   supply: Supply,
@@ -180,7 +200,8 @@ test "every problem that a check finds becomes a finding" (
   groups = dim_houses_by_span(built, limits).filter(group => not group.is_empty())
   findings = all_findings(built, limits)
   expect findings.size
-    == fuses.unfused.size
+    == Int(is_beyond_a_short(built))
+      + fuses.unfused.size
       + fuses.blind.size
       + fuses.oversized.size
       + fuses.undersized.size
@@ -206,8 +227,7 @@ test "the first finding blames the generator just if a phase draws more than a d
 ) {
   built = village(poles, supply)
   is_blamed = all_findings(built, limits).first()?.heading == "Overloaded generator: hydro"
-  expect is_blamed
-    == Phase.all.any(phase => exceeds(model_generator_amps(built, phase), model_short_amps(built)))
+  expect is_blamed == is_beyond_a_short(built)
 }
 
 fn with_fuse(built: Network, place: Size, amps: network.Amps) -> Network {

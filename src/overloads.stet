@@ -1,6 +1,7 @@
-// Finds the spans that carry more current than their wire is rated for.
+// Finds the spans that carry more current than their wire is rated for, and the phases that draw
+// more than the generator can give.
 import ./loads { Load, span_loads, watts_beyond, watts_on }
-import ./network { Amps, Network, Phase, Volts }
+import ./network { Amps, Generator, Network, Phase, Volts }
 
 // Which of a span's conductors are overloaded.
 pub data Overload { phases: List<Phase>, neutral: Bool }
@@ -121,4 +122,9 @@ pub fn busiest_branches(network: Network, phase: Phase) -> List<Size?> {
 pub spec fn is_beyond_supply(network: Network, phase: Phase) -> Bool {
   volts = network.generator.volts
   watts_on(network, phase) * network.generator.ohms.units > volts * volts * 10_000
+}
+
+// The load draws watts / volts, and a dead short draws volts / ohms.
+pub fn draws_more_than_a_short(watts: Size, generator: Generator) -> Bool {
+  i128(watts) * generator.ohms.units > generator.volts * generator.volts * 10_000
 }

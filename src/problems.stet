@@ -12,10 +12,14 @@ import ./fuses {
 import ./limits { Limits }
 import ./loads { Load, generator_load, watts_on }
 import ./network { Network, Phase, feeds }
-import ./overloads { Overload, is_beyond_supply, is_overloaded, is_true_overload, span_overloads }
+import ./overloads {
+  Overload, draws_more_than_a_short, is_beyond_supply, is_overloaded, is_true_overload,
+  span_overloads,
+}
 import ./protection { fuse_of, is_fault_missed, is_wire_exceeded }
 
 pub type Problem =
+  | overloaded_generator(phases: List<Phase>, Load)
   | unfused(span: Size)
   | blind(BlindFuse)
   | oversized(OversizedFuse)
@@ -28,6 +32,10 @@ pub type Problem =
 // Whether the network really has this problem, with the figures that it gives.
 spec fn is_real(network: Network, limits: Limits, problem: Problem) -> Bool {
   match problem {
+    :overloaded_generator(phases, load) => is_generator_overloaded(network) and every phase: Phase {
+      phases.has(phase) == is_beyond_supply(network, phase)
+        and load.on(phase) == watts_on(network, phase)
+    }
     :unfused(span) => starts_unfused(network, span)
     :blind(blind) => is_true_blind(network, limits, blind)
     :oversized(oversized) => is_true_oversized(network, oversized)
@@ -38,6 +46,10 @@ spec fn is_real(network: Network, limits: Limits, problem: Problem) -> Bool {
       and every phase: Phase { load.on(phase) == watts_on(network, phase) }
     :uneven_line(line) => is_true_gap(network, limits, line.widest)
   }
+}
+
+spec fn is_generator_overloaded(network: Network) -> Bool {
+  any phase: Phase { is_beyond_supply(network, phase) }
 }
 
 spec fn blows(network: Network, span: Int) -> Bool {
@@ -52,7 +64,7 @@ spec fn has_wide_gap(network: Network, limits: Limits, end: Int) -> Bool {
 
 // Whether a village deserves "No findings".
 pub spec fn is_sound(network: Network, limits: Limits) -> Bool {
-  (every phase: Phase { not is_beyond_supply(network, phase) })
+  not is_generator_overloaded(network)
     and not is_generator_uneven(network, limits)
     and (every house in 0..network.houses.size { not is_dim(network, limits, house) })
     and every span in 0..network.spans.size {
@@ -104,7 +116,7 @@ spec fn groups_blaming(found: [Problem], span: Int) -> Int {
   found.sum(problem => if problem is :dim(group) { Int(blames(group, span)) } else { 0 })
 }
 
-// What could start a fire comes first.
+// A load that can't be supplied at all comes first, and then what could start a fire.
 pub fn all_problems(network: Network, limits: Limits) -> List<Problem> {
   claim result.is_empty() == is_sound(network, limits)
   claim every problem in result { is_real(network, limits, problem) }
@@ -114,6 +126,7 @@ pub fn all_problems(network: Network, limits: Limits) -> List<Problem> {
       and reports_gap(network, limits, result, span)
   }
 
+  claim is_generator_overloaded(network) == (result.first() is some(:overloaded_generator(_, _)))
   claim is_generator_uneven(network, limits) == result.any(problem => problem is :uneven_load(_))
 
   // A dim house is named once, and no two groups have the same weak span.
@@ -123,13 +136,20 @@ pub fn all_problems(network: Network, limits: Limits) -> List<Problem> {
 
   claim every span in 0..network.spans.size { groups_blaming(result, span) <= 1 }
 
-  dangers = bad_fuses(network, limits) + overloaded_spans(network)
+  dangers = generator_overload(network) + bad_fuses(network, limits) + overloaded_spans(network)
+  prove every span in 0..network.spans.size { reports_fuse(network, limits, dangers, span) }
   dim = dim_problems(network, limits)
   uneven = uneven_phases(network, limits)
   proof only_groups_name_houses(dangers, dim, uneven)
   found = dangers + dim + uneven
   proof if found.size > 0 { a_real_problem_is_unsound(network, limits, found[0]) }
   found
+}
+
+fn generator_overload(network: Network) -> List<Problem> {
+  load = generator_load(network)
+  phases = Phase.all.filter(phase => draws_more_than_a_short(load.on(phase), network.generator))
+  if phases.is_empty() { [] } else { [:overloaded_generator(phases, load)] }
 }
 
 fn bad_fuses(network: Network, limits: Limits) -> List<Problem> {

@@ -6,9 +6,9 @@ import ./fuses
 import ./overloads
 import ./problems { Problem, all_problems }
 import ./villages {
-  Gauge, Hamlet, Supply, exceeds, first_largest, model_amps, model_drop, model_loop_ohms,
-  model_neutral_amps, model_lowest_phase, model_share, model_span_drop, model_span_ohms,
-  model_watts, village,
+  Gauge, Hamlet, Supply, exceeds, first_largest, model_amps, model_drop, model_generator_amps,
+  model_loop_ohms, model_neutral_amps, model_lowest_phase, model_share, model_short_amps,
+  model_span_drop, model_span_ohms, model_watts, village,
 }
 
 // What a figure, a name or a phase's letter should be.
@@ -169,6 +169,19 @@ fn phase_watts(built: Network) -> List<F64> {
   Phase.all.map(phase => F64(built.houses.sum(house => model_share(house, phase))))
 }
 
+fn supply_words(built: Network) -> List<Word> {
+  short = model_short_amps(built)
+  Phase.all.flat_map(phase => {
+    amps = model_generator_amps(built, phase)
+    drawn = Word.exactly(phase_watts(built)[Int(phase)])
+    if exceeds(amps, short) {
+      [letter(phase), :up(amps, 0.1), drawn, :down(short, 0.1)]
+    } else {
+      []
+    }
+  })
+}
+
 fn uneven_load_words(built: Network) -> List<Word> {
   loads = phase_watts(built)
   most = first_largest(Phase.all, phase => loads[Int(phase)]) else panic("no phase")
@@ -181,6 +194,7 @@ fn uneven_load_words(built: Network) -> List<Word> {
 
 fn expected_words(built: Network, limits: Limits, problem: Problem) -> List<Word> {
   match problem {
+    :overloaded_generator(_, _) => supply_words(built)
     :unfused(span) => stretch(built, span)
     :blind(blind) => blind_words(built, limits, blind)
     :oversized(found) => {

@@ -5,13 +5,13 @@ import ./balance { excess_imbalance }
 import ./dim { drop_at, is_dim }
 import ./estimates { Drops, are_drops_at, are_loads_of, pole_drops, share_as_drop }
 import ./limits { Limits }
-import ./loads { Load, generator_load, span_loads }
-import ./network { Network, Span, Volts }
-import ./overloads { draws_more_than, overloads_neutral }
+import ./loads { Load, generator_load, span_loads, watts_on }
+import ./network { Network, Phase, Span, Volts }
+import ./overloads { draws_more_than, draws_more_than_a_short, overloads_neutral }
 
 // Less is better, and each field counts for more than all those after it.
 pub data Score {
-  overloads: Int,  // "Overloaded span" and "Fuse too small" findings.
+  overloads: Int,  // "Overloaded generator", "Overloaded span" and "Fuse too small" findings.
   dim_houses: Int,
   shortfall: i128,  // How much more the dim houses lose than they may, summed.
   imbalance: i128,  // How far the generator's load is beyond its limit.
@@ -20,12 +20,17 @@ pub data Score {
 
 Score is Ordered
 
-// `loads` and `at_poles` have an entry for each span, and `drops` has what each house's lowest
-// phase loses.
-pub data Survey { loads: List<Load>, at_poles: List<Drops>, drops: List<i128>, score: Score }
+pub data Survey {
+  at_generator: Load,
+  loads: List<Load>,      // What each span carries.
+  at_poles: List<Drops>,  // What each phase has lost by the end of each span.
+  drops: List<i128>,      // What each house's lowest phase loses.
+  score: Score,
+}
 
 pub spec fn is_survey_of(network: Network, survey: Survey) -> Bool {
-  are_loads_of(network, survey.loads)
+  (every phase: Phase { survey.at_generator.on(phase) == watts_on(network, phase) })
+    and are_loads_of(network, survey.loads)
     and survey.at_poles.size == network.spans.size
     and (every end, drops in survey.at_poles { are_drops_at(network, drops, end) })
     and survey.drops.size == network.houses.size
@@ -40,6 +45,7 @@ pub fn Survey.new(network: Network, limits: Limits) -> Survey {
   claim is_survey_of(network, result)
   claim result.score.dim_houses == dim_count(network, limits)
 
+  at_generator = generator_load(network)
   loads = span_loads(network)
   at_poles = pole_drops(network, loads)
   drops = network.houses.map(house => {
@@ -49,7 +55,8 @@ pub fn Survey.new(network: Network, limits: Limits) -> Survey {
 
   allowed = share_as_drop(network.generator, limits.drop)
   widest = share_as_drop(network.generator, limits.gap)
-  var overloads = 0, uneven_poles = 0
+  most = at_generator.on(at_generator.heaviest())
+  var overloads = Int(draws_more_than_a_short(most, network.generator)), uneven_poles = 0
   for at, span in network.spans {
     overloads += overload_count(span, loads[at], network.generator.volts)
     if widest_gap(span, at_poles[at]) > widest { uneven_poles += 1 }
@@ -59,11 +66,11 @@ pub fn Survey.new(network: Network, limits: Limits) -> Survey {
     overloads,
     dim_houses: drops.count(drop => drop > allowed),
     shortfall: drops.sum(drop => max(drop - allowed, 0)),
-    imbalance: excess_imbalance(generator_load(network), limits),
+    imbalance: excess_imbalance(at_generator, limits),
     uneven_poles,
   }
 
-  Survey { loads, at_poles, drops, score }
+  Survey { at_generator, loads, at_poles, drops, score }
 }
 
 // A span has at most one finding for its wires, and one for the fuses at its start.

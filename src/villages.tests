@@ -279,7 +279,7 @@ pub fn model_score(built: Network, chosen: limits.Limits) -> (Int, Int, i128, i1
   var overloads = 0, dim_houses = 0, shortfall: i128 = 0, imbalance: i128 = 0, uneven_poles = 0
   for problem in all_problems(built, chosen) {
     match problem {
-      :overloaded(_, _) | :undersized(_) => overloads += 1
+      :overloaded_generator(_, _) | :overloaded(_, _) | :undersized(_) => overloads += 1
       :dim(group) => for dim in group {
         dim_houses += 1
         shortfall += lowest_allowed - (nominal - dim.route.total) * 1000
