@@ -815,6 +815,84 @@ test "a plan ends a generator's overload, and may fill a phase exactly" with sce
   expect_output("--moves 5", input, 1, stdout)
 }
 
+test "a thin line with many poles is named as the worst stretch" with scenarios {
+  input = """
+    generator g volts=230 ohms=0.1
+    wire al50 ohms-per-km=0.641 amps=140
+    wire cu6 ohms-per-km=3.08 amps=40
+    pole p0 from=g metres=250 wire=al50 phases=ABC fuse=10
+    pole p1 from=p0 metres=50 wire=cu6 phases=A
+    house Ana pole=p12 phase=A watts=1000
+    pole p2 from=p1 metres=50 wire=cu6 phases=A
+    pole p3 from=p2 metres=50 wire=cu6 phases=A
+    pole p4 from=p3 metres=50 wire=cu6 phases=A
+    pole p5 from=p4 metres=50 wire=cu6 phases=A
+    pole p6 from=p5 metres=50 wire=cu6 phases=A
+    pole p7 from=p6 metres=50 wire=cu6 phases=A
+    pole p8 from=p7 metres=50 wire=cu6 phases=A
+    pole p9 from=p8 metres=50 wire=cu6 phases=A
+    pole p10 from=p9 metres=50 wire=cu6 phases=A
+    pole p11 from=p10 metres=50 wire=cu6 phases=A
+    pole p12 from=p11 metres=50 wire=cu6 phases=A
+    """
+  stdout = """
+    g: 230 V, 13 poles, 1 house
+    Evening load: 1,000 W on A, 0 W on B, 0 W on C
+    Limits: at least 216.2 V at a house, a fault of 3 times the fuse,
+      each phase's load within 20% of the average, phases within 11.5 V at a pole
+
+    1. 1 dim house, losing most in g -> p0 (250 m of al50)
+       Ana (pole p12, phase A) gets 212.5 V, losing 1.4 V of 17.5 V in that span.
+       Worst stretch for Ana: p0 -> p12 (600 m of cu6), losing 16.1 V.
+
+    2. Uneven load at the generator
+       One phase is 200.0% from the average.
+       Phase A carries 1,000 W, and phase B carries 0 W.
+
+    2 findings.
+
+    """
+  expect_output("", input, 1, stdout)
+}
+
+test "a stretch ends at another neutral, and a tie goes to the one nearer the generator"
+    with scenarios {
+  input = """
+    generator g volts=200 ohms=0.1
+    wire w ohms-per-km=1 amps=90
+    wire t ohms-per-km=2 amps=40
+    limits drop=4 imbalance=100 gap=10
+    pole p from=g metres=450 wire=w phases=ABC fuse=16
+    pole a1 from=p metres=200 wire=t phases=A
+    pole a2 from=a1 metres=200 wire=t phases=A neutral=w
+    pole a3 from=a2 metres=200 wire=t phases=A neutral=w
+    pole a4 from=a3 metres=200 wire=t phases=A neutral=w
+    pole b1 from=p metres=200 wire=t phases=B
+    pole b2 from=b1 metres=137.5 wire=t phases=B
+    house Mill pole=p phase=ABC watts=6000
+    house Ana pole=a4 phase=A watts=1000
+    house Ben pole=a2 phase=A watts=0
+    house Cruz pole=b2 phase=B watts=1000
+    house Dora pole=p phase=C watts=1000
+    """
+  stdout = """
+    g: 200 V, 7 poles, 5 houses
+    Evening load: 3,000 W on A, 3,000 W on B, 3,000 W on C
+    Limits: at least 192 V at a house, a fault of 3 times the fuse,
+      each phase's load within 100% of the average, phases within 20 V at a pole
+
+    1. 3 dim houses, losing most in g -> p (450 m of w)
+       Ana (pole a4, phase A) gets 180.2 V, losing 6.8 V of 19.8 V in that span.
+       Worst stretch for Ana: a1 -> a4 (600 m of t, neutral w), losing 9.0 V.
+       Ben (pole a2, phase A) gets 186.2 V, losing 6.8 V of 13.8 V in that span.
+       Cruz (pole b2, phase B) gets 186.5 V, losing 6.8 V of 13.5 V in that span.
+
+    1 finding.
+
+    """
+  expect_output("", input, 1, stdout)
+}
+
 fn findings_or_mistakes(text: Str) -> Int {
   listed = read_listing(text) catch refused { return refused.mistakes.size }
   all_findings(listed.network, listed.limits).size
