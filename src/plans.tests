@@ -4,7 +4,7 @@ import ./listing { read_listing }
 import ./network { Phase }
 import ./villages {
   Demand, Gauge, Hamlet, Length, Motor, Pole, Rating, Resident, Supply, exceeds, listed,
-  model_house_volts, model_is_barred, model_moves, model_score, moved_in_list, village,
+  model_house_volts, model_is_barred, model_moves, model_score, moved_in_list, pick, village,
 }
 
 // Tries each move in the list itself, and judges it by the report's problems.
@@ -47,8 +47,6 @@ type Few = Int where 1 <= it <= 4
 test "a plan matches a model" (poles: Hamlet, supply: Supply, limits: Limits, most: Few) {
   expect_plan_matches_model(village(poles, supply), limits, most)
 }
-
-fn pick<T: Copy>(edit rng: random.Rng, items: [T]) -> T { items[rng.below(items.size)] }
 
 // Generated limits are mostly far from a village's figures, and half of its houses are fixed.
 test "a plan matches a model where many moves help" (seed: u64, supply: Supply) {

@@ -1,4 +1,5 @@
 // Checks each figure, name and phase in the report against the model, in the order printed.
+import random
 import ./balance
 import ./dim
 import ./findings { all_findings }
@@ -6,9 +7,10 @@ import ./fuses
 import ./overloads
 import ./problems { Problem, all_problems }
 import ./villages {
-  Gauge, Hamlet, Supply, exceeds, first_largest, model_amps, model_drop, model_generator_amps,
-  model_loop_ohms, model_neutral_amps, model_lowest_phase, model_share, model_short_amps,
-  model_span_drop, model_span_ohms, model_watts, village,
+  Demand, Gauge, Hamlet, Length, Motor, Pole, Resident, Supply, exceeds, first_largest, model_amps,
+  model_drop, model_generator_amps, model_loop_ohms, model_neutral_amps, model_lowest_phase,
+  model_share, model_short_amps, model_span_drop, model_span_ohms, model_watts, pick, plain_pole,
+  route, village,
 }
 
 // What a figure, a name or a phase's letter should be.
@@ -52,15 +54,21 @@ fn ends(built: Network, span: Size) -> List<Word> {
   if built.spans[span].upstream is some(start) { [pole(start), pole(span)] } else { [pole(span)] }
 }
 
-fn stretch(built: Network, span: Size) -> List<Word> {
-  line = built.spans[span]
+fn stretch(built: Network, span: Size) -> List<Word> { run_words(built, [span]) }
+
+// Spans that follow one another, and have the same wires.
+fn run_words(built: Network, run: [Size]) -> List<Word> {
+  line = built.spans[run[0]]
   wires: List<network.Wire> = if line.neutral == line.wire {
     [line.wire]
   } else {
     [line.wire, line.neutral]
   }
 
-  ends(built, span) + [:exactly(F64(line.metres))] + wires.map(wire => Word.name(wire.name))
+  start: List<Word> = if line.upstream is some(upstream) { [pole(upstream)] } else { [] }
+  start
+    + [pole(run[run.size - 1]), :exactly(run.sum(span => F64(built.spans[span].metres)))]
+    + wires.map(wire => Word.name(wire.name))
 }
 
 fn watts(built: Network, span: Size, phase: Phase) -> Word {
@@ -137,6 +145,18 @@ fn overload_words(built: Network, at: Size, overload: overloads.Overload) -> Lis
   words
 }
 
+// Cuts the house's whole way wherever a wire changes, and adds up each piece.
+fn worst_stretch_words(built: Network, house: network.House, weak: Size) -> List<Word> {
+  phase = model_lowest_phase(built, house)
+  way = route(built, house.span)
+  runs = way
+    .chunks_by(span => (built.spans[span].wire.name, built.spans[span].neutral.name))
+    .map(run => (copy run, run.sum(span => model_span_drop(built, span, phase))))
+  (worst, loss) = first_largest(runs, run => run.1) else panic("a route has a span")
+  if worst.has(weak) { return [] }
+  [Word.name(house.name)] + run_words(built, worst) + [:up(loss, 0.1)]
+}
+
 fn dim_words(built: Network, group: [dim.DimHouse]) -> List<Word> {
   weak = group[0].route.largest
   var words: List<Word> = [:exactly(F64(group.size))]
@@ -149,6 +169,7 @@ fn dim_words(built: Network, group: [dim.DimHouse]) -> List<Word> {
     words += volts_left(built, house.span, phase)
     words.push(:up(model_span_drop(built, weak, phase), 0.1))
     words.push(:up(model_drop(built, house.span, phase), 0.1))
+    words += worst_stretch_words(built, house, weak)
   }
 
   words
@@ -214,17 +235,37 @@ fn expected_words(built: Network, limits: Limits, problem: Problem) -> List<Word
   }
 }
 
-test "each finding's figures and names match the model" (
-  poles: Hamlet,
-  supply: Supply,
-  limits: Limits,
-) {
-  built = village(poles, supply)
+fn expect_findings_match_model(built: Network, limits: Limits) {
   problems = all_problems(built, limits)
   for at, finding in all_findings(built, limits) {
     text = "{finding.heading} {finding.details.join(" ")}"
     expect says(text, expected_words(built, limits, problems[at]))
   }
+}
+
+test "each finding's figures and names match the model" (
+  poles: Hamlet,
+  supply: Supply,
+  limits: Limits,
+) {
+  expect_findings_match_model(village(poles, supply), limits)
+}
+
+// Generated poles seldom have the same wires as the one before, or form a long line.
+test "findings match the model on lines with many poles" (seed: u64, supply: Supply) {
+  var rng = random.new(seed), poles = List<Pole>(), next = plain_pole(0, [])
+  for _ in 0..12 {
+    if rng.below(4) == 0 { next.wire = pick(edit rng, Gauge.all) }
+    if rng.below(4) == 0 { next.neutral = pick(edit rng, Gauge.all) }
+    next.back = pick(edit rng, [u8(0), 0, 0, 1, 2])
+    next.length = pick(edit rng, Length.all)
+    demand = pick(edit rng, Demand.all)
+    next.residents = [Resident { phase: pick(edit rng, Phase.all), demand }]
+    next.motor = if rng.below(4) == 0 { Motor { demand } } else { none }
+    poles.push(next)
+  }
+
+  expect_findings_match_model(village(poles, supply), Limits {})
 }
 
 test "the summary gives the limits that were used" (poles: Hamlet, supply: Supply, limits: Limits) {

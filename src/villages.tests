@@ -1,4 +1,5 @@
 // Builds networks for the tests, from plain values that can be generated.
+import random
 import ./estimates { units_per_volt }
 import ./limits
 import ./listing { read_listing }
@@ -64,6 +65,8 @@ pub type Hamlet = List<Pole> where it.size <= 12
 pub fn plain_pole(back: u8, residents: List<Resident>) -> Pole {
   Pole { back, length: :short, wire: :thin, neutral: :thin, dropped: none, fuse: none, residents }
 }
+
+pub fn pick<T: Copy>(edit rng: random.Rng, items: [T]) -> T { items[rng.below(items.size)] }
 
 fn Gauge.wire(self) -> Wire { Wire { name: @name, ohms_per_km: @ohms_per_km, amps: @amps } }
 
