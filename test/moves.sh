@@ -61,4 +61,11 @@ awk 'BEGIN {
   }
 }' > list
 check --moves 1000 list > out
+expect_line '^No move helps\.$'
+
+# B and C were far too high for it there. A quarter of A's load brings B to the generator's voltage.
+awk 'BEGIN {
+  for (i = 1; i <= 100000; i++) print "house b" i " pole=p" i " phase=B watts=2500000 fixed=yes"
+}' >> list
+check --moves 1000 list > out
 expect_line '^1\. Move house free .* to B, leaving 100,000 dim houses\. Lowest: no voltage\.$'
