@@ -35,6 +35,9 @@
 - A network that's exactly at a limit passes. Verdicts use exact arithmetic, and printed figures are
   rounded toward trouble.
 - If two spans on a route contribute the same, the one nearer the generator is named.
+- A stretch goes on through a fork, a fuse or a change of phases, and ends at the house's pole. A
+  span in it where the phase gains voltage counts against its loss.
+- Only a dim house gets a worst stretch. A far fault and uneven phases each blame a single span.
 - A three-phase house's lowest phase is found by the exact estimates, and not the printed figures.
 - A house with no load can still be dim. A voltage that's too high isn't a finding of its own.
 - An estimate below zero is printed as "no voltage".

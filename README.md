@@ -56,9 +56,19 @@ line's number.
 | Fuse too large for its wire | It's above the rating of a wire before the next fuse | The weakest such span |
 | Fuse too small | The evening load is above its rating | The heaviest phase |
 | Overloaded span | A phase or the neutral is above its rating | The span, and the busiest one after it |
-| Dim houses | They lose more than `drop` percent of the voltage | The span where they lose most |
+| Dim houses | They lose more than `drop` percent of the voltage | The span where they lose most, and each one's worst stretch if that's elsewhere |
 | Uneven load | A phase at the generator is more than `imbalance` percent from the average | The heaviest and lightest phases |
 | Uneven phases | Two phases at a pole are more than `gap` percent of the voltage apart | The span where they part most |
+
+A thin line with many poles loses little in each span, so a dim house's way from the generator is
+also judged by stretches. A stretch is a run of spans with the same `wire` and the same neutral, by
+name, taken as far as it goes on that way. The worst is the one where the house's phase loses most,
+or in a tie the one nearer the generator. If it doesn't include the span that the finding names, it's
+given under the house:
+
+    1. 1 dim house, losing most in g -> p0 (250 m of al50)
+       Ana (pole p12, phase A) gets 212.5 V, losing 1.4 V of 17.5 V in that span.
+       Worst stretch for Ana: p0 -> p12 (600 m of cu6), losing 16.1 V.
 
 **The generator's real rating is lower than its short-circuit current, and isn't checked.** So
 compare the evening load with its nameplate too.
@@ -135,6 +145,8 @@ tested, as the last list here says.
 - A house is found dim exactly if its estimated drop is over the limit. A three-phase house is judged
   by its lowest phase, and in a tie by the first.
 - Each dim house is in just one group, that of the span where it loses most. No span has two groups.
+- For each pole and phase, the worst stretch on the way there is the right one, with the right ends,
+  length and loss.
 - Each span is judged by the nearest fuse before it. A line with no fuse is always found. So is a
   fuse that's too large for a span's wire, or for the estimated fault at the span's end. Whatever the
   limits, no span passes if that fault would draw less than its fuse's rating.
@@ -174,6 +186,8 @@ tested, as the last list here says.
 - The words and rounded figures of each finding, the summary and the `--spans` table. On random
   villages, with four generators and any limits, each figure, name and phase is compared with a
   model's.
+- That a dim house is given the worst stretch for its own pole and phase, just when that doesn't
+  include the finding's span.
 - The order of the findings, that a fuse or a span isn't reported twice for the same thing, how many
   poles share an uneven span, and the advice on a fuse that would notice a far fault. A test fits
   that fuse in random villages, and checks them again.

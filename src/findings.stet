@@ -10,16 +10,18 @@ import ./network { Amps, Hundredths, Network, Phase }
 import ./overloads { Overload, busiest_branches, draws_more_than, neutral_watts_squared }
 import ./problems { Problem, all_problems, is_sound }
 import ./protection { Fuse, largest_fuse, wire_rating }
+import ./stretches { Stretch, worst_stretches }
 
 pub data Finding { heading: Text, details: List<Text> }
 
-// Each span's load, and for each phase, its busiest onward span.
-data Flows { loads: List<Load>, branches: List<List<Size?>> }
+// Each span's load, and for each phase, its busiest onward span and the worst stretch on its way.
+data Flows { loads: List<Load>, branches: List<List<Size?>>, stretches: List<List<Stretch>> }
 
 fn Flows.new(network: Network) -> Flows {
   Flows {
     loads: span_loads(network),
     branches: Phase.all.map(phase => busiest_branches(network, phase)),
+    stretches: Phase.all.map(phase => worst_stretches(network, phase)),
   }
 }
 
@@ -45,16 +47,20 @@ fn finding_for(network: Network, limits: Limits, flows: Flows, problem: Problem)
     :oversized(oversized) => oversized_finding(network, oversized)
     :undersized(undersized) => undersized_finding(network, undersized)
     :overloaded(span, overload) => overload_finding(network, flows, span, overload)
-    :dim(group) => dim_finding(network, group)
+    :dim(group) => dim_finding(network, flows, group)
     :uneven_load(load) => generator_finding(load)
     :uneven_line(line) => gap_finding(network, flows.loads, line)
   }
 }
 
-fn stretch(network: Network, at: Size) -> Text {
-  span = network.spans[at]
+fn span_text(network: Network, at: Size) -> Text {
+  stretch_text(network, at, at, network.spans[at].metres)
+}
+
+fn stretch_text(network: Network, first: Size, last: Size, metres: Hundredths) -> Text {
+  span = network.spans[first]
   neutral = if span.neutral == span.wire { "" } else { ", neutral {span.neutral.name}" }
-  "{network.span_name(at)} ({plain(span.metres)} m of {span.wire.name}{neutral})"
+  "{network.stretch_name(first, last)} ({plain(metres)} m of {span.wire.name}{neutral})"
 }
 
 fn fuse_name(network: Network, fuse: Fuse) -> Text {
@@ -74,13 +80,13 @@ fn supply_finding(network: Network, phases: [Phase], load: Load) -> Finding {
 
 fn unfused_finding(network: Network, span: Size) -> Finding {
   Finding {
-    heading: "No fuse: {stretch(network, span)}",
+    heading: "No fuse: {span_text(network, span)}",
     details: ["This line leaves the generator with nothing to cut off a fault."],
   }
 }
 
 fn oversized_finding(network: Network, problem: OversizedFuse) -> Finding {
-  thinnest = stretch(network, problem.thinnest)
+  thinnest = span_text(network, problem.thinnest)
   rating = plain(wire_rating(network.spans[problem.thinnest]))
   Finding {
     heading: "Fuse too large for its wire: {fuse_name(network, problem.fuse)}",
@@ -109,7 +115,7 @@ fn blind_finding(network: Network, limits: Limits, loads: [Load], blind: BlindFu
   share = "{figures.ohms(blind.route.largest_part)} of {figures.ohms(whole)}"
   var details: List<Text> = [
     "{fault}, and this fuse needs {needed} A. It would miss a fault at {missed}.",
-    "Most resistance: {stretch(network, blind.route.largest)}, with {share}.",
+    "Most resistance: {span_text(network, blind.route.largest)}, with {share}.",
   ]
 
   in_generator = whole - blind.route.total
@@ -142,7 +148,7 @@ fn smaller_fuse(network: Network, limits: Limits, load: Load, blind: BlindFuse) 
 }
 
 fn overload_finding(network: Network, flows: Flows, at: Size, overload: Overload) -> Finding {
-  Flows { loads, branches } = flows
+  Flows { loads, branches, .. } = flows
   span = network.spans[at]
   var details = overload.phases.map(phase => {
     carried = current(network, loads[at].on(phase))
@@ -160,14 +166,14 @@ fn overload_finding(network: Network, flows: Flows, at: Size, overload: Overload
     details.push("Busiest onward span: {network.span_name(branch)}, with {share}.")
   }
 
-  Finding { heading: "Overloaded span: {stretch(network, at)}", details }
+  Finding { heading: "Overloaded span: {span_text(network, at)}", details }
 }
 
-fn dim_finding(network: Network, group: [DimHouse]) -> Finding {
+fn dim_finding(network: Network, flows: Flows, group: [DimHouse]) -> Finding {
   houses = group.size.with_noun("dim house", "dim houses")
   Finding {
-    heading: "{houses}, losing most in {stretch(network, group[0].route.largest)}",
-    details: group.map(dim => dim_detail(network, dim)),
+    heading: "{houses}, losing most in {span_text(network, group[0].route.largest)}",
+    details: group.flat_map(dim => [dim_detail(network, dim)] + worst_stretch(network, flows, dim)),
   }
 }
 
@@ -179,6 +185,17 @@ fn dim_detail(network: Network, dim: DimHouse) -> Text {
   part = figures.volts_lost(network.generator, dim.route.largest_part)
   whole = figures.volts_lost(network.generator, dim.route.total)
   "{house.name} ({place}) gets {left}, losing {part} of {whole} in that span."
+}
+
+// Names the house's worst stretch, unless that includes the span in the finding's heading.
+fn worst_stretch(network: Network, flows: Flows, dim: DimHouse) -> List<Text> {
+  house = network.houses[dim.house]
+  Stretch { first, last, metres, loss } = flows.stretches[Int(dim.phase)][house.span]
+
+  // Both are on the house's way, where each span comes after the one that feeds it.
+  if first <= dim.route.largest <= last { return [] }
+  place = stretch_text(network, first, last, metres)
+  ["Worst stretch for {house.name}: {place}, losing {figures.volts_lost(network.generator, loss)}."]
 }
 
 fn generator_finding(load: Load) -> Finding {
@@ -200,7 +217,7 @@ fn gap_finding(network: Network, loads: [Load], line: UnevenLine) -> Finding {
   on_low = "{figures.watts(loads[route.largest].on(low))} on {low.letter}"
   on_high = "{figures.watts(loads[route.largest].on(high))} on {high.letter}"
   Finding {
-    heading: "Uneven phases at {poles}, parting most in {stretch(network, route.largest)}",
+    heading: "Uneven phases at {poles}, parting most in {span_text(network, route.largest)}",
     details: [
       "At {network.spans[end].pole}, phase {low.letter} is {whole} below phase {high.letter}.",
       "That span opens {part} of the gap, carrying {on_low} and {on_high}.",

@@ -215,7 +215,8 @@ test "every problem that a check finds becomes a finding" (
     [finding] = findings.filter(
       each => each.heading.contains("dim") and each.heading.contains(span)
     ) else panic("expected one")
-    expect finding.details.map(detail => Text(detail.cut(' ').0)).sorted()
+    houses = finding.details.filter(detail => not detail.starts_with("Worst stretch for "))
+    expect houses.map(detail => Text(detail.cut(' ').0)).sorted()
       == group.map(dim => built.houses[dim.house].name).sorted()
   }
 }

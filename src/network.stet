@@ -22,7 +22,7 @@ pub data Generator { name: Text, volts: Volts, ohms: Ohms }
 // A kind of conductor, and the current that it can carry all evening.
 pub data Wire { name: Text, ohms_per_km: Ohms, amps: Amps }
 
-// The stretch of line that feeds one pole.
+// The length of line that feeds one pole.
 pub data Span {
   pole: Text,
   upstream: Size?,  // The span that feeds this one, or none if it starts at the generator.
@@ -274,12 +274,15 @@ pub fn Network.move_branch(edit self, first: Size, to: Phase) {
 }
 
 // Names a span by its two ends, as in "p1 -> p2".
-pub fn Network.span_name(self, span: Size) -> Text {
-  start = if @spans[span].upstream is some(upstream) {
+pub fn Network.span_name(self, span: Size) -> Text { @stretch_name(span, span) }
+
+// Names a run of spans by where the first starts and the last ends.
+pub fn Network.stretch_name(self, first: Size, last: Size) -> Text {
+  start = if @spans[first].upstream is some(upstream) {
     @spans[upstream].pole
   } else {
     @generator.name
   }
 
-  "{start} -> {@spans[span].pole}"
+  "{start} -> {@spans[last].pole}"
 }

@@ -36,7 +36,7 @@ fn is_checked(before: Str, word: Str) -> Bool {
 }
 
 fn says(text: Str, expected: [Word]) -> Bool {
-  words = text.words().map(word => word.trim_chars(ascii_set("(),.%")))
+  words = text.words().map(word => word.trim_chars(ascii_set("(),.:%")))
   var printed = List<Str>(), before: Str = ""
   for word in words {
     if is_checked(before, word) { printed.push(word) }

@@ -56,3 +56,22 @@ check
 expect_line '^p0 -> p1 +333,333,400,000 W +333,333,300,000 W +333,333,300,000 W '
 expect_line '^[0-9]+\. 100,000 dim houses, losing most in p0 -> p1 '
 expect_line '^ +h100000 \(pole p100000, phase A of ABC\) gets no voltage'
+
+# One line of 200,000 poles, each with a dim house. Half is one thin stretch, and the wire of the
+# other half changes at every pole.
+awk 'BEGIN {
+  print "generator g volts=230 ohms=0.1"
+  print "wire thick ohms-per-km=0.5 amps=100000"
+  print "wire twin ohms-per-km=0.5 amps=100000"
+  print "wire thin ohms-per-km=3 amps=100000"
+  print "pole p0 from=g metres=1000 wire=thick phases=A fuse=10"
+  for (i = 1; i <= 200000; i++) {
+    wire = i <= 100000 ? "thin" : i % 2 ? "twin" : "thick"
+    print "pole p" i " from=p" i - 1 " metres=50 wire=" wire " phases=A"
+    print "house h" i " pole=p" i " phase=A watts=1"
+  }
+}' > list
+check
+expect_line '^[0-9]+\. 200,000 dim houses, losing most in g -> p0 '
+expect_line '^ +Worst stretch for h4: p0 -> p4 \(200 m of thin\), losing 1043\.5 V\.$'
+expect_line '^ +Worst stretch for h200000: p0 -> p100000 \(5000000 m of thin\), losing '
