@@ -893,6 +893,44 @@ test "a stretch ends at another neutral, and a tie goes to the one nearer the ge
   expect_output("", input, 1, stdout)
 }
 
+test "an overloaded span names an onward span for each overloaded phase" with scenarios {
+  input = """
+    generator g volts=230 ohms=0.1
+    wire w ohms-per-km=1 amps=20
+    wire big ohms-per-km=1 amps=100
+    pole p from=g metres=10 wire=w phases=ABC fuse=20
+    pole dairy from=p metres=10 wire=big phases=B
+    pole shed from=p metres=10 wire=big phases=A
+    house School pole=p phase=A watts=6000
+    house Dairy pole=dairy phase=B watts=6000
+    house Shed pole=shed phase=A watts=10
+    """
+  stdout = """
+    g: 230 V, 3 poles, 3 houses
+    Evening load: 6,010 W on A, 6,000 W on B, 0 W on C
+    Limits: at least 216.2 V at a house, a fault of 3 times the fuse,
+      each phase's load within 20% of the average, phases within 11.5 V at a pole
+
+    1. Fuse too small for the evening load: 20 A on g -> p
+       Phase A draws 26.2 A (6,010 W) through it.
+
+    2. Overloaded span: g -> p (10 m of w)
+       Phase A carries 26.2 A (6,010 W) on wire rated 20 A.
+       Phase B carries 26.1 A (6,000 W) on wire rated 20 A.
+       The neutral carries 26.2 A on wire rated 20 A.
+       Busiest onward span: p -> shed, with 10 W on phase A.
+       Busiest onward span: p -> dairy, with 6,000 W on phase B.
+
+    3. Uneven load at the generator
+       One phase is 100.0% from the average.
+       Phase A carries 6,010 W, and phase C carries 0 W.
+
+    3 findings.
+
+    """
+  expect_output("", input, 1, stdout)
+}
+
 fn findings_or_mistakes(text: Str) -> Int {
   listed = read_listing(text) catch refused { return refused.mistakes.size }
   all_findings(listed.network, listed.limits).size
