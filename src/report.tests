@@ -134,15 +134,19 @@ fn overload_words(built: Network, at: Size, overload: overloads.Overload) -> Lis
     ]
   }
 
-  phase = heaviest(built, at)
+  // Every phase that's above the rating is followed onward. For a neutral alone, the heaviest is.
+  over = Phase.all.filter(phase => exceeds(model_amps(built, at, phase), F64(span.wire.amps)))
+  for phase in over { words += onward_words(built, at, phase) }
+  if over.is_empty() { words += onward_words(built, at, heaviest(built, at)) }
+  words
+}
+
+fn onward_words(built: Network, at: Size, phase: Phase) -> List<Word> {
   onward = List
     .filled_by(built.spans.size, each => Size(each))
     .filter(each => built.spans[each].upstream == at and model_watts(built, each, phase) > 0)
-  if first_largest(onward, each => model_amps(built, each, phase)) is some(busiest) {
-    words += ends(built, busiest) + [watts(built, busiest, phase), letter(phase)]
-  }
-
-  words
+  busiest = first_largest(onward, each => model_amps(built, each, phase)) else return []
+  ends(built, busiest) + [watts(built, busiest, phase), letter(phase)]
 }
 
 // Cuts the house's whole way wherever a wire changes, and adds up each piece.
