@@ -55,7 +55,7 @@ line's number.
 | Fuse too large to notice a far fault | A fault before the next fuse would draw less than `fault` times its rating | The span with the most resistance on the way, and the largest fuse that would notice that fault |
 | Fuse too large for its wire | It's above the rating of a wire before the next fuse | The weakest such span |
 | Fuse too small | The evening load is above its rating | The heaviest phase |
-| Overloaded span | A phase or the neutral is above its rating | The span, and the busiest one after it |
+| Overloaded span | A phase or the neutral is above its rating | The span, and the busiest one after it on each overloaded phase, or on the heaviest if only the neutral is overloaded |
 | Dim houses | They lose more than `drop` percent of the voltage | The span where they lose most, and each one's worst stretch if that's elsewhere |
 | Uneven load | A phase at the generator is more than `imbalance` percent from the average | The heaviest and lightest phases |
 | Uneven phases | Two phases at a pole are more than `gap` percent of the voltage apart | The span where they part most |
@@ -187,7 +187,7 @@ tested, as the last list here says.
   villages, with four generators and any limits, each figure, name and phase is compared with a
   model's.
 - That a dim house is given the worst stretch for its own pole and phase, just when that doesn't
-  include the finding's span.
+  include the finding's span. Also which phases an overloaded span is followed onward on.
 - The order of the findings, that a fuse or a span isn't reported twice for the same thing, how many
   poles share an uneven span, and the advice on a fuse that would notice a far fault. A test fits
   that fuse in random villages, and checks them again.

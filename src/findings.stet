@@ -160,8 +160,15 @@ fn overload_finding(network: Network, flows: Flows, at: Size, overload: Overload
     details.push("The neutral carries {amps} on wire rated {plain(span.neutral.amps)} A.")
   }
 
-  phase = loads[at].heaviest()
-  if branches[Int(phase)][at] is some(branch) {
+  // A neutral that's overloaded alone is put down to the heaviest phase.
+  blamed: List<Phase> = if overload.phases.is_empty() {
+    [loads[at].heaviest()]
+  } else {
+    overload.phases
+  }
+
+  for phase in blamed {
+    branch = branches[Int(phase)][at] else continue
     share = "{figures.watts(loads[branch].on(phase))} on phase {phase.letter}"
     details.push("Busiest onward span: {network.span_name(branch)}, with {share}.")
   }

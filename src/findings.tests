@@ -136,6 +136,30 @@ test "a neutral that's overloaded alone" {
     ]
 }
 
+fn onward_lines(lines: [Str]) -> List<Text> {
+  found(lines).filter(line => line.starts_with("Busiest onward span"))
+}
+
+// A is the heaviest, but ends at p. B goes on, but isn't overloaded.
+test "only an overloaded phase that goes on gets an onward span" {
+  expect onward_lines([
+    "pole p from=g metres=10 wire=thin phases=ABC",
+    "pole q from=p metres=10 wire=thick phases=BC",
+    "house school pole=p phase=A watts=9000",
+    "house shop pole=q phase=B watts=4600",
+    "house dairy pole=q phase=C watts=4601",
+  ]) == ["Busiest onward span: p -> q, with 4,601 W on phase C."]
+}
+
+test "a neutral that's overloaded alone is followed onward on the heaviest phase" {
+  expect onward_lines([
+    "pole p from=g metres=10 wire=thick neutral=thin phases=AB",
+    "pole q from=p metres=10 wire=thick phases=AB",
+    "house mill pole=q phase=A watts=6900",
+    "house saw pole=q phase=B watts=6901",
+  ]) == ["Busiest onward span: p -> q, with 6,901 W on phase B."]
+}
+
 test "dim houses are grouped by their weak span, dimmest first" {
   expect found([
     "pole p from=g metres=400 wire=thin phases=AB fuse=10",
