@@ -1,11 +1,7 @@
 # Notes
 
 ## Open questions about the spec
-1. Which phases should take the odd watts of a three-phase house? Its load is to be shared evenly,
-   but may be any whole number, such as 1,000 W, and rule 1 keeps each phase's load in whole watts.
-   For now the first odd watt goes to A and the second to B, so that's 334, 333 and 333 W. Those
-   watts count like any others. They can decide which phase is lowest, or tip a figure over a limit
-   such as `imbalance=0`.
+None.
 
 ## Rules that must always hold
 1. Each span's load is the exact sum of the whole watts beyond it on that phase. A three-phase
@@ -38,6 +34,8 @@
 - A stretch goes on through a fork, a fuse or a change of phases, and ends at the house's pole. A
   span in it where the phase gains voltage counts against its loss.
 - Only a dim house gets a worst stretch. A far fault and uneven phases each blame a single span.
+- A three-phase house's odd watts count like any others. They can decide which phase is lowest, or
+  tip a figure over a limit such as `imbalance=0`.
 - A three-phase house's lowest phase is found by the exact estimates, and not the printed figures.
 - A house with no load can still be dim. A voltage that's too high isn't a finding of its own.
 - An estimate below zero is printed as "no voltage".
