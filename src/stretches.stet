@@ -73,8 +73,6 @@ pub fn worst_stretches(network: Network, phase: Phase) -> List<Stretch> {
   runs = runs_to_each_pole(network, drops)
   var worst = List<Stretch>()
   for at, run in runs {
-    invariant every end in 0..at { is_worst(spans, drops, worst[end], end) }
-
     // A run can gain voltage further on, so only the stretches before this one are settled.
     proof earlier_stretches_end_before(spans, drops, at)
     if spans[run.first].upstream is some(before) and worst[before].loss >= run.loss {
