@@ -95,8 +95,8 @@ that of the village as listed.
 A move takes a house to another phase of its pole, or a branch to another phase of the pole or
 generator that feeds it. A branch is a one-phase span, with all the poles and houses beyond it.
 Nothing moves twice. A fixed house never moves, and nor does a branch that it's on. A three-phase
-house never moves either, whatever its `fixed` says. It counts like any other house below, by
-whichever phase is then its lowest.
+house never moves either, whatever its `fixed` says. It counts like any other house below, and is
+dim by whichever phase is then its lowest.
 
 A move is barred if it makes a house dim, or leaves a dim house below the lowest voltage that any
 house had. It's also barred if it:
@@ -161,8 +161,9 @@ tested, as the last list here says.
 **Planning moves.** These are proved for every network and all limits:
 - Wherever the plan is stopped, no house is newly dim, no house's voltage is newly or further too
   high, no three-phase house's phases are newly or further over the `gap` limit, and no wire, fuse
-  or phase of the generator is newly or further overloaded. Other harm isn't ruled out: a dim house
-  may get dimmer, and the phases may get further apart at a pole with no three-phase house.
+  or phase of the generator is newly or further overloaded. A three-phase house is too high by its
+  highest phase, whichever that then is. Other harm isn't ruled out: a dim house may get dimmer, and
+  the phases may get further apart at a pole with no three-phase house.
 - No move leaves a dim house below the lowest voltage that any house had before it.
 - Each move takes one house or one branch to a phase that reaches it. Every house keeps its pole and
   its watts. A fixed house never moves, and nor does a three-phase house.
@@ -187,7 +188,8 @@ tested, as the last list here says.
   villages, with four generators and any limits, each figure, name and phase is compared with a
   model's.
 - That a dim house is given the worst stretch for its own pole and phase, just when that doesn't
-  include the finding's span. Also which phases an overloaded span is followed onward on.
+  include the finding's span.
+- Which of an overloaded span's phases get a "Busiest onward span" line.
 - The order of the findings, that a fuse or a span isn't reported twice for the same thing, how many
   poles share an uneven span, and the advice on a fuse that would notice a far fault. A test fits
   that fuse in random villages, and checks them again.
