@@ -7,9 +7,11 @@ None.
 1. Each span's load is the exact sum of the whole watts beyond it on that phase. A three-phase
    house's shares add up to its watts.
 2. A house is never supplied by a phase that's missing anywhere between it and the generator. So a
-   three-phase house is refused unless its pole has all three.
+   span is refused if it lists a phase that the span before it lacks, and a three-phase house is
+   refused unless its pole has all three.
 3. Every dim house is reported, once, and no other house is. A three-phase house is one house, and
-   is judged by the lowest phase at its pole, or in a tie the first of A, B and C.
+   is judged by the lowest phase at its pole, or in a tie the first of A, B and C. That goes by the
+   exact estimates, which count its odd watts, and not by the printed figures.
 4. Houses that suffer from the same weak span are in one finding, and the span that's named is the
    one where they lose the most.
 5. No span is passed as safe if it's overloaded, has no fuse, or has a fuse too large for its wire
@@ -27,18 +29,17 @@ None.
 ## Other rules
 - Only a short from phase to neutral counts. Near a weak generator, one between phases can draw up
   to 13% less, and a higher `fault` gives the margin for that.
-- A list with no houses is checked like any other.
-- A network that's exactly at a limit passes. Verdicts use exact arithmetic, and printed figures are
-  rounded toward trouble.
+- A network that's exactly at a limit passes. Verdicts and the choice of a move go by the exact
+  estimates, even below zero. Printed figures are rounded toward trouble, and a voltage below zero is
+  printed as "no voltage", in a move's line too.
 - If two spans on a route contribute the same, the one nearer the generator is named.
 - A stretch goes on through a fork, a fuse or a change of phases, and ends at the house's pole. A
   span in it where the phase gains voltage counts against its loss.
 - Only a dim house gets a worst stretch. A far fault and uneven phases each blame a single span.
-- A three-phase house's odd watts count like any others. They can decide which phase is lowest, or
-  tip a figure over a limit such as `imbalance=0`.
-- A three-phase house's lowest phase is found by the exact estimates, and not the printed figures.
-- A house with no load can still be dim. A voltage that's too high isn't a finding of its own.
-- An estimate below zero is printed as "no voltage".
+- A three-phase house's odd watts can tip a figure over a limit such as `imbalance=0`.
+- A list with no houses is still checked. A house with no load can still be dim, and is moved if that
+  leaves it less dim.
+- A voltage that's too high isn't a finding of its own.
 - Each fuse is judged by itself, even if a smaller one upstream would blow first. It's compared with
   the lower of the ratings of the phase wire and the neutral.
 - The generator has three phases, so a village that uses only one is uneven. `imbalance` is at most
@@ -46,10 +47,10 @@ None.
 - Findings come in the order of README.md's table. Dim houses come dimmest first. Other findings and
   the table of spans follow each branch to its end, taking a fork's branches in the list's order.
 - There's one generator, and each pole has one span that feeds it, so rings are refused.
-- A span can't list a phase that the span before it lacks.
 - A house is on a pole, and never on the generator itself. Its service cable counts only if it's
   listed as a pole.
-- Names are case-sensitive, and phases aren't. Two houses, two poles or two wires can't share a name.
+- Names are case-sensitive, and phases aren't. `fixed` takes just `yes` or `no`, in small letters.
+- Two houses, two poles or two wires can't share a name.
 - An accented letter is the same whether it's typed as one character or two, and any Unicode space
   parts two words. Control characters and direction marks are all read as U+FFFD. Other invisible
   characters, such as a zero-width space, are part of a name.
@@ -60,9 +61,5 @@ None.
 - Numbers are plain digits with a decimal point, in ranges that keep the arithmetic exact: watts 0
   to 10,000,000, volts 1 to 100,000, amps 0.1 to 100,000, metres 0.01 to 100,000, and ohms 0.0001 to
   1,000. A number may have as many decimal places as its lowest value does.
-- `fixed` takes just `yes` or `no`, in small letters.
-- Moves are compared by the exact estimates, even below zero. A move's line can say "Lowest: no
-  voltage."
-- A house with no load is moved like any other, if that leaves it less dim.
 - A move may leave a dim house dimmer, down to the lowest voltage that any house had. It may also
   make the phases more uneven, if it mends something that counts for more.
