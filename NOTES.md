@@ -27,19 +27,14 @@ None.
 10. A village never passes if any phase draws more than the generator's short-circuit current.
 
 ## Other rules
-- Only a short from phase to neutral counts. Near a weak generator, one between phases can draw up
-  to 13% less, and a higher `fault` gives the margin for that.
 - A network that's exactly at a limit passes. Verdicts and the choice of a move go by the exact
   estimates, even below zero. Printed figures are rounded toward trouble, and a voltage below zero is
   printed as "no voltage", in a move's line too.
 - If two spans on a route contribute the same, the one nearer the generator is named.
 - A stretch goes on through a fork, a fuse or a change of phases, and ends at the house's pole. A
   span in it where the phase gains voltage counts against its loss.
-- Only a dim house gets a worst stretch. A far fault and uneven phases each blame a single span.
-- A three-phase house's odd watts can tip a figure over a limit such as `imbalance=0`.
 - A list with no houses is still checked. A house with no load can still be dim, and is moved if that
   leaves it less dim.
-- A voltage that's too high isn't a finding of its own.
 - Each fuse is judged by itself, even if a smaller one upstream would blow first. It's compared with
   the lower of the ratings of the phase wire and the neutral.
 - The generator has three phases, so a village that uses only one is uneven. `imbalance` is at most
@@ -61,5 +56,3 @@ None.
 - Numbers are plain digits with a decimal point, in ranges that keep the arithmetic exact: watts 0
   to 10,000,000, volts 1 to 100,000, amps 0.1 to 100,000, metres 0.01 to 100,000, and ohms 0.0001 to
   1,000. A number may have as many decimal places as its lowest value does.
-- A move may leave a dim house dimmer, down to the lowest voltage that any house had. It may also
-  make the phases more uneven, if it mends something that counts for more.

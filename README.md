@@ -70,18 +70,10 @@ given under the house:
        Ana (pole p12, phase A) gets 212.5 V, losing 1.4 V of 17.5 V in that span.
        Worst stretch for Ana: p0 -> p12 (600 m of cu6), losing 16.1 V.
 
-**The generator's real rating is lower than its short-circuit current, and isn't checked.** So
-compare the evening load with its nameplate too.
-
 The largest fuse that would notice a fault is only an upper limit. The finding says if the evening
 load would blow it. If it's too large for the wire, so is the present fuse, which has a finding for
 that too. If no fuse suits all three, the line needs another fuse further out, thicker wire or less
 load. So put the new fuse in the list, and run the check again.
-
-The figures are estimates. Each house draws its watts at the generator's voltage with a power factor
-of 1, the generator holds that voltage, and wires have only the resistance that's listed. The
-neutral's drop is counted, and a fault is a dead short from phase to neutral. Motors, hot wire and
-bad joints all make things worse than this, so leave a margin.
 
 ## Moving houses to another phase
 `--moves N` plans at most N moves, from 1 to 1000. After the usual report it lists them, and then
@@ -121,11 +113,37 @@ A tie goes to houses in the list's order, then branches in the order of `--spans
 earlier new phase. The plan ends when no move makes the village better, or else at N moves with "More
 moves would help."
 
-**The plan may not be the best possible.** It looks only one move ahead, so it can miss a swap of two
-houses that would help, even when it says "No move helps."
+## What it can't do
+**In checking a village:**
+- The figures are estimates. Each house draws its watts at the generator's voltage with a power
+  factor of 1, the generator holds that voltage, and wires have only the resistance that's listed.
+  The neutral's drop is counted. Motors, hot wire and bad joints all make things worse than this, so
+  leave a margin.
+- The generator's real rating is lower than its short-circuit current, and isn't checked. So compare
+  the evening load with its nameplate too.
+- A fault is a dead short from phase to neutral, and a short between two phases isn't checked. Near
+  a weak generator, that can draw up to 13% less, and a higher `fault` gives the margin for it.
+- A voltage that's too high isn't a finding, though `--spans` shows it.
+- A list that's cut short can still get a verdict, so compare the summary's totals with the village.
 
-Twenty moves on 1,000 poles and 1,000 houses take about three seconds. Each move tries every choice
-on the whole village, so one that's ten times as large takes over a hundred times as long.
+**In reading a finding:**
+- A far fault and uneven phases each blame a single span, and never a stretch. Only a dim house is
+  given its worst stretch.
+- A house can lose more in one span than in all, where its phase gains in another. So "losing 21.0 V
+  of 18.0 V" isn't a slip.
+- A mill's odd watts can tip a limit of 0. With `imbalance=0`, a lone mill of 1,000 W is an uneven
+  load.
+
+**In planning moves:**
+- The plan may not be the best possible. It looks only one move ahead, so it can miss a swap of two
+  houses that would help.
+- A move gets no credit for easing an overload that it doesn't end, so "No move helps." can follow an
+  overload that two moves would cure.
+- A plan may leave a dim house dimmer, down to the lowest voltage that any house had, even on another
+  line. It may also make the phases more uneven, if that mends something that counts for more.
+- Planning is slow in a large village. Twenty moves on 1,000 poles and 1,000 houses take about three
+  seconds. Each move tries every choice on the whole village, so one that's ten times as large takes
+  over a hundred times as long.
 
 ## What's proved, and what's tested
 The proofs cover what the checker works out. The words and figures that it prints from that are only
@@ -162,8 +180,8 @@ tested, as the last list here says.
 - Wherever the plan is stopped, no house is newly dim, no house's voltage is newly or further too
   high, no three-phase house's phases are newly or further over the `gap` limit, and no wire, fuse
   or phase of the generator is newly or further overloaded. A three-phase house is too high by its
-  highest phase, whichever that then is. Other harm isn't ruled out: a dim house may get dimmer, and
-  the phases may get further apart at a pole with no three-phase house.
+  highest phase, whichever that then is. Other harm, such as that under "What it can't do", isn't
+  ruled out.
 - No move leaves a dim house below the lowest voltage that any house had before it.
 - Each move takes one house or one branch to a phase that reaches it. Every house keeps its pole and
   its watts. A fixed house never moves, and nor does a three-phase house.
