@@ -931,6 +931,283 @@ test "an overloaded span names an onward span for each overloaded phase" with sc
   expect_output("", input, 1, stdout)
 }
 
+test "a fuse that misses a far fault can be too large for its wire, with no smaller one to fit"
+    with scenarios {
+  input = """
+    generator g volts=230 ohms=1
+    wire thick ohms-per-km=0.5 amps=100
+    wire thin ohms-per-km=2 amps=40
+    pole p from=g metres=100 wire=thick phases=ABC fuse=63
+    pole q from=p metres=200 wire=thin phases=ABC
+    pole r from=q metres=100 wire=thin phases=ABC
+    pole s from=g metres=50 wire=thin phases=B
+    house Mill pole=q phase=ABC watts=24150
+    limits drop=10
+    """
+  stdout = """
+    g: 230 V, 4 poles, 1 house
+    Evening load: 8,050 W on A, 8,050 W on B, 8,050 W on C
+    Limits: at least 207 V at a house, a fault of 3 times the fuse,
+      each phase's load within 20% of the average, phases within 11.5 V at a pole
+
+    1. No fuse: g -> s (50 m of thin)
+       This line leaves the generator with nothing to cut off a fault.
+
+    2. Fuse too large to notice a far fault: 63 A on g -> p
+       A fault at r draws 100.0 A, and this fuse needs 189 A. It would miss a fault at 2 poles.
+       Most resistance: p -> q (200 m of thin), with 0.800 ohms of 2.300 ohms.
+       The generator itself has more than any span, with 1.000 ohms.
+       A fuse of at most 33.3 A on p -> q would notice that fault.
+       But the evening load would blow it: phase A draws 35.0 A (8,050 W) there.
+
+    3. Fuse too large for its wire: 63 A on g -> p
+       The weakest wire that it guards is p -> q (200 m of thin), rated 40 A.
+
+    3 findings.
+
+    """
+  expect_output("", input, 1, stdout)
+}
+
+test "a thin neutral is overloaded alone, and is followed onward on the heaviest phase"
+    with scenarios {
+  input = """
+    generator g volts=200 ohms=0.5
+    wire thick ohms-per-km=0.5 amps=100
+    wire thin ohms-per-km=2 amps=20
+    limits imbalance=100
+    pole p from=g metres=20 wire=thick neutral=thin phases=AB fuse=20
+    pole q from=p metres=20 wire=thick phases=A
+    pole r from=p metres=20 wire=thick phases=B
+    house Saw pole=q phase=A watts=5000
+    house Dairy pole=r phase=B watts=6000
+    """
+  stdout = """
+    g: 200 V, 3 poles, 2 houses
+    Evening load: 5,000 W on A, 6,000 W on B, 0 W on C
+    Limits: at least 188 V at a house, a fault of 3 times the fuse,
+      each phase's load within 100% of the average, phases within 10 V at a pole
+
+    Span     Load A   Load B  Load C  Volts A  Volts B  Volts C    Fault
+    g -> p  5,000 W  6,000 W       -  199.3 V  199.0 V        -  363.6 A
+    p -> q  5,000 W        -       -  198.8 V        -        -  350.8 A
+    p -> r        -  6,000 W       -        -  198.4 V        -  350.8 A
+
+    1. Fuse too small for the evening load: 20 A on g -> p
+       Phase B draws 30.0 A (6,000 W) through it.
+
+    2. Overloaded span: g -> p (20 m of thick, neutral thin)
+       The neutral carries 27.9 A on wire rated 20 A.
+       Busiest onward span: p -> r, with 6,000 W on phase B.
+
+    2 findings.
+
+    """
+  expect_output("--spans", input, 1, stdout)
+}
+
+test "a house can lose more in one span than in all, where its phase gains in another"
+    with scenarios {
+  input = """
+    generator g volts=200 ohms=0.1
+    wire w ohms-per-km=1 amps=90
+    wire t ohms-per-km=3 amps=40
+    limits imbalance=100 gap=20
+    pole p from=g metres=600 wire=w phases=ABC fuse=25
+    pole q from=p metres=700 wire=t phases=A fuse=10
+    house Ben pole=p phase=B watts=3000
+    house Cruz pole=p phase=C watts=3000
+    house Ana pole=q phase=A watts=1000
+    """
+  stdout = """
+    g: 200 V, 2 poles, 3 houses
+    Evening load: 1,000 W on A, 3,000 W on B, 3,000 W on C
+    Limits: at least 188 V at a house, a fault of 3 times the fuse,
+      each phase's load within 100% of the average, phases within 40 V at a pole
+
+    1. 1 dim house, losing most in p -> q (700 m of t)
+       Ana (pole q, phase A) gets 182.0 V, losing 21.0 V of 18.0 V in that span.
+
+    1 finding.
+
+    """
+  expect_output("", input, 1, stdout)
+}
+
+test "a three-phase house's worst stretch is on its lowest phase, past a fork and a fuse"
+    with scenarios {
+  input = """
+    generator g volts=200 ohms=0.1
+    wire w ohms-per-km=1 amps=90
+    wire t ohms-per-km=2 amps=40
+    limits imbalance=100
+    pole p0 from=g metres=300 wire=w phases=ABC fuse=25
+    pole p1 from=p0 metres=100 wire=t phases=ABC
+    pole p2 from=p1 metres=100 wire=t phases=ABC fuse=20
+    pole p3 from=p2 metres=100 wire=t phases=ABC
+    pole side from=p1 metres=100 wire=t phases=A
+    house Mill pole=p3 phase=ABC watts=6002
+    house Ana pole=p3 phase=C watts=600
+    """
+  stdout = """
+    g: 200 V, 5 poles, 2 houses
+    Evening load: 2,001 W on A, 2,001 W on B, 2,600 W on C
+    Limits: at least 188 V at a house, a fault of 3 times the fuse,
+      each phase's load within 100% of the average, phases within 10 V at a pole
+
+    1. 2 dim houses, losing most in g -> p0 (300 m of w)
+       Mill (pole p3, phase C of ABC) gets 185.6 V, losing 4.8 V of 14.4 V in that span.
+       Worst stretch for Mill: p0 -> p3 (300 m of t), losing 9.6 V.
+       Ana (pole p3, phase C) gets 185.6 V, losing 4.8 V of 14.4 V in that span.
+       Worst stretch for Ana: p0 -> p3 (300 m of t), losing 9.6 V.
+
+    1 finding.
+
+    """
+  expect_output("", input, 1, stdout)
+}
+
+test "no move may overload another phase of the generator" with scenarios {
+  input = """
+    generator g volts=200 ohms=10
+    wire w ohms-per-km=1 amps=90
+    limits fault=1 gap=10
+    pole p from=g metres=1000 wire=w phases=AB fuse=16
+    pole q from=g metres=10 wire=w phases=ABC fuse=19
+    house Dairy pole=p phase=A watts=1000 fixed=yes
+    house Ana pole=p phase=A watts=400
+    house Mill pole=q phase=ABC watts=9000
+    house Ben pole=q phase=B watts=601 fixed=yes
+    house Cruz pole=q phase=C watts=600 fixed=yes
+    """
+  stdout = """
+    g: 200 V, 2 poles, 5 houses
+    Evening load: 4,400 W on A, 3,601 W on B, 3,600 W on C
+    Limits: at least 188 V at a house, a fault of 1 times the fuse,
+      each phase's load within 20% of the average, phases within 20 V at a pole
+
+    1. Overloaded generator: g
+       Phase A draws 22.0 A (4,400 W), and a dead short draws only 20.0 A.
+
+    2. 2 dim houses, losing most in g -> p (1000 m of w)
+       Dairy (pole p, phase A) gets 186.0 V, losing 14.0 V of 14.0 V in that span.
+       Ana (pole p, phase A) gets 186.0 V, losing 14.0 V of 14.0 V in that span.
+
+    2 findings.
+
+    No move helps.
+
+    """
+  expect_output("--moves 5", input, 1, stdout)
+}
+
+test "a move may leave a dim house dimmer, if another line has a lower voltage" with scenarios {
+  input = """
+    generator g volts=200 ohms=0.1
+    wire w ohms-per-km=1 amps=100
+    limits imbalance=100 gap=10
+    pole p from=g metres=1000 wire=w phases=AB fuse=20
+    pole q from=g metres=2000 wire=w phases=C fuse=10
+    house Far pole=q phase=C watts=1500 fixed=yes
+    house Clinic pole=p phase=B watts=1700 fixed=yes
+    house Ana pole=p phase=A watts=900 fixed=yes
+    house Ben pole=p phase=A watts=900
+    """
+  stdout = """
+    g: 200 V, 2 poles, 4 houses
+    Evening load: 1,800 W on A, 1,700 W on B, 1,500 W on C
+    Limits: at least 188 V at a house, a fault of 3 times the fuse,
+      each phase's load within 100% of the average, phases within 20 V at a pole
+
+    1. 1 dim house, losing most in g -> q (2000 m of w)
+       Far (pole q, phase C) gets 170.0 V, losing 30.0 V of 30.0 V in that span.
+
+    2. 3 dim houses, losing most in g -> p (1000 m of w)
+       Ana (pole p, phase A) gets 186.2 V, losing 13.8 V of 13.8 V in that span.
+       Ben (pole p, phase A) gets 186.2 V, losing 13.8 V of 13.8 V in that span.
+       Clinic (pole p, phase B) gets 187.5 V, losing 12.5 V of 12.5 V in that span.
+
+    2 findings.
+
+    Moves, in order:
+    1. Move house Ben (pole p, 900 W) from A to B, leaving 3 dim houses. Lowest: 170.0 V.
+
+    After 1 move:
+    g: 200 V, 2 poles, 4 houses
+    Evening load: 900 W on A, 2,600 W on B, 1,500 W on C
+    Limits: at least 188 V at a house, a fault of 3 times the fuse,
+      each phase's load within 100% of the average, phases within 20 V at a pole
+
+    1. 1 dim house, losing most in g -> q (2000 m of w)
+       Far (pole q, phase C) gets 170.0 V, losing 30.0 V of 30.0 V in that span.
+
+    2. 2 dim houses, losing most in g -> p (1000 m of w)
+       Clinic (pole p, phase B) gets 176.2 V, losing 23.8 V of 23.8 V in that span.
+       Ben (pole p, phase B) gets 176.2 V, losing 23.8 V of 23.8 V in that span.
+
+    3. Uneven phases at 1 pole, parting most in g -> p (1000 m of w)
+       At p, phase B is 21.3 V below phase A.
+       That span opens 21.3 V of the gap, carrying 2,600 W on B and 900 W on A.
+
+    3 findings.
+
+    """
+  expect_output("--moves 5", input, 1, stdout)
+}
+
+test "a list on standard input may have comments, CR LF, small letters and any order"
+    with scenarios {
+  lines = """
+    # The far end comes first.
+    house Ana  Quispe pole=p phase=a watts=2000  # a note
+    pole p from=g metres=30000 wire=w phases=a fuse=10
+
+    limits drop=7.5% fault=100
+    wire w ohms-per-km=1 amps=40
+    generator g volts=200 ohms=0.1
+
+    """
+  stdout = """
+    g: 200 V, 1 pole, 1 house
+    Evening load: 2,000 W on A, 0 W on B, 0 W on C
+    Limits: at least 185 V at a house, a fault of 100 times the fuse,
+      each phase's load within 20% of the average, phases within 10 V at a pole
+
+    1. Fuse too large to notice a far fault: 10 A on g -> p
+       A fault at p draws 3.3 A, and this fuse needs 1000 A. It would miss a fault at 1 pole.
+       Most resistance: g -> p (30000 m of w), with 60.000 ohms of 60.100 ohms.
+       No fuse of 0.1 A or more would notice that fault.
+
+    2. 1 dim house, losing most in g -> p (30000 m of w)
+       Ana Quispe (pole p, phase A) gets no voltage, losing 600.0 V of 600.0 V in that span.
+
+    3. Uneven load at the generator
+       One phase is 200.0% from the average.
+       Phase A carries 2,000 W, and phase B carries 0 W.
+
+    3 findings.
+
+    """
+  with_tool(() => {
+    expect run_command("-", input: lines.replace("\n", "\r\n"))
+      == CommandResult { exit_code: 1, stdout }
+  })
+}
+
+test "a three-phase house on a pole with two phases gets no verdict and no plan" with scenarios {
+  input = """
+    generator g volts=230 ohms=0.1
+    wire w ohms-per-km=1 amps=90
+    pole p from=g metres=100 wire=w phases=AC fuse=32
+    house Mill pole=p phase=ABC watts=6000
+    """
+  stderr = "dimlights: line 4: house Mill needs phase B, but pole p has only AC\n"
+  with_tool(() => {
+    write_file("v.txt", input)
+    expect run_command("--moves 5 v.txt") == CommandResult { exit_code: 2, stderr }
+  })
+}
+
 fn findings_or_mistakes(text: Str) -> Int {
   listed = read_listing(text) catch refused { return refused.mistakes.size }
   all_findings(listed.network, listed.limits).size
