@@ -3,7 +3,7 @@ import ./dim { drop_at, drop_on, is_dim }
 import ./estimates { share_as_drop }
 import ./limits { Limits }
 import ./loads { Load, watts_beyond, watts_on }
-import ./network { Generator, Network, Phase, Span, Volts, is_same_village }
+import ./network { Generator, House, Network, Phase, Span, Volts, is_same_village }
 import ./overloads {
   draws_more_than, draws_more_than_a_short, is_beyond_supply, neutral_watts_squared,
   overloads_neutral,
@@ -28,7 +28,7 @@ spec fn neutral_strain(network: Network, span: Int) -> Int {
 }
 
 // Whether each of a span's wires and fuses is within its rating, or carries no more than it did.
-spec fn spares(before: Network, after: Network, at: Int) -> Bool {
+spec fn spares_span(before: Network, after: Network, at: Int) -> Bool {
   if not 0 <= at < before.spans.size { return true }
   span = before.spans[at]
   volts = before.generator.volts
@@ -65,7 +65,7 @@ spec fn spares_voltage(before: Network, after: Network, limits: Limits, house: I
 
 // Whether a house's highest and lowest phases are within the limit, or no further apart than they
 // were. A house on one phase has no gap.
-spec fn spares_motor(before: Network, after: Network, limits: Limits, house: Int) -> Bool {
+spec fn spares_phase_gap(before: Network, after: Network, limits: Limits, house: Int) -> Bool {
   volts = before.generator.volts
   gap = drop_at(after, house) - least_drop_at(after, house)
   gap <= drop_at(before, house) - least_drop_at(before, house)
@@ -79,9 +79,9 @@ pub spec fn is_unharmed(before: Network, after: Network, limits: Limits) -> Bool
     if is_dim(after, limits, house) { is_dim(before, limits, house) }
   })
     and (every house in 0..before.houses.size { spares_voltage(before, after, limits, house) })
-    and (every house in 0..before.houses.size { spares_motor(before, after, limits, house) })
+    and (every house in 0..before.houses.size { spares_phase_gap(before, after, limits, house) })
     and spares_generator(before, after)
-    and every span in 0..before.spans.size { spares(before, after, span) }
+    and every span in 0..before.spans.size { spares_span(before, after, span) }
 }
 
 // Whether no dim house is below the lowest voltage that any house had.
@@ -117,54 +117,89 @@ pub fn is_barred(
   claim if not result { is_unharmed(network, moved, limits) }
   claim if not result { sets_no_new_low(network, moved, limits) }
 
-  allowed = share_as_drop(network.generator, limits.drop)
-  if dims_a_house(before.drops, after.drops, allowed) { return true }
-  widest = share_as_drop(network.generator, limits.gap)
-  for at, house in network.houses {
-    invariant every done in 0..at { spares_voltage(network, moved, limits, done) }
-    invariant every done in 0..at { spares_motor(network, moved, limits, done) }
+  // These are README.md's bars, in its order.
+  change = Change { network, before, moved, after, limits }
+  change.makes_a_house_dim()
+    or change.sets_a_new_low()
+    or change.raises_a_voltage_too_high()
+    or change.widens_a_phase_gap_too_far()
+    or change.overloads_a_span()
+    or change.overloads_the_generator()
+}
 
-    least_before = before.at_poles[house.span].least(house.hookup)
-    least_after = after.at_poles[house.span].least(moved.houses[at].hookup)
-    if grows_past(-least_before, -least_after, allowed) { return true }
+// A village and its survey, before a move and after it.
+type Change {
+  network: read Network,
+  before: read Survey,
+  moved: read Network,
+  after: read Survey,
+  limits: Limits,
+}
+  claim is_same_village(@network, @moved)
+  claim is_survey_of(@network, @before) and is_survey_of(@moved, @after)
 
-    gap_before = before.drops[at] - least_before
-    gap_after = after.drops[at] - least_after
-    if grows_past(gap_before, gap_after, widest) { return true }
+fn Change.makes_a_house_dim(self) -> Bool {
+  allowed = share_as_drop(@network.generator, @limits.drop)
+  any house, drop in @after.drops { drop > allowed and @before.drops[house] <= allowed }
+}
+
+// Whether a house is dim, and loses more than any house did.
+fn Change.sets_a_new_low(self) -> Bool {
+  allowed = share_as_drop(@network.generator, @limits.drop)
+  worst = @before.drops.max() else return false
+  @after.drops.any(drop => grows_past(worst, drop, allowed))
+}
+
+fn Change.raises_a_voltage_too_high(self) -> Bool {
+  claim result
+    or every house in 0..@network.houses.size { spares_voltage(@network, @moved, @limits, house) }
+
+  allowed = share_as_drop(@network.generator, @limits.drop)
+  any at, house in @network.houses {
+    grows_past(highest_rise(@before, house), highest_rise(@after, @moved.houses[at]), allowed)
   }
+}
 
-  if strains_generator(network.generator, before.at_generator, after.at_generator) { return true }
-  volts = network.generator.volts
-  for at, span in network.spans {
-    invariant every done in 0..at { spares(network, moved, done) }
+// How far a house's highest phase is above the generator's voltage.
+fn highest_rise(survey: Survey, house: House) -> i128 {
+  -survey.at_poles[house.span].least(house.hookup)
+}
 
-    if strains(span, before.loads[at], moved.spans[at], after.loads[at], volts) { return true }
+fn Change.widens_a_phase_gap_too_far(self) -> Bool {
+  claim result
+    or every house in 0..@network.houses.size { spares_phase_gap(@network, @moved, @limits, house) }
+
+  allowed = share_as_drop(@network.generator, @limits.gap)
+  any at, house in @network.houses {
+    grows_past(phase_gap(@before, house), phase_gap(@after, @moved.houses[at]), allowed)
   }
+}
 
-  false
+// How far apart a house's highest and lowest phases are, which is 0 unless it has all three.
+fn phase_gap(survey: Survey, house: House) -> i128 {
+  drops = survey.at_poles[house.span]
+  drops.on(drops.dimmest(house.hookup)) - drops.least(house.hookup)
 }
 
 fn grows_past(before: i128, after: i128, limit: i128) -> Bool { after > before and after > limit }
 
-// Whether a house is newly dim, or is dim and loses more than any house did.
-fn dims_a_house(before: [i128], after: [i128], allowed: i128) -> Bool {
-  worst = before.max() else return false
-  for at, drop in after {
-    if drop > allowed and (before[at] <= allowed or drop > worst) { return true }
+fn Change.overloads_a_span(self) -> Bool {
+  claim result or every span in 0..@network.spans.size { spares_span(@network, @moved, span) }
+
+  volts = @network.generator.volts
+  any at, span in @network.spans {
+    overloads_a_wire_or_fuse(span, @before.loads[at], @moved.spans[at], @after.loads[at], volts)
   }
-
-  false
-}
-
-// Whether a phase gains load, and then draws more than the generator can give.
-fn strains_generator(generator: Generator, before: Load, after: Load) -> Bool {
-  Phase.all.any(phase => {
-    after.on(phase) > before.on(phase) and draws_more_than_a_short(after.on(phase), generator)
-  })
 }
 
 // Whether one of a span's wires or fuses gains current, and is then above its rating.
-fn strains(span: Span, before: Load, moved: Span, after: Load, volts: Volts) -> Bool {
+fn overloads_a_wire_or_fuse(
+  span: Span,
+  before: Load,
+  moved: Span,
+  after: Load,
+  volts: Volts,
+) -> Bool {
   // Wires are matched by position, since a moved branch's wire is on another phase.
   for wire, phase in span.phases {
     watts = after.on(moved.phases[wire])
@@ -175,4 +210,12 @@ fn strains(span: Span, before: Load, moved: Span, after: Load, volts: Volts) -> 
 
   overloads_neutral(after, volts, span.neutral.amps)
     and neutral_watts_squared(after) > neutral_watts_squared(before)
+}
+
+// Whether a phase gains load, and then draws more than the generator can give.
+fn Change.overloads_the_generator(self) -> Bool {
+  Phase.all.any(phase => {
+    watts = @after.at_generator.on(phase)
+    watts > @before.at_generator.on(phase) and draws_more_than_a_short(watts, @network.generator)
+  })
 }
