@@ -2,7 +2,7 @@
 //
 // Lines aren't judged by load, since the last span of any branch is as uneven as can be, and that
 // seldom does harm.
-import ./estimates { drop_in, drops_in, share_as_drop, span_drops }
+import ./estimates { drop_in, drops_in, exceeds_share, share_as_drop, span_drops }
 import ./limits { Limits }
 import ./loads { Load, watts_on }
 import ./network { Network, Phase, feeds }
@@ -61,11 +61,10 @@ pub spec fn is_gap_wide(
   high: Phase,
   low: Phase,
 ) -> Bool {
-  volts = network.generator.volts
   0 <= end < network.spans.size
     and network.spans[end].phases.has(high)
     and network.spans[end].phases.has(low)
-    and gap_at(network, end, high, low) * 1000 > limits.gap.units * volts * (2_000_000_000 * volts)
+    and exceeds_share(network.generator, gap_at(network, end, high, low), limits.gap)
 }
 
 pub spec fn is_true_gap(network: Network, limits: Limits, gap: Gap) -> Bool {

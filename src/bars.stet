@@ -1,6 +1,6 @@
 // Decides whether a move does harm, however much good it does elsewhere.
-import ./dim { drop_at, drop_on, is_dim }
-import ./estimates { share_as_drop }
+import ./dim { drop_at, is_dim, least_drop_at }
+import ./estimates { exceeds_share, share_as_drop }
 import ./limits { Limits }
 import ./loads { Load, watts_beyond, watts_on }
 import ./network { Generator, House, Network, Phase, Span, Volts, is_same_village }
@@ -49,27 +49,24 @@ spec fn spares_generator(before: Network, after: Network) -> Bool {
   }
 }
 
-// What a house's highest phase loses. It's negative if that phase is above the generator's voltage.
-spec fn least_drop_at(network: Network, house: Int) -> Int {
-  if not 0 <= house < network.houses.size { return 0 }
-  if network.houses[house].hookup is :one(phase) { return drop_on(network, house, phase) }
-  min(drop_on(network, house, :a), min(drop_on(network, house, :b), drop_on(network, house, :c)))
-}
+// How far a house's highest phase is above the generator's voltage.
+spec fn rise_at(network: Network, house: Int) -> Int { -least_drop_at(network, house) }
 
 // Whether a house's voltage isn't too high, or is no higher than it was.
 spec fn spares_voltage(before: Network, after: Network, limits: Limits, house: Int) -> Bool {
-  volts = before.generator.volts
-  least_drop_at(after, house) >= least_drop_at(before, house)
-    or -least_drop_at(after, house) * 1000 <= limits.drop.units * volts * (2_000_000_000 * volts)
+  rise_at(after, house) <= rise_at(before, house)
+    or not exceeds_share(before.generator, rise_at(after, house), limits.drop)
 }
 
-// Whether a house's highest and lowest phases are within the limit, or no further apart than they
-// were. A house on one phase has no gap.
+// How far apart a house's highest and lowest phases are. A house on one phase has no gap.
+spec fn phase_gap_at(network: Network, house: Int) -> Int {
+  drop_at(network, house) - least_drop_at(network, house)
+}
+
+// Whether a house's phases are within the limit, or no further apart than they were.
 spec fn spares_phase_gap(before: Network, after: Network, limits: Limits, house: Int) -> Bool {
-  volts = before.generator.volts
-  gap = drop_at(after, house) - least_drop_at(after, house)
-  gap <= drop_at(before, house) - least_drop_at(before, house)
-    or gap * 1000 <= limits.gap.units * volts * (2_000_000_000 * volts)
+  phase_gap_at(after, house) <= phase_gap_at(before, house)
+    or not exceeds_share(before.generator, phase_gap_at(after, house), limits.gap)
 }
 
 // Whether no house is newly dim, and nothing is newly or further too high, too far apart at a

@@ -1,5 +1,5 @@
 // Finds the dim houses, and groups them by the span where they lose the most.
-import ./estimates { Drops, drop_routes, drops_in, share_as_drop }
+import ./estimates { Drops, drop_routes, drops_in, exceeds_share, share_as_drop }
 import ./limits { Limits }
 import ./network { Network, Phase }
 import ./routes { Route, is_largest, is_route_to, sum_along }
@@ -24,13 +24,20 @@ spec fn lowest_phase(network: Network, house: Int) -> Phase {
   if c > max(a, b) { :c } else if b > a { :b } else { :a }
 }
 
+// What a house's lowest phase loses.
 pub spec fn drop_at(network: Network, house: Int) -> Int {
   drop_on(network, house, lowest_phase(network, house))
 }
 
+// What a house's highest phase loses. It's negative if that phase is above the generator's voltage.
+pub spec fn least_drop_at(network: Network, house: Int) -> Int {
+  if not 0 <= house < network.houses.size { return 0 }
+  if network.houses[house].hookup is :one(phase) { return drop_on(network, house, phase) }
+  min(drop_on(network, house, :a), min(drop_on(network, house, :b), drop_on(network, house, :c)))
+}
+
 pub spec fn is_dim(network: Network, limits: Limits, house: Int) -> Bool {
-  volts = network.generator.volts
-  drop_at(network, house) * 1000 > limits.drop.units * volts * (2_000_000_000 * volts)
+  exceeds_share(network.generator, drop_at(network, house), limits.drop)
 }
 
 // A house is judged by the lowest of its own phases, and in a tie by the first. So it's never

@@ -12,16 +12,26 @@ pub const nano_ohms_per_ohm = 1_000_000_000
 // Ten-thousandths of an ohm per km, times hundredths of a metre.
 fn nano_ohms(wire: Wire, metres: Metres) -> i128 { i128(wire.ohms_per_km.units) * metres.units }
 
+// The drop that stands for one volt. Drops are counted in nano-ohms times half-watts, and a volt is
+// a billion nano-ohms times an amp, which is 2 * volts half-watts.
+spec fn one_volt(generator: Generator) -> Int { 1_000_000_000 * 2 * generator.volts }
+
+// Whether a drop, a rise or a gap is more than this share of the generator's voltage. A share's
+// units are tenths of a percent, so the whole voltage has 1,000.
+pub spec fn exceeds_share(generator: Generator, drop: Int, share: Percent) -> Bool {
+  drop * 1000 > share.units * generator.volts * one_volt(generator)
+}
+
 // A drop is counted in these fractions of a volt, which `span_drop` never has to round.
 pub fn units_per_volt(generator: Generator) -> i128 {
-  claim result == 2_000_000_000 * generator.volts
+  claim result == one_volt(generator)
 
   i128(generator.volts) * 2 * nano_ohms_per_ohm
 }
 
 // The drop that takes away this share of the generator's voltage.
 pub fn share_as_drop(generator: Generator, share: Percent) -> i128 {
-  claim result * 1000 == share.units * generator.volts * (2_000_000_000 * generator.volts)
+  claim result * 1000 == share.units * generator.volts * one_volt(generator)
 
   units_per_volt(generator) / 1000 * generator.volts * share.units
 }
