@@ -2,7 +2,7 @@
 //
 // Lines aren't judged by load, since the last span of any branch is as uneven as can be, and that
 // seldom does harm.
-import ./estimates { drop_in, drops_in, exceeds_share, share_as_drop, span_drops }
+import ./estimates { drop_by, drop_in, drops_in, exceeds_share, share_as_drop, span_drops }
 import ./limits { Limits }
 import ./loads { Load, watts_on }
 import ./network { Network, Phase, feeds }
@@ -24,10 +24,15 @@ pub fn excess_imbalance(load: Load, limits: Limits) -> i128 {
   max(i128(triple_deviation(load)) * 1000 - i128(load.total()) * limits.imbalance.units, 0)
 }
 
+// Whether a phase's watts are further from a third of `all` than the limit, which is in thousandths
+// of that third.
+spec fn is_far_from_average(watts: Int, all: Int, limits: Limits) -> Bool {
+  (3 * watts - all).abs() * 1000 > limits.imbalance.units * all
+}
+
 pub fn is_uneven(load: Load, limits: Limits) -> Bool {
-  spec allowed = limits.imbalance.units * (load.a + load.b + load.c)
   claim result == [load.a, load.b, load.c].any(
-    watts => (3 * watts - (load.a + load.b + load.c)).abs() * 1000 > allowed
+    watts => is_far_from_average(watts, load.a + load.b + load.c, limits)
   )
 
   // Equal phases, and a village with no load, are never called uneven.
@@ -38,9 +43,7 @@ pub fn is_uneven(load: Load, limits: Limits) -> Bool {
 
 pub spec fn is_generator_uneven(network: Network, limits: Limits) -> Bool {
   all = watts_on(network, :a) + watts_on(network, :b) + watts_on(network, :c)
-  any phase: Phase {
-    (3 * watts_on(network, phase) - all).abs() * 1000 > limits.imbalance.units * all
-  }
+  any phase: Phase { is_far_from_average(watts_on(network, phase), all, limits) }
 }
 
 // How much further each span takes `low` below `high`.
@@ -50,8 +53,7 @@ spec fn widening_in(network: Network, high: Phase, low: Phase) -> [Int] {
 }
 
 pub spec fn gap_at(network: Network, end: Int, high: Phase, low: Phase) -> Int {
-  sum_along(network.spans, drops_in(network, low), end)
-    - sum_along(network.spans, drops_in(network, high), end)
+  drop_by(network, end, low) - drop_by(network, end, high)
 }
 
 pub spec fn is_gap_wide(

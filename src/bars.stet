@@ -3,10 +3,10 @@ import ./dim { drop_at, is_dim, least_drop_at }
 import ./estimates { exceeds_share, share_as_drop }
 import ./limits { Limits }
 import ./loads { Load, watts_beyond, watts_on }
-import ./network { Generator, House, Network, Phase, Span, Volts, is_same_village }
+import ./network { House, Network, Phase, Span, Volts, is_same_village }
 import ./overloads {
-  draws_more_than, draws_more_than_a_short, is_beyond_supply, neutral_watts_squared,
-  overloads_neutral,
+  draws_more_than, draws_more_than_a_short, exceeds_rating, is_beyond_supply, is_neutral_overloaded,
+  neutral_strain, neutral_watts_squared, overloads_neutral,
 }
 import ./surveys { Survey, is_survey_of }
 
@@ -19,26 +19,16 @@ spec fn wire_watts(network: Network, span: Int, wire: Int) -> Int {
   watts_beyond(network.spans, network.houses, span, network.spans[span].phases[wire])
 }
 
-// Twice the square of the watts on a span's neutral.
-spec fn neutral_strain(network: Network, span: Int) -> Int {
-  a = watts_beyond(network.spans, network.houses, span, :a)
-  b = watts_beyond(network.spans, network.houses, span, :b)
-  c = watts_beyond(network.spans, network.houses, span, :c)
-  (a - b) * (a - b) + (b - c) * (b - c) + (c - a) * (c - a)
-}
-
 // Whether each of a span's wires and fuses is within its rating, or carries no more than it did.
 spec fn spares_span(before: Network, after: Network, at: Int) -> Bool {
   if not 0 <= at < before.spans.size { return true }
   span = before.spans[at]
-  volts = before.generator.volts
-  limit = span.neutral.amps.units * volts
-  (neutral_strain(after, at) <= neutral_strain(before, at)
-      or neutral_strain(after, at) * 50 <= limit * limit)
+  (neutral_strain(after, at) <= neutral_strain(before, at) or not is_neutral_overloaded(after, at))
     and every wire in 0..span.phases.size {
-      wire_watts(after, at, wire) <= wire_watts(before, at, wire)
-        or (wire_watts(after, at, wire) * 10 <= span.wire.amps.units * volts
-          and if span.fuse is some(amps) { wire_watts(after, at, wire) * 10 <= amps.units * volts })
+      watts = wire_watts(after, at, wire)
+      is_over = exceeds_rating(before.generator, watts, span.wire.amps)
+        or (span.fuse is some(amps) and exceeds_rating(before.generator, watts, amps))
+      watts <= wire_watts(before, at, wire) or not is_over
     }
 }
 

@@ -1,8 +1,8 @@
 // Finds the dim houses, and groups them by the span where they lose the most.
-import ./estimates { Drops, drop_routes, drops_in, exceeds_share, share_as_drop }
+import ./estimates { Drops, drop_by, drop_routes, drops_in, exceeds_share, share_as_drop }
 import ./limits { Limits }
 import ./network { Network, Phase }
-import ./routes { Route, is_largest, is_route_to, sum_along }
+import ./routes { Route, is_largest, is_route_to }
 
 // `house` is a position in the network's houses. `phase` is its lowest, and `route` has what that
 // loses on the way there.
@@ -11,7 +11,7 @@ pub data DimHouse { house: Size, phase: Phase, route: Route }
 // What `phase` has lost by a house's pole.
 pub spec fn drop_on(network: Network, house: Int, phase: Phase) -> Int {
   if not 0 <= house < network.houses.size { return 0 }
-  sum_along(network.spans, drops_in(network, phase), network.houses[house].span)
+  drop_by(network, network.houses[house].span, phase)
 }
 
 // The phase that a house is judged by.

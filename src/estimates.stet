@@ -3,7 +3,7 @@
 // Each house draws its watts at the generator's voltage, with a power factor of 1, and wires have
 // resistance only. The numbers are scaled to be whole, so no verdict depends on rounding.
 import ./limits { Percent }
-import ./loads { Load, span_loads, watts_beyond }
+import ./loads { Load, are_loads_of, span_loads, watts_beyond }
 import ./network { Generator, Hookup, Metres, Network, Phase, Span, Wire }
 import ./routes { Route, follow_outward, is_route_to, sum_along }
 
@@ -46,15 +46,20 @@ fn span_drop(span: Span, load: Load, phase: Phase) -> i128 {
     + nano_ohms(span.neutral, span.metres) * (2 * own - others)
 }
 
+// The nano-ohms of one conductor. A wire's units are ten-thousandths of an ohm per km, and a span's
+// are hundredths of a metre.
+spec fn resistance(wire: Wire, span: Span) -> Int { wire.ohms_per_km.units * span.metres.units }
+
 // With even phases the neutral loses nothing, and with one phase it counts in full.
 pub proof fn drop_matches_the_textbook(span: Span, watts: Size) {
-  spec wire = span.wire.ohms_per_km.units * span.metres.units
-  spec neutral = span.neutral.ohms_per_km.units * span.metres.units
+  spec wire = resistance(span.wire, span)
+  spec neutral = resistance(span.neutral, span)
   claim span_drop(span, Load { a: watts, b: watts, c: watts }, :a) == 2 * wire * watts
   claim span_drop(span, Load { a: watts, b: 0, c: 0 }, :a) == 2 * (wire + neutral) * watts
 }
 
-// What `phase` loses in one span, worked out from the houses themselves.
+// What `phase` loses in one span, worked out from the houses themselves. `one_volt` gives the
+// units.
 pub spec fn drop_in(network: Network, span: Int, phase: Phase) -> Int {
   if not 0 <= span < network.spans.size { return 0 }
   line = network.spans[span]
@@ -62,12 +67,16 @@ pub spec fn drop_in(network: Network, span: Int, phase: Phase) -> Int {
   all = watts_beyond(network.spans, network.houses, span, :a)
     + watts_beyond(network.spans, network.houses, span, :b)
     + watts_beyond(network.spans, network.houses, span, :c)
-  line.wire.ohms_per_km.units * line.metres.units * 2 * own
-    + line.neutral.ohms_per_km.units * line.metres.units * (3 * own - all)
+  resistance(line.wire, line) * 2 * own + resistance(line.neutral, line) * (3 * own - all)
 }
 
 pub spec fn drops_in(network: Network, phase: Phase) -> [Int] {
   range_list(0, network.spans.size).map(span => drop_in(network, span, phase))
+}
+
+// What `phase` has lost by the end of span `end`.
+pub spec fn drop_by(network: Network, end: Int, phase: Phase) -> Int {
+  sum_along(network.spans, drops_in(network, phase), end)
 }
 
 // Returns what `phase` loses in each span.
@@ -116,18 +125,10 @@ pub fn Drops.least(self, hookup: Hookup) -> i128 {
   }
 }
 
-pub spec fn are_loads_of(network: Network, loads: [Load]) -> Bool {
-  loads.size == network.spans.size and every span, load in loads {
-    load.a == watts_beyond(network.spans, network.houses, span, :a)
-      and load.b == watts_beyond(network.spans, network.houses, span, :b)
-      and load.c == watts_beyond(network.spans, network.houses, span, :c)
-  }
-}
-
 pub spec fn are_drops_at(network: Network, drops: Drops, end: Int) -> Bool {
-  drops.a == sum_along(network.spans, drops_in(network, :a), end)
-    and drops.b == sum_along(network.spans, drops_in(network, :b), end)
-    and drops.c == sum_along(network.spans, drops_in(network, :c), end)
+  drops.a == drop_by(network, end, :a)
+    and drops.b == drop_by(network, end, :b)
+    and drops.c == drop_by(network, end, :c)
 }
 
 // Returns just the totals of `drop_routes`, for all three phases, from the spans' loads.
@@ -161,9 +162,7 @@ pub fn pole_drops(network: Network, loads: [Load]) -> List<Drops> {
 
 // The nano-ohms of each span, out on a phase and back on the neutral.
 pub spec fn loops_in(network: Network) -> [Int] {
-  network.spans.map(
-    span => (span.wire.ohms_per_km.units + span.neutral.ohms_per_km.units) * span.metres.units
-  )
+  network.spans.map(span => resistance(span.wire, span) + resistance(span.neutral, span))
 }
 
 // Returns the wires' nano-ohms to a short from phase to neutral at the end of each span.

@@ -3,7 +3,7 @@ import ./estimates { loops_in }
 import ./limits { Limits }
 import ./loads { span_loads, watts_beyond }
 import ./network { Network, Phase, feeding_carries_on, feeds }
-import ./overloads { draws_more_than }
+import ./overloads { draws_more_than, exceeds_rating }
 import ./protection {
   Fuse, Protection, fuse_of, is_fault_missed, is_wire_exceeded, span_protection, wire_rating,
 }
@@ -194,8 +194,11 @@ fn oversized_fuses(network: Network, limits: Limits) -> List<OversizedFuse> {
 pub spec fn would_blow(network: Network, span: Int, phase: Phase) -> Bool {
   0 <= span < network.spans.size
     and network.spans[span].fuse is some(amps)
-    and watts_beyond(network.spans, network.houses, span, phase) * 10
-      > amps.units * network.generator.volts
+    and exceeds_rating(
+      network.generator,
+      watts_beyond(network.spans, network.houses, span, phase),
+      amps,
+    )
 }
 
 pub spec fn is_true_undersized(network: Network, undersized: UndersizedFuse) -> Bool {

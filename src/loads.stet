@@ -49,14 +49,17 @@ pub spec fn watts_beyond(spans: [Span], houses: [House], span: Int, phase: Phase
   houses.sum(house => if feeds(spans, span, house.span) { house.watts_on(phase) } else { 0 })
 }
 
+pub spec fn are_loads_of(network: Network, loads: [Load]) -> Bool {
+  loads.size == network.spans.size and every span, load in loads {
+    load.a == watts_beyond(network.spans, network.houses, span, :a)
+      and load.b == watts_beyond(network.spans, network.houses, span, :b)
+      and load.c == watts_beyond(network.spans, network.houses, span, :c)
+  }
+}
+
 // Returns the load on each of the network's spans.
 pub fn span_loads(network: Network) -> List<Load> {
-  claim result.size == network.spans.size
-  claim every span in 0..result.size {
-    result[span].a == watts_beyond(network.spans, network.houses, span, :a)
-      and result[span].b == watts_beyond(network.spans, network.houses, span, :b)
-      and result[span].c == watts_beyond(network.spans, network.houses, span, :c)
-  }
+  claim are_loads_of(network, result)
 
   a = phase_totals(network, :a)
   b = phase_totals(network, :b)

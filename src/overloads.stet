@@ -29,19 +29,30 @@ pub proof fn neutral_carries_no_more_than_a_phase(load: Load) {
   claim 0 <= neutral_watts_squared(load) <= heaviest * heaviest
 }
 
-spec fn is_phase_overloaded(network: Network, span: Int, phase: Phase) -> Bool {
-  0 <= span < network.spans.size
-    and watts_beyond(network.spans, network.houses, span, phase) * 10
-      > network.spans[span].wire.amps.units * network.generator.volts
+// Whether a load draws more than a wire's or a fuse's rating, whose units are tenths of an amp.
+pub spec fn exceeds_rating(generator: Generator, watts: Int, rating: Amps) -> Bool {
+  watts * 10 > rating.units * generator.volts
 }
 
-spec fn is_neutral_overloaded(network: Network, span: Int) -> Bool {
+spec fn is_phase_overloaded(network: Network, span: Int, phase: Phase) -> Bool {
   if not 0 <= span < network.spans.size { return false }
+  watts = watts_beyond(network.spans, network.houses, span, phase)
+  exceeds_rating(network.generator, watts, network.spans[span].wire.amps)
+}
+
+// Twice the square of the watts on a span's neutral.
+pub spec fn neutral_strain(network: Network, span: Int) -> Int {
   a = watts_beyond(network.spans, network.houses, span, :a)
   b = watts_beyond(network.spans, network.houses, span, :b)
   c = watts_beyond(network.spans, network.houses, span, :c)
-  limit = network.spans[span].neutral.amps.units * network.generator.volts
-  ((a - b) * (a - b) + (b - c) * (b - c) + (c - a) * (c - a)) * 50 > limit * limit
+  (a - b) * (a - b) + (b - c) * (b - c) + (c - a) * (c - a)
+}
+
+// Both sides are twice a square, in tenths of a watt. So the strain is scaled by ten, twice over.
+pub spec fn is_neutral_overloaded(network: Network, span: Int) -> Bool {
+  if not 0 <= span < network.spans.size { return false }
+  rated_tenths = network.spans[span].neutral.amps.units * network.generator.volts
+  neutral_strain(network, span) * 10 * 10 > 2 * rated_tenths * rated_tenths
 }
 
 pub spec fn is_overloaded(network: Network, span: Int) -> Bool {
@@ -118,7 +129,8 @@ pub fn busiest_branches(network: Network, phase: Phase) -> List<Size?> {
   busiest
 }
 
-// Whether a phase draws more than the generator gives into a dead short.
+// Whether a phase draws more than the generator gives into a dead short. That compares watts /
+// volts with volts / ohms, where an ohm has 10,000 units.
 pub spec fn is_beyond_supply(network: Network, phase: Phase) -> Bool {
   volts = network.generator.volts
   watts_on(network, phase) * network.generator.ohms.units > volts * volts * 10_000

@@ -75,11 +75,14 @@ pub fn largest_fuse(generator: Generator, route: Route, limits: Limits) -> Tenth
   Tenths.units(Int(generator.volts * nano_ohms_per_ohm * 100 / divisor))
 }
 
-// Whether a fault at the end of a span draws at least this many hundredths of an amp.
+// Whether a fault at the end of a span draws at least this many hundredths of an amp. The
+// generator's ohms are in ten-thousandths, each of which is 100,000 nano-ohms.
 spec fn fault_draws(network: Network, end: Int, hundredths: Int) -> Bool {
   nano_ohms =
     network.generator.ohms.units * 100_000 + sum_along(network.spans, loops_in(network), end)
-  nano_ohms * hundredths <= network.generator.volts * 100_000_000_000
+
+  // A volt is a billion nano-ohms times a hundred hundredths of an amp.
+  nano_ohms * hundredths <= network.generator.volts * 1_000_000_000 * 100
 }
 
 // Whether a span's fuse is too large to notice a fault at its end.

@@ -3,9 +3,9 @@
 // Planning does this for every move that it tries, so it leaves out whatever only a report needs.
 import ./balance { excess_imbalance }
 import ./dim { drop_at, is_dim }
-import ./estimates { Drops, are_drops_at, are_loads_of, pole_drops, share_as_drop }
+import ./estimates { Drops, are_drops_at, pole_drops, share_as_drop }
 import ./limits { Limits }
-import ./loads { Load, generator_load, span_loads, watts_on }
+import ./loads { Load, are_loads_of, generator_load, span_loads, watts_on }
 import ./network { Network, Phase, Span, Volts }
 import ./overloads { draws_more_than, draws_more_than_a_short, overloads_neutral }
 
