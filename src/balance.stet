@@ -4,8 +4,9 @@
 // seldom does harm.
 import ./estimates { drop_by, drop_in, drops_in, exceeds_share, share_as_drop, span_drops }
 import ./limits { Limits }
-import ./loads { Load, watts_on }
+import ./loads { Load, total_watts, watts_on }
 import ./network { Network, Phase, feeds }
+import ./phases { PerPhase }
 import ./routes { Route, follow_outward, is_route_to, sum_along }
 
 // How far `low` is below `high` at the end of span `end`.
@@ -16,12 +17,13 @@ pub data UnevenLine { poles: Size, widest: Gap }
 
 // Three times the furthest that a phase is from the average, which keeps it whole.
 pub fn triple_deviation(load: Load) -> Int {
-  max(3 * load.on(load.heaviest()) - load.total(), load.total() - 3 * load.on(load.lightest()))
+  total = total_watts(load)
+  max(3 * load.on(load.largest_phase()) - total, total - 3 * load.on(load.smallest_phase()))
 }
 
 // How far the phase that's furthest from the average is beyond its limit, in 3,000ths of a watt.
 pub fn excess_imbalance(load: Load, limits: Limits) -> i128 {
-  max(i128(triple_deviation(load)) * 1000 - i128(load.total()) * limits.imbalance.units, 0)
+  max(i128(triple_deviation(load)) * 1000 - i128(total_watts(load)) * limits.imbalance.units, 0)
 }
 
 // Whether a phase's watts are further from a third of `all` than the limit, which is in thousandths
@@ -89,12 +91,11 @@ proof fn widenings_add_up(network: Network, end: Int, high: Phase, low: Phase) {
 fn gaps_between(
   network: Network,
   limits: Limits,
-  drops: [List<i128>],
+  drops: PerPhase<List<i128>>,
   high: Phase,
   low: Phase,
 ) -> List<Gap?> {
-  proved require drops.size == 3
-    and every phase: Phase { drops[Int(phase)] == drops_in(network, phase) }
+  proved require every phase: Phase { drops.on(phase) == drops_in(network, phase) }
   claim result.size == network.spans.size
   claim every end in 0..result.size {
     if result[end] is some(gap) {
@@ -105,8 +106,7 @@ fn gaps_between(
   }
 
   allowed = share_as_drop(network.generator, limits.gap)
-  widening =
-    List.filled_by(network.spans.size, span => drops[Int(low)][span] - drops[Int(high)][span])
+  widening = List.filled_by(network.spans.size, span => drops.on(low)[span] - drops.on(high)[span])
   prove widening == widening_in(network, high, low)
   routes = follow_outward(network, widening)
   prove every end in 0..routes.size { routes[end].total == gap_at(network, end, high, low) } by {
@@ -158,7 +158,7 @@ fn wide_gaps(network: Network, limits: Limits) -> List<Gap?> {
     }
   }
 
-  drops = [span_drops(network, :a), span_drops(network, :b), span_drops(network, :c)]
+  drops = PerPhase(phase => span_drops(network, phase))
   var gaps: List<Gap?> = List.filled(network.spans.size, none)
   for at, (high, low) in phase_pairs {
     // Each gap that's kept is real, and is at least as wide as those of the pairs tried so far.

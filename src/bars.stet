@@ -1,6 +1,6 @@
 // Decides whether a move does harm, however much good it does elsewhere.
 import ./dim { drop_at, is_dim, least_drop_at }
-import ./estimates { exceeds_share, share_as_drop }
+import ./estimates { brightest_phase, dimmest_phase, exceeds_share, share_as_drop }
 import ./limits { Limits }
 import ./loads { Load, watts_beyond, watts_on }
 import ./network { House, Network, Phase, Span, Volts, is_same_village }
@@ -149,7 +149,8 @@ fn Change.raises_a_voltage_too_high(self) -> Bool {
 
 // How far a house's highest phase is above the generator's voltage.
 fn highest_rise(survey: Survey, house: House) -> i128 {
-  -survey.at_poles[house.span].least(house.hookup)
+  drops = survey.at_poles[house.span]
+  -drops.on(brightest_phase(drops, house.hookup))
 }
 
 fn Change.widens_a_phase_gap_too_far(self) -> Bool {
@@ -165,7 +166,7 @@ fn Change.widens_a_phase_gap_too_far(self) -> Bool {
 // How far apart a house's highest and lowest phases are, which is 0 unless it has all three.
 fn phase_gap(survey: Survey, house: House) -> i128 {
   drops = survey.at_poles[house.span]
-  drops.on(drops.dimmest(house.hookup)) - drops.least(house.hookup)
+  drops.on(dimmest_phase(drops, house.hookup)) - drops.on(brightest_phase(drops, house.hookup))
 }
 
 fn grows_past(before: i128, after: i128, limit: i128) -> Bool { after > before and after > limit }

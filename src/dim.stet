@@ -1,7 +1,8 @@
 // Finds the dim houses, and groups them by the span where they lose the most.
-import ./estimates { Drops, drop_by, drop_routes, drops_in, exceeds_share, share_as_drop }
+import ./estimates { dimmest_phase, drop_by, drop_routes, drops_in, exceeds_share, share_as_drop }
 import ./limits { Limits }
 import ./network { Network, Phase }
+import ./phases { PerPhase }
 import ./routes { Route, is_largest, is_route_to }
 
 // `house` is a position in the network's houses. `phase` is its lowest, and `route` has what that
@@ -81,9 +82,7 @@ fn dim_houses(network: Network, limits: Limits) -> List<DimHouse> {
 
   claim every dim in result { has_own_route(network, dim) }
 
-  a = drop_routes(network, :a)
-  b = drop_routes(network, :b)
-  c = drop_routes(network, :c)
+  routes = PerPhase(phase => drop_routes(network, phase))
   allowed = share_as_drop(network.generator, limits.drop)
   var found = List<DimHouse>()
   for at, house in network.houses {
@@ -92,15 +91,9 @@ fn dim_houses(network: Network, limits: Limits) -> List<DimHouse> {
       found.count(dim => dim.house == done) == if is_dim(network, limits, done) { 1 } else { 0 }
     }
 
-    drops = Drops { a: a[house.span].total, b: b[house.span].total, c: c[house.span].total }
-    phase = drops.dimmest(house.hookup)
-    route = match phase {
-      :a => a[house.span]
-      :b => b[house.span]
-      :c => c[house.span]
-    }
-
-    if route.total > allowed { found.push(DimHouse { house: at, phase, route }) }
+    lowest = dimmest_phase(PerPhase(phase => routes.on(phase)[house.span].total), house.hookup)
+    route = routes.on(lowest)[house.span]
+    if route.total > allowed { found.push(DimHouse { house: at, phase: lowest, route }) }
   }
 
   found

@@ -5,6 +5,7 @@
 import ./limits { Percent }
 import ./loads { Load, are_loads_of, span_loads, watts_beyond }
 import ./network { Generator, Hookup, Metres, Network, Phase, Span, Wire }
+import ./phases { PerPhase }
 import ./routes { Route, follow_outward, is_route_to, sum_along }
 
 pub const nano_ohms_per_ohm = 1_000_000_000
@@ -99,36 +100,26 @@ pub fn drop_routes(network: Network, phase: Phase) -> List<Route> {
 }
 
 // What each phase has lost by some pole.
-pub data Drops { a: i128, b: i128, c: i128 }
-
-pub fn Drops.on(self, phase: Phase) -> i128 {
-  match phase {
-    :a => @a
-    :b => @b
-    :c => @c
-  }
-}
+pub type Drops = PerPhase<i128>
 
 // The phase of a hookup that has lost most. A tie goes to the earlier phase.
-pub fn Drops.dimmest(self, hookup: Hookup) -> Phase {
+pub fn dimmest_phase(drops: Drops, hookup: Hookup) -> Phase {
   match hookup {
     :one(phase) => phase
-    :all_three => if @a >= @b and @a >= @c { :a } else if @b >= @c { :b } else { :c }
+    :all_three => drops.largest_phase()
   }
 }
 
-// What the highest phase of a hookup has lost.
-pub fn Drops.least(self, hookup: Hookup) -> i128 {
+// The phase of a hookup that has lost least. A tie goes to the earlier phase.
+pub fn brightest_phase(drops: Drops, hookup: Hookup) -> Phase {
   match hookup {
-    :one(phase) => @on(phase)
-    :all_three => min(@a, min(@b, @c))
+    :one(phase) => phase
+    :all_three => drops.smallest_phase()
   }
 }
 
 pub spec fn are_drops_at(network: Network, drops: Drops, end: Int) -> Bool {
-  drops.a == drop_by(network, end, :a)
-    and drops.b == drop_by(network, end, :b)
-    and drops.c == drop_by(network, end, :c)
+  every phase: Phase { drops.on(phase) == drop_by(network, end, phase) }
 }
 
 // Returns just the totals of `drop_routes`, for all three phases, from the spans' loads.
@@ -141,20 +132,17 @@ pub fn pole_drops(network: Network, loads: [Load]) -> List<Drops> {
   for at, span in network.spans {
     invariant every end in 0..at { are_drops_at(network, drops[end], end) }
 
-    prove span_drop(span, loads[at], :a) == drop_in(network, at, :a),
-      span_drop(span, loads[at], :b) == drop_in(network, at, :b),
-      span_drop(span, loads[at], :c) == drop_in(network, at, :c)
+    prove every phase: Phase {
+      span_drop(span, loads[at], phase) == drop_in(network, at, phase)
+    }
+
     before = if span.upstream is some(upstream) {
       drops[upstream]
     } else {
       Drops { a: 0, b: 0, c: 0 }
     }
 
-    drops.push(Drops {
-      a: before.a + span_drop(span, loads[at], :a),
-      b: before.b + span_drop(span, loads[at], :b),
-      c: before.c + span_drop(span, loads[at], :c),
-    })
+    drops.push(PerPhase(phase => before.on(phase) + span_drop(span, loads[at], phase)))
   }
 
   drops

@@ -5,9 +5,10 @@ import ./estimates { fault_loop, own_nano_ohms }
 import ./figures { plain }
 import ./fuses { BlindFuse, OversizedFuse, UndersizedFuse }
 import ./limits { Limits }
-import ./loads { Load, span_loads }
+import ./loads { Load, span_loads, total_watts }
 import ./network { Amps, Hundredths, Network, Phase }
 import ./overloads { Overload, busiest_branches, draws_more_than, neutral_watts_squared }
+import ./phases { PerPhase }
 import ./problems { Problem, all_problems, is_sound }
 import ./protection { Fuse, largest_fuse, wire_rating }
 import ./stretches { Stretch, worst_stretches }
@@ -15,13 +16,17 @@ import ./stretches { Stretch, worst_stretches }
 pub data Finding { heading: Text, details: List<Text> }
 
 // Each span's load, and for each phase, its busiest onward span and the worst stretch on its way.
-data Flows { loads: List<Load>, branches: List<List<Size?>>, stretches: List<List<Stretch>> }
+data Flows {
+  loads: List<Load>,
+  branches: PerPhase<List<Size?>>,
+  stretches: PerPhase<List<Stretch>>,
+}
 
 fn Flows.new(network: Network) -> Flows {
   Flows {
     loads: span_loads(network),
-    branches: Phase.all.map(phase => busiest_branches(network, phase)),
-    stretches: Phase.all.map(phase => worst_stretches(network, phase)),
+    branches: PerPhase(phase => busiest_branches(network, phase)),
+    stretches: PerPhase(phase => worst_stretches(network, phase)),
   }
 }
 
@@ -138,7 +143,7 @@ fn smaller_fuse(network: Network, limits: Limits, load: Load, blind: BlindFuse) 
   place = network.span_name(blind.first)
   var details: List<Text> = ["A fuse of at most {amps} A on {place} would notice that fault."]
 
-  phase = load.heaviest()
+  phase = load.largest_phase()
   if draws_more_than(load.on(phase), network.generator.volts, amps) {
     drawn = current(network, load.on(phase))
     details.push("But the evening load would blow it: phase {phase.letter} draws {drawn} there.")
@@ -162,13 +167,13 @@ fn overload_finding(network: Network, flows: Flows, at: Size, overload: Overload
 
   // A neutral that's overloaded alone is put down to the heaviest phase.
   blamed: List<Phase> = if overload.phases.is_empty() {
-    [loads[at].heaviest()]
+    [loads[at].largest_phase()]
   } else {
     overload.phases
   }
 
   for phase in blamed {
-    branch = branches[Int(phase)][at] else continue
+    branch = branches.on(phase)[at] else continue
     share = "{figures.watts(loads[branch].on(phase))} on phase {phase.letter}"
     details.push("Busiest onward span: {network.span_name(branch)}, with {share}.")
   }
@@ -197,7 +202,7 @@ fn dim_detail(network: Network, dim: DimHouse) -> Text {
 // Names the house's worst stretch, unless that includes the span in the finding's heading.
 fn worst_stretch(network: Network, flows: Flows, dim: DimHouse) -> List<Text> {
   house = network.houses[dim.house]
-  Stretch { first, last, metres, loss } = flows.stretches[Int(dim.phase)][house.span]
+  Stretch { first, last, metres, loss } = flows.stretches.on(dim.phase)[house.span]
 
   // Both are on the house's way, where each span comes after the one that feeds it.
   if first <= dim.route.largest <= last { return [] }
@@ -206,11 +211,13 @@ fn worst_stretch(network: Network, flows: Flows, dim: DimHouse) -> List<Text> {
 }
 
 fn generator_finding(load: Load) -> Finding {
-  heaviest = "{load.heaviest().letter} carries {figures.watts(load.on(load.heaviest()))}"
-  lightest = "{load.lightest().letter} carries {figures.watts(load.on(load.lightest()))}"
+  heaviest = load.largest_phase()
+  lightest = load.smallest_phase()
+  most = "{heaviest.letter} carries {figures.watts(load.on(heaviest))}"
+  least = "{lightest.letter} carries {figures.watts(load.on(lightest))}"
   details: List<Text> = [
-    "One phase is {figures.percent(triple_deviation(load), load.total())} from the average.",
-    "Phase {heaviest}, and phase {lightest}.",
+    "One phase is {figures.percent(triple_deviation(load), total_watts(load))} from the average.",
+    "Phase {most}, and phase {least}.",
   ]
 
   Finding { heading: "Uneven load at the generator", details }

@@ -222,7 +222,7 @@ fn undersized_fuses(network: Network) -> List<UndersizedFuse> {
   var fuses = List<UndersizedFuse>()
   for at, load in span_loads(network) {
     amps = network.spans[at].fuse else continue
-    phase = load.heaviest()
+    phase = load.largest_phase()
     if draws_more_than(load.on(phase), network.generator.volts, amps) {
       fuses.push(UndersizedFuse { fuse: Fuse { span: at, amps }, phase, watts: load.on(phase) })
     }

@@ -2,33 +2,12 @@
 part proofs/loads
 
 import ./network { House, Network, Phase, Span, feeds }
+import ./phases { PerPhase }
 
 // Watts on each phase.
-pub data Load { a: Size, b: Size, c: Size }
+pub type Load = PerPhase<Size>
 
-pub fn Load.on(self, phase: Phase) -> Size {
-  match phase {
-    :a => @a
-    :b => @b
-    :c => @c
-  }
-}
-
-// A tie goes to the earlier phase.
-pub fn Load.heaviest(self) -> Phase {
-  claim every phase: Phase { @on(phase) <= @on(result) }
-
-  if @a >= @b and @a >= @c { :a } else if @b >= @c { :b } else { :c }
-}
-
-// A tie goes to the earlier phase.
-pub fn Load.lightest(self) -> Phase {
-  claim every phase: Phase { @on(phase) >= @on(result) }
-
-  if @a <= @b and @a <= @c { :a } else if @b <= @c { :b } else { :c }
-}
-
-pub fn Load.total(self) -> Int { @a + @b + @c }
+pub fn total_watts(load: Load) -> Int { load.a + load.b + load.c }
 
 pub spec fn watts_on(network: Network, phase: Phase) -> Int {
   network.houses.sum(house => house.watts_on(phase))
@@ -37,11 +16,7 @@ pub spec fn watts_on(network: Network, phase: Phase) -> Int {
 pub fn generator_load(network: Network) -> Load {
   claim every phase: Phase { result.on(phase) == watts_on(network, phase) }
 
-  Load { a: phase_watts(network, :a), b: phase_watts(network, :b), c: phase_watts(network, :c) }
-}
-
-fn phase_watts(network: Network, phase: Phase) -> Size {
-  network.houses.sum(house => house.watts_on(phase))
+  PerPhase(phase => Size(network.houses.sum(house => house.watts_on(phase))))
 }
 
 // The watts on `phase` of all the houses that get their power through `span`.
@@ -51,9 +26,9 @@ pub spec fn watts_beyond(spans: [Span], houses: [House], span: Int, phase: Phase
 
 pub spec fn are_loads_of(network: Network, loads: [Load]) -> Bool {
   loads.size == network.spans.size and every span, load in loads {
-    load.a == watts_beyond(network.spans, network.houses, span, :a)
-      and load.b == watts_beyond(network.spans, network.houses, span, :b)
-      and load.c == watts_beyond(network.spans, network.houses, span, :c)
+    every phase: Phase {
+      load.on(phase) == watts_beyond(network.spans, network.houses, span, phase)
+    }
   }
 }
 
@@ -61,10 +36,8 @@ pub spec fn are_loads_of(network: Network, loads: [Load]) -> Bool {
 pub fn span_loads(network: Network) -> List<Load> {
   claim are_loads_of(network, result)
 
-  a = phase_totals(network, :a)
-  b = phase_totals(network, :b)
-  c = phase_totals(network, :c)
-  List.filled_by(network.spans.size, span => Load { a: a[span], b: b[span], c: c[span] })
+  totals = PerPhase(phase => phase_totals(network, phase))
+  List.filled_by(network.spans.size, span => PerPhase(phase => totals.on(phase)[span]))
 }
 
 fn phase_totals(network: Network, phase: Phase) -> List<Size> {

@@ -7,6 +7,7 @@ import ./limits { Limits }
 import ./loads { generator_load, span_loads }
 import ./moves { Mover }
 import ./network { Network, Phase, Span }
+import ./phases { PerPhase }
 import ./plans { Plan, Step }
 
 // The whole report on one village, whose findings these are.
@@ -41,7 +42,7 @@ fn summary(network: Network, limits: Limits) -> Text {
 fn span_table(network: Network) -> Text {
   generator = network.generator
   loads = span_loads(network)
-  drops = Phase.all.map(phase => drop_routes(network, phase))
+  drops = PerPhase(phase => drop_routes(network, phase))
   faults = fault_routes(network)
   headings: List<Text> = [
     "Span", "Load A", "Load B", "Load C", "Volts A", "Volts B", "Volts C", "Fault",
@@ -49,7 +50,7 @@ fn span_table(network: Network) -> Text {
   var rows = List.filled(1, headings)
   for at, span in network.spans {
     watts = phase_cells(span, phase => figures.watts(loads[at].on(phase)))
-    volts = phase_cells(span, phase => figures.volts_left(generator, drops[Int(phase)][at].total))
+    volts = phase_cells(span, phase => figures.volts_left(generator, drops.on(phase)[at].total))
     fault = figures.fault_amps(generator, fault_loop(generator, faults[at]))
     rows.push([network.span_name(at)] + watts + volts + [fault])
   }

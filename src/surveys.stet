@@ -3,7 +3,7 @@
 // Planning does this for every move that it tries, so it leaves out whatever only a report needs.
 import ./balance { excess_imbalance }
 import ./dim { drop_at, is_dim }
-import ./estimates { Drops, are_drops_at, pole_drops, share_as_drop }
+import ./estimates { Drops, are_drops_at, dimmest_phase, pole_drops, share_as_drop }
 import ./limits { Limits }
 import ./loads { Load, are_loads_of, generator_load, span_loads, watts_on }
 import ./network { Network, Phase, Span, Volts }
@@ -50,12 +50,12 @@ pub fn Survey.new(network: Network, limits: Limits) -> Survey {
   at_poles = pole_drops(network, loads)
   drops = network.houses.map(house => {
     at_pole = at_poles[house.span]
-    at_pole.on(at_pole.dimmest(house.hookup))
+    at_pole.on(dimmest_phase(at_pole, house.hookup))
   })
 
   allowed = share_as_drop(network.generator, limits.drop)
   widest = share_as_drop(network.generator, limits.gap)
-  most = at_generator.on(at_generator.heaviest())
+  most = at_generator.on(at_generator.largest_phase())
   var overloads = Int(draws_more_than_a_short(most, network.generator)), uneven_poles = 0
   for at, span in network.spans {
     overloads += overload_count(span, loads[at], network.generator.volts)
@@ -75,7 +75,7 @@ pub fn Survey.new(network: Network, limits: Limits) -> Survey {
 
 // A span has at most one finding for its wires, and one for the fuses at its start.
 fn overload_count(span: Span, load: Load, volts: Volts) -> Int {
-  most = load.on(load.heaviest())
+  most = load.on(load.largest_phase())
   is_overloaded = draws_more_than(most, volts, span.wire.amps)
     or overloads_neutral(load, volts, span.neutral.amps)
   Int(is_overloaded) + Int(span.fuse is some(amps) and draws_more_than(most, volts, amps))

@@ -3,6 +3,7 @@ import random
 import ./estimates { units_per_volt }
 import ./limits
 import ./listing { read_listing }
+import ./loads { total_watts }
 import ./moves { Move }
 import ./network { Amps, Generator, House, Metres, Network, Ohms, Phase, Span, Volts, Wire }
 import ./problems { all_problems }
@@ -288,8 +289,8 @@ pub fn model_score(built: Network, chosen: limits.Limits) -> (Int, Int, i128, i1
         shortfall += lowest_allowed - (nominal - dim.route.total) * 1000
       }
       :uneven_load(load) => for watts in [load.a, load.b, load.c] {
-        distance = (watts * 3000 - load.total() * 1000).abs()
-        imbalance = max(imbalance, distance - load.total() * chosen.imbalance.units)
+        distance = (watts * 3000 - total_watts(load) * 1000).abs()
+        imbalance = max(imbalance, distance - total_watts(load) * chosen.imbalance.units)
       }
       :uneven_line(line) => uneven_poles += line.poles
       :unfused(_) | :blind(_) | :oversized(_) => {}
