@@ -7,7 +7,7 @@ import ./fuses { BlindFuse, OversizedFuse, UndersizedFuse }
 import ./limits { Limits }
 import ./loads { Load, span_loads, total_watts }
 import ./network { Amps, Hundredths, Network, Phase }
-import ./overloads { Overload, busiest_branches, draws_more_than, neutral_watts_squared }
+import ./overloads { Overload, busiest_onward_spans, draws_more_than, neutral_watts_squared }
 import ./phases { PerPhase }
 import ./problems { Problem, all_problems, is_sound }
 import ./protection { Fuse, largest_fuse, wire_rating }
@@ -15,18 +15,18 @@ import ./stretches { Stretch, worst_stretches }
 
 pub data Finding { heading: Text, details: List<Text> }
 
-// Each span's load, and for each phase, its busiest onward span and the worst stretch on its way.
-data Flows {
+// What the findings look up about each span. It's worked out once, for all of them.
+data SpanFacts {
   loads: List<Load>,
-  branches: PerPhase<List<Size?>>,
-  stretches: PerPhase<List<Stretch>>,
+  busiest_onward: PerPhase<List<Size?>>,
+  worst_stretches: PerPhase<List<Stretch>>,  // On the way to the span's end.
 }
 
-fn Flows.new(network: Network) -> Flows {
-  Flows {
+fn SpanFacts.new(network: Network) -> SpanFacts {
+  SpanFacts {
     loads: span_loads(network),
-    branches: PerPhase(phase => busiest_branches(network, phase)),
-    stretches: PerPhase(phase => worst_stretches(network, phase)),
+    busiest_onward: PerPhase(phase => busiest_onward_spans(network, phase)),
+    worst_stretches: PerPhase(phase => worst_stretches(network, phase)),
   }
 }
 
@@ -37,24 +37,24 @@ pub fn all_findings(network: Network, limits: Limits) -> List<Finding> {
   spec problems = all_problems(network, limits)
   claim result.size == problems.size
   claim every at in 0..result.size {
-    result[at] == finding_for(network, limits, Flows(network), problems[at])
+    result[at] == finding_for(network, limits, SpanFacts(network), problems[at])
   }
 
-  flows = Flows(network)
-  all_problems(network, limits).map(problem => finding_for(network, limits, flows, problem))
+  facts = SpanFacts(network)
+  all_problems(network, limits).map(problem => finding_for(network, limits, facts, problem))
 }
 
-fn finding_for(network: Network, limits: Limits, flows: Flows, problem: Problem) -> Finding {
+fn finding_for(network: Network, limits: Limits, facts: SpanFacts, problem: Problem) -> Finding {
   match problem {
-    :overloaded_generator(phases, load) => supply_finding(network, phases, load)
+    :overloaded_generator(phases, load) => overloaded_generator_finding(network, phases, load)
     :unfused(span) => unfused_finding(network, span)
-    :blind(blind) => blind_finding(network, limits, flows.loads, blind)
+    :blind(blind) => blind_finding(network, limits, facts, blind)
     :oversized(oversized) => oversized_finding(network, oversized)
     :undersized(undersized) => undersized_finding(network, undersized)
-    :overloaded(span, overload) => overload_finding(network, flows, span, overload)
-    :dim(group) => dim_finding(network, flows, group)
-    :uneven_load(load) => generator_finding(load)
-    :uneven_line(line) => gap_finding(network, flows.loads, line)
+    :overloaded(span, overload) => overloaded_span_finding(network, facts, span, overload)
+    :dim(group) => dim_finding(network, facts, group)
+    :uneven_load(load) => uneven_load_finding(load)
+    :uneven_line(line) => uneven_phases_finding(network, facts, line)
   }
 }
 
@@ -72,7 +72,7 @@ fn fuse_name(network: Network, fuse: Fuse) -> Text {
   "{plain(fuse.amps)} A on {network.span_name(fuse.span)}"
 }
 
-fn supply_finding(network: Network, phases: [Phase], load: Load) -> Finding {
+fn overloaded_generator_finding(network: Network, phases: [Phase], load: Load) -> Finding {
   generator = network.generator
   short = figures.fault_amps(generator, own_nano_ohms(generator))
   details = phases.map(phase => {
@@ -110,7 +110,7 @@ fn current(network: Network, watts: Size) -> Text {
   "{figures.load_amps(network.generator, watts)} ({figures.watts(watts)})"
 }
 
-fn blind_finding(network: Network, limits: Limits, loads: [Load], blind: BlindFuse) -> Finding {
+fn blind_finding(network: Network, limits: Limits, facts: SpanFacts, blind: BlindFuse) -> Finding {
   generator = network.generator
   whole = fault_loop(generator, blind.route)
   fault =
@@ -128,7 +128,7 @@ fn blind_finding(network: Network, limits: Limits, loads: [Load], blind: BlindFu
     details.push("The generator itself has more than any span, with {figures.ohms(in_generator)}.")
   }
 
-  details += smaller_fuse(network, limits, loads[blind.first], blind)
+  details += smaller_fuse_details(network, limits, facts.loads[blind.first], blind)
   Finding {
     heading: "Fuse too large to notice a far fault: {fuse_name(network, blind.fuse)}",
     details,
@@ -137,7 +137,12 @@ fn blind_finding(network: Network, limits: Limits, loads: [Load], blind: BlindFu
 
 // Says which fuse would notice the farthest fault, and whether it could carry `load`. If that fuse
 // is too large for the wire, so is the one that's there, which then has a finding of its own.
-fn smaller_fuse(network: Network, limits: Limits, load: Load, blind: BlindFuse) -> List<Text> {
+fn smaller_fuse_details(
+  network: Network,
+  limits: Limits,
+  load: Load,
+  blind: BlindFuse,
+) -> List<Text> {
   amps = Amps.of(largest_fuse(network.generator, blind.route, limits))
     else return ["No fuse of 0.1 A or more would notice that fault."]
   place = network.span_name(blind.first)
@@ -152,40 +157,47 @@ fn smaller_fuse(network: Network, limits: Limits, load: Load, blind: BlindFuse) 
   details
 }
 
-fn overload_finding(network: Network, flows: Flows, at: Size, overload: Overload) -> Finding {
-  Flows { loads, branches, .. } = flows
+fn overloaded_span_finding(
+  network: Network,
+  facts: SpanFacts,
+  at: Size,
+  overload: Overload,
+) -> Finding {
   span = network.spans[at]
+  load = facts.loads[at]
   var details = overload.phases.map(phase => {
-    carried = current(network, loads[at].on(phase))
+    carried = current(network, load.on(phase))
     "Phase {phase.letter} carries {carried} on wire rated {plain(span.wire.amps)} A."
   })
 
   if overload.neutral {
-    amps = figures.root_load_amps(network.generator, neutral_watts_squared(loads[at]))
+    amps = figures.root_load_amps(network.generator, neutral_watts_squared(load))
     details.push("The neutral carries {amps} on wire rated {plain(span.neutral.amps)} A.")
   }
 
   // A neutral that's overloaded alone is put down to the heaviest phase.
   blamed: List<Phase> = if overload.phases.is_empty() {
-    [loads[at].largest_phase()]
+    [load.largest_phase()]
   } else {
     overload.phases
   }
 
   for phase in blamed {
-    branch = branches.on(phase)[at] else continue
-    share = "{figures.watts(loads[branch].on(phase))} on phase {phase.letter}"
-    details.push("Busiest onward span: {network.span_name(branch)}, with {share}.")
+    onward = facts.busiest_onward.on(phase)[at] else continue
+    share = "{figures.watts(facts.loads[onward].on(phase))} on phase {phase.letter}"
+    details.push("Busiest onward span: {network.span_name(onward)}, with {share}.")
   }
 
   Finding { heading: "Overloaded span: {span_text(network, at)}", details }
 }
 
-fn dim_finding(network: Network, flows: Flows, group: [DimHouse]) -> Finding {
+fn dim_finding(network: Network, facts: SpanFacts, group: [DimHouse]) -> Finding {
   houses = group.size.with_noun("dim house", "dim houses")
   Finding {
     heading: "{houses}, losing most in {span_text(network, group[0].route.largest)}",
-    details: group.flat_map(dim => [dim_detail(network, dim)] + worst_stretch(network, flows, dim)),
+    details: group.flat_map(
+      dim => [dim_detail(network, dim)] + worst_stretch_details(network, facts, dim)
+    ),
   }
 }
 
@@ -200,9 +212,9 @@ fn dim_detail(network: Network, dim: DimHouse) -> Text {
 }
 
 // Names the house's worst stretch, unless that includes the span in the finding's heading.
-fn worst_stretch(network: Network, flows: Flows, dim: DimHouse) -> List<Text> {
+fn worst_stretch_details(network: Network, facts: SpanFacts, dim: DimHouse) -> List<Text> {
   house = network.houses[dim.house]
-  Stretch { first, last, metres, loss } = flows.stretches.on(dim.phase)[house.span]
+  Stretch { first, last, metres, loss } = facts.worst_stretches.on(dim.phase)[house.span]
 
   // Both are on the house's way, where each span comes after the one that feeds it.
   if first <= dim.route.largest <= last { return [] }
@@ -210,7 +222,7 @@ fn worst_stretch(network: Network, flows: Flows, dim: DimHouse) -> List<Text> {
   ["Worst stretch for {house.name}: {place}, losing {figures.volts_lost(network.generator, loss)}."]
 }
 
-fn generator_finding(load: Load) -> Finding {
+fn uneven_load_finding(load: Load) -> Finding {
   heaviest = load.largest_phase()
   lightest = load.smallest_phase()
   most = "{heaviest.letter} carries {figures.watts(load.on(heaviest))}"
@@ -223,13 +235,14 @@ fn generator_finding(load: Load) -> Finding {
   Finding { heading: "Uneven load at the generator", details }
 }
 
-fn gap_finding(network: Network, loads: [Load], line: UnevenLine) -> Finding {
+fn uneven_phases_finding(network: Network, facts: SpanFacts, line: UnevenLine) -> Finding {
   Gap { end, high, low, route } = line.widest
   poles = line.poles.with_noun("pole", "poles")
   whole = figures.volts_lost(network.generator, route.total)
   part = figures.volts_lost(network.generator, route.largest_part)
-  on_low = "{figures.watts(loads[route.largest].on(low))} on {low.letter}"
-  on_high = "{figures.watts(loads[route.largest].on(high))} on {high.letter}"
+  load = facts.loads[route.largest]
+  on_low = "{figures.watts(load.on(low))} on {low.letter}"
+  on_high = "{figures.watts(load.on(high))} on {high.letter}"
   Finding {
     heading: "Uneven phases at {poles}, parting most in {span_text(network, route.largest)}",
     details: [

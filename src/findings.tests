@@ -273,8 +273,9 @@ test "fitting the fuse that a finding names brings no surprise" (
 ) {
   built = village(poles, supply)
   before = fuse_problems(built, limits)
+  facts = SpanFacts(built)
   for blind in before.blind {
-    details = blind_finding(built, limits, span_loads(built), blind).details
+    details = blind_finding(built, limits, facts, blind).details
     advice = details.filter_map(detail => detail.strip_prefix("A fuse of at most ")).first()
     named = network.Tenths.read((advice else "0").cut(' ').0) else panic("expected a number")
 

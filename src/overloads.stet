@@ -98,9 +98,9 @@ pub fn span_overloads(network: Network) -> List<Overload> {
 // Whether `chosen` is the busiest of the first `done` spans that leave the pole of `span`.
 spec fn is_busiest(network: Network, phase: Phase, span: Int, chosen: Size?, done: Int) -> Bool {
   spans = network.spans
-  most = if chosen is some(branch) { watts_beyond(spans, network.houses, branch, phase) } else { 0 }
-  (if chosen is some(branch) {
-    branch < done and branch < spans.size and spans[branch].upstream == span and most > 0
+  most = if chosen is some(onward) { watts_beyond(spans, network.houses, onward, phase) } else { 0 }
+  (if chosen is some(onward) {
+    onward < done and onward < spans.size and spans[onward].upstream == span and most > 0
   })
     and every other in 0..min(done, spans.size) {
       if spans[other].upstream == span {
@@ -112,7 +112,7 @@ spec fn is_busiest(network: Network, phase: Phase, span: Int, chosen: Size?, don
 
 // For each span, the one leaving its pole that takes the most on `phase`, if any takes something.
 // A tie goes to the earlier span.
-pub fn busiest_branches(network: Network, phase: Phase) -> List<Size?> {
+pub fn busiest_onward_spans(network: Network, phase: Phase) -> List<Size?> {
   claim result.size == network.spans.size
   claim every span in 0..result.size { is_busiest(network, phase, span, result[span], result.size) }
 
@@ -122,7 +122,7 @@ pub fn busiest_branches(network: Network, phase: Phase) -> List<Size?> {
     invariant every each in 0..busiest.size { is_busiest(network, phase, each, busiest[each], at) }
 
     upstream = span.upstream else continue
-    most = if busiest[upstream] is some(branch) { loads[branch].on(phase) } else { 0 }
+    most = if busiest[upstream] is some(onward) { loads[onward].on(phase) } else { 0 }
     if loads[at].on(phase) > most { busiest[upstream] = at }
   }
 

@@ -19,17 +19,17 @@ test "a thin neutral is overloaded only by uneven phases" {
     == [Overload { phases: [], neutral: true }]
 }
 
-test "the busiest branch depends on the phase" {
+test "the busiest onward span depends on the phase" {
   both = [cooker, Resident { ..cooker, phase: :b }]
   fork = village([plain_pole(0, []), plain_pole(0, both), plain_pole(1, [cooker, cooker])])
-  expect busiest_branches(fork, :a) == [2, none, none]
-  expect busiest_branches(fork, :b) == [1, none, none]
-  expect busiest_branches(fork, :c) == [none, none, none]
+  expect busiest_onward_spans(fork, :a) == [2, none, none]
+  expect busiest_onward_spans(fork, :b) == [1, none, none]
+  expect busiest_onward_spans(fork, :c) == [none, none, none]
 }
 
-test "of two branches that are as busy, the earlier is named" {
+test "of two onward spans that are as busy, the earlier is named" {
   fork = village([plain_pole(0, []), plain_pole(0, [cooker]), plain_pole(1, [cooker])])
-  expect busiest_branches(fork, :a) == [1, none, none]
+  expect busiest_onward_spans(fork, :a) == [1, none, none]
 }
 
 test "overloads match a model" (poles: List<Pole>, supply: Supply) {

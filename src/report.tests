@@ -54,11 +54,11 @@ fn ends(built: Network, span: Size) -> List<Word> {
   if built.spans[span].upstream is some(start) { [pole(start), pole(span)] } else { [pole(span)] }
 }
 
-fn stretch(built: Network, span: Size) -> List<Word> { run_words(built, [span]) }
+fn span_words(built: Network, span: Size) -> List<Word> { stretch_words(built, [span]) }
 
 // Spans that follow one another, and have the same wires.
-fn run_words(built: Network, run: [Size]) -> List<Word> {
-  line = built.spans[run[0]]
+fn stretch_words(built: Network, spans: [Size]) -> List<Word> {
+  line = built.spans[spans[0]]
   wires: List<network.Wire> = if line.neutral == line.wire {
     [line.wire]
   } else {
@@ -67,7 +67,7 @@ fn run_words(built: Network, run: [Size]) -> List<Word> {
 
   start: List<Word> = if line.upstream is some(upstream) { [pole(upstream)] } else { [] }
   start
-    + [pole(run[run.size - 1]), :exactly(run.sum(span => F64(built.spans[span].metres)))]
+    + [pole(spans[spans.size - 1]), :exactly(spans.sum(span => F64(built.spans[span].metres)))]
     + wires.map(wire => Word.name(wire.name))
 }
 
@@ -98,7 +98,7 @@ fn blind_words(built: Network, limits: Limits, blind: fuses.BlindFuse) -> List<W
   words += ends(built, blind.fuse.span)
   words += [pole(blind.farthest), :down(fault, 0.1), :exactly(amps * F64(limits.fault))]
   words.push(:exactly(F64(blind.spans)))
-  words += stretch(built, blind.route.largest)
+  words += span_words(built, blind.route.largest)
   words += [:up(most, 0.001), :up(model_loop_ohms(built, blind.farthest), 0.001)]
   if exceeds(in_generator, most) { words.push(:up(in_generator, 0.001)) }
   words + smaller_fuse_words(built, blind.first, fault / F64(limits.fault))
@@ -119,9 +119,9 @@ fn smaller_fuse_words(built: Network, place: Size, most_amps: F64) -> List<Word>
     + if blows { current(built, place, phase) } else { [] }
 }
 
-fn overload_words(built: Network, at: Size, overload: overloads.Overload) -> List<Word> {
+fn overloaded_span_words(built: Network, at: Size, overload: overloads.Overload) -> List<Word> {
   span = built.spans[at]
-  var words = stretch(built, at)
+  var words = span_words(built, at)
   for phase in overload.phases {
     words += current(built, at, phase) + [:exactly(F64(span.wire.amps))]
   }
@@ -153,18 +153,18 @@ fn onward_words(built: Network, at: Size, phase: Phase) -> List<Word> {
 fn worst_stretch_words(built: Network, house: network.House, weak: Size) -> List<Word> {
   phase = model_lowest_phase(built, house)
   way = route(built, house.span)
-  runs = way
+  stretches = way
     .chunks_by(span => (built.spans[span].wire.name, built.spans[span].neutral.name))
-    .map(run => (copy run, run.sum(span => model_span_drop(built, span, phase))))
-  (worst, loss) = first_largest(runs, run => run.1) else panic("a route has a span")
+    .map(stretch => (copy stretch, stretch.sum(span => model_span_drop(built, span, phase))))
+  (worst, loss) = first_largest(stretches, stretch => stretch.1) else panic("a route has a span")
   if worst.has(weak) { return [] }
-  [Word.name(house.name)] + run_words(built, worst) + [:up(loss, 0.1)]
+  [Word.name(house.name)] + stretch_words(built, worst) + [:up(loss, 0.1)]
 }
 
 fn dim_words(built: Network, group: [dim.DimHouse]) -> List<Word> {
   weak = group[0].route.largest
   var words: List<Word> = [:exactly(F64(group.size))]
-  words += stretch(built, weak)
+  words += span_words(built, weak)
   for each in group {
     house = built.houses[each.house]
     phase = model_lowest_phase(built, house)
@@ -179,11 +179,11 @@ fn dim_words(built: Network, group: [dim.DimHouse]) -> List<Word> {
   words
 }
 
-fn gap_words(built: Network, line: balance.UnevenLine) -> List<Word> {
+fn uneven_phases_words(built: Network, line: balance.UnevenLine) -> List<Word> {
   balance.Gap { end, high, low, route } = line.widest
   cause = route.largest
   var words: List<Word> = [:exactly(F64(line.poles))]
-  words += stretch(built, cause)
+  words += span_words(built, cause)
   words += [pole(end), letter(low)]
   words += [:up(model_drop(built, end, low) - model_drop(built, end, high), 0.1), letter(high)]
   words.push(:up(model_span_drop(built, cause, low) - model_span_drop(built, cause, high), 0.1))
@@ -194,7 +194,7 @@ fn phase_watts(built: Network) -> List<F64> {
   Phase.all.map(phase => F64(built.houses.sum(house => model_share(house, phase))))
 }
 
-fn supply_words(built: Network) -> List<Word> {
+fn overloaded_generator_words(built: Network) -> List<Word> {
   short = model_short_amps(built)
   Phase.all.flat_map(phase => {
     amps = model_generator_amps(built, phase)
@@ -219,23 +219,23 @@ fn uneven_load_words(built: Network) -> List<Word> {
 
 fn expected_words(built: Network, limits: Limits, problem: Problem) -> List<Word> {
   match problem {
-    :overloaded_generator(_, _) => supply_words(built)
-    :unfused(span) => stretch(built, span)
+    :overloaded_generator(_, _) => overloaded_generator_words(built)
+    :unfused(span) => span_words(built, span)
     :blind(blind) => blind_words(built, limits, blind)
     :oversized(found) => {
       thinnest = built.spans[found.thinnest]
       [Word.exactly(F64(found.fuse.amps))]
         + ends(built, found.fuse.span)
-        + stretch(built, found.thinnest)
+        + span_words(built, found.thinnest)
         + [:exactly(min(F64(thinnest.wire.amps), F64(thinnest.neutral.amps)))]
     }
     :undersized(found) => [Word.exactly(F64(found.fuse.amps))]
       + ends(built, found.fuse.span)
       + current(built, found.fuse.span, found.phase)
-    :overloaded(span, overload) => overload_words(built, span, overload)
+    :overloaded(span, overload) => overloaded_span_words(built, span, overload)
     :dim(group) => dim_words(built, group)
     :uneven_load(_) => uneven_load_words(built)
-    :uneven_line(line) => gap_words(built, line)
+    :uneven_line(line) => uneven_phases_words(built, line)
   }
 }
 
