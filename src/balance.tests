@@ -1,8 +1,6 @@
+import ./electrical_model { exceeds, first_largest, model_span_drop, route, share_of_volts }
 import ./loads { generator_load }
-import ./villages {
-  Pole, Resident, Supply, exceeds, first_largest, model_span_drop, plain_pole, route,
-  share_of_volts, village,
-}
+import ./villages { Pole, Resident, Supply, plain_pole, village }
 
 test "a phase may be exactly the limit above or below the average" {
   expect not is_uneven(Load { a: 1200, b: 1000, c: 800 }, Limits {})

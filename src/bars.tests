@@ -1,6 +1,7 @@
 import ./listing { read_listing }
 import ./moves { Move, make_move, possible_moves }
-import ./villages { Hamlet, Supply, model_is_barred, village }
+import ./planner_model { model_is_barred }
+import ./villages { Hamlet, Supply, village }
 
 fn bars(network: Network, limits: Limits, move: Move) -> Bool {
   var moved = copy network

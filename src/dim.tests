@@ -1,7 +1,7 @@
-import ./villages {
-  Pole, Resident, Supply, exceeds, first_largest, model_phases, model_span_drop, plain_pole, route,
-  share_of_volts, village,
+import ./electrical_model {
+  exceeds, first_largest, model_phases, model_span_drop, route, share_of_volts,
 }
+import ./villages { Pole, Resident, Supply, plain_pole, village }
 
 fn names(built: Network, limits: Limits) -> List<List<Text>> {
   dim_houses_by_span(built, limits).map(group => group.map(dim => built.houses[dim.house].name))

@@ -1,4 +1,5 @@
-import ./villages { Pole, Resident, Supply, model_drop, model_loop_ohms, plain_pole, village }
+import ./electrical_model { model_drop, model_loop_ohms }
+import ./villages { Pole, Resident, Supply, plain_pole, village }
 
 fn volts_lost(built: Network, end: Size, phase: Phase) -> F64 {
   F64(drop_routes(built, phase)[end].total) / F64(units_per_volt(built.generator))

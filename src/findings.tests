@@ -1,11 +1,12 @@
 import ./balance { is_uneven, uneven_lines }
 import ./dim { dim_houses_by_span }
+import ./electrical_model { exceeds, model_generator_amps, model_short_amps }
 import ./fuses { fuse_problems }
 import ./listing { read_listing }
 import ./loads { generator_load }
 import ./overloads { span_overloads }
 import ./protection { span_protection }
-import ./villages { Hamlet, Pole, Supply, exceeds, model_generator_amps, model_short_amps, village }
+import ./villages { Hamlet, Pole, Supply, village }
 
 // Every number below was worked out by hand. 100 m of thin wire has 0.2 ohms, and 2,300 W is 10 A.
 const start = """

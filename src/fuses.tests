@@ -1,7 +1,5 @@
-import ./villages {
-  Pole, Resident, Supply, exceeds, first_largest, model_amps, model_loop_ohms, plain_pole, route,
-  village,
-}
+import ./electrical_model { exceeds, first_largest, model_amps, model_loop_ohms, route }
+import ./villages { Pole, Resident, Supply, plain_pole, village }
 
 const fused = Pole { ..plain_pole(0, []), wire: :thick, neutral: :thick, fuse: :matched }
 const long = Pole { ..fused, length: :long, fuse: none }

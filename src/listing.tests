@@ -1,5 +1,6 @@
 import random
-import ./villages { Pole, Supply, listed, village }
+import ./village_lists { listed }
+import ./villages { Pole, Supply, village }
 
 const start = "generator g volts=230 ohms=1\nwire w ohms-per-km=2 amps=40\n"
 

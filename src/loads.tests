@@ -1,4 +1,5 @@
-import ./villages { Pole, Resident, model_watts, plain_pole, village }
+import ./electrical_model { model_watts }
+import ./villages { Pole, Resident, plain_pole, village }
 
 test "a fork's two branches add up in the span before it" {
   lamps = Resident { phase: :a, demand: :lamps }

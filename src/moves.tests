@@ -1,5 +1,8 @@
+import ./electrical_model { route }
 import ./listing { read_listing }
-import ./villages { Hamlet, listed, model_moves, moved_in_list, plain_pole, route, village }
+import ./planner_model { model_moves }
+import ./village_lists { listed, moved_in_list }
+import ./villages { Hamlet, plain_pole, village }
 
 const forked = """
   generator g volts=230 ohms=1

@@ -1,6 +1,5 @@
-import ./villages {
-  Pole, Resident, Supply, exceeds, model_amps, model_neutral_amps, plain_pole, village,
-}
+import ./electrical_model { exceeds, model_amps, model_neutral_amps }
+import ./villages { Pole, Resident, Supply, plain_pole, village }
 
 const cooker = Resident { phase: :a, demand: :cooker }
 const fine = Overload { phases: [], neutral: false }

@@ -1,27 +1,12 @@
 import random
+import ./electrical_model { exceeds, model_house_volts }
 import ./estimates { units_per_volt }
 import ./listing { read_listing }
 import ./network { Phase }
+import ./planner_model { model_best, model_score }
+import ./village_lists { listed, moved_in_list }
 import ./villages {
-  Demand, Gauge, Hamlet, Length, Motor, Pole, Rating, Resident, Supply, exceeds, listed,
-  model_house_volts, model_is_barred, model_moves, model_score, moved_in_list, pick, village,
-}
-
-// Tries each move in the list itself, and judges it by the report's problems.
-fn model_best(built: Network, limits: Limits, taken: [Step]) -> Move? {
-  helpful = model_moves(built)
-    .filter(move => taken.all(step => step.move.mover != move.mover))
-    .filter_map(move => {
-      moved = moved_in_list(built, move)
-      score = model_score(moved, limits)
-      if score >= model_score(built, limits) or model_is_barred(built, moved, limits, move) {
-        return none
-      }
-
-      (move, score)
-    })
-
-  helpful.sorted_by(choice => choice.1).first()?.0
+  Demand, Gauge, Hamlet, Length, Motor, Pole, Rating, Resident, Supply, pick, village,
 }
 
 fn expect_plan_matches_model(drawn: Network, limits: Limits, most: Size) {

@@ -2,15 +2,17 @@
 import random
 import ./balance
 import ./dim
+import ./electrical_model {
+  exceeds, first_largest, model_amps, model_drop, model_generator_amps, model_loop_ohms,
+  model_lowest_phase, model_neutral_amps, model_share, model_short_amps, model_span_drop,
+  model_span_ohms, model_watts, route,
+}
 import ./findings { all_findings }
 import ./fuses
 import ./overloads
 import ./problems { Problem, all_problems }
 import ./villages {
-  Demand, Gauge, Hamlet, Length, Motor, Pole, Resident, Supply, exceeds, first_largest, model_amps,
-  model_drop, model_generator_amps, model_loop_ohms, model_neutral_amps, model_lowest_phase,
-  model_share, model_short_amps, model_span_drop, model_span_ohms, model_watts, pick, plain_pole,
-  route, village,
+  Demand, Gauge, Hamlet, Length, Motor, Pole, Resident, Supply, pick, plain_pole, village,
 }
 
 // What a figure, a name or a phase's letter should be.

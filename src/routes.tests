@@ -1,4 +1,4 @@
-import ./villages { village, plain_pole }
+import ./villages { plain_pole, village }
 
 test "each branch has its own total, and a tie goes to the span nearer the generator" {
   fork = village([plain_pole(0, []), plain_pole(0, []), plain_pole(1, []), plain_pole(0, [])])

@@ -1,5 +1,6 @@
 import ./estimates { units_per_volt }
-import ./villages { Hamlet, Pole, Resident, Supply, model_score, plain_pole, village }
+import ./planner_model { model_score }
+import ./villages { Hamlet, Pole, Resident, Supply, plain_pole, village }
 
 const mill = Resident { phase: :a, demand: :mill }
 
