@@ -1,4 +1,4 @@
-import ./electrical_model { exceeds, first_largest, model_span_drop, route, share_of_volts }
+import ./electrical_model { exceeds, first_largest, model_span_drops, route, share_of_volts }
 import ./loads { generator_load }
 import ./villages { Pole, Resident, Supply, plain_pole, village }
 
@@ -55,17 +55,15 @@ test "the gap that's allowed is the listed share of the generator's voltage" {
 
 test "uneven lines match a model" (poles: List<Pole>, supply: Supply, limits: Limits) {
   built = village(poles, supply)
-  drops = Phase.all.map(
-    phase => List.filled_by(built.spans.size, at => model_span_drop(built, at, phase))
-  )
+  drops = model_span_drops(built)
   var blamed = List.filled(built.spans.size, List<(Size, F64)>())
   for end, span in built.spans {
-    lost = Phase.all.map(phase => route(built, end).sum(at => drops[Int(phase)][at]))
-    high = first_largest(span.phases, phase => -lost[Int(phase)]) else panic("no phase")
-    low = first_largest(span.phases, phase => lost[Int(phase)]) else panic("no phase")
-    gap = lost[Int(low)] - lost[Int(high)]
+    lost = PerPhase(phase => route(built, end).sum(at => drops.on(phase)[at]))
+    high = first_largest(span.phases, phase => -lost.on(phase)) else panic("no phase")
+    low = first_largest(span.phases, phase => lost.on(phase)) else panic("no phase")
+    gap = lost.on(low) - lost.on(high)
     if not exceeds(gap, share_of_volts(built, limits.gap)) { continue }
-    cause = first_largest(route(built, end), at => drops[Int(low)][at] - drops[Int(high)][at])
+    cause = first_largest(route(built, end), at => drops.on(low)[at] - drops.on(high)[at])
       else panic("a route has a span")
     blamed[cause].push((end, gap))
   }

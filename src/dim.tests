@@ -1,5 +1,5 @@
 import ./electrical_model {
-  exceeds, first_largest, model_phases, model_span_drop, route, share_of_volts,
+  exceeds, first_largest, model_phases, model_span_drops, route, share_of_volts,
 }
 import ./villages { Pole, Resident, Supply, plain_pole, village }
 
@@ -70,14 +70,12 @@ test "the groups match a model" (poles: List<Pole>, supply: Supply, limits: Limi
   built = village(poles, supply)
   allowed = share_of_volts(built, limits.drop)
   var expected = List.filled(built.spans.size, List<Text>())
-  drops = network.Phase.all.map(
-    phase => List.filled_by(built.spans.size, at => model_span_drop(built, at, phase))
-  )
+  drops = model_span_drops(built)
   for house in built.houses {
     spans = route(built, house.span)
-    lowest = first_largest(model_phases(house), phase => spans.sum(span => drops[Int(phase)][span]))
+    lowest = first_largest(model_phases(house), phase => spans.sum(span => drops.on(phase)[span]))
       else panic("a house has a phase")
-    lost = drops[Int(lowest)]
+    lost = drops.on(lowest)
     if not exceeds(spans.sum(span => lost[span]), allowed) { continue }
     worst = first_largest(spans, span => lost[span]) else panic("a route has a span")
     expected[worst].push(house.name)

@@ -2,6 +2,17 @@
 // shares no formula with the code that it checks.
 import ./limits { Percent }
 import ./network { House, Network, Phase, Span, Wire }
+import ./phases { PerPhase }
+
+// The model works in floats, so it takes two figures that are this close to be equal.
+const noise = 1e-7
+
+pub fn exceeds(figure: F64, limit: F64) -> Bool { figure > limit + noise }
+
+pub fn first_largest<T: Copy>(items: [T], figure: fn(T) -> F64) -> T? {
+  most = figure(try items.max_by(figure))
+  items.first_where(item => not exceeds(most, figure(item)))
+}
 
 // The spans from the generator out to `end`.
 pub fn route(built: Network, end: Size) -> List<Size> {
@@ -13,7 +24,7 @@ pub fn model_phases(house: House) -> List<Phase> {
 }
 
 // Each of a house's phases in turn takes an even share of what's left, rounded up.
-pub fn model_share(house: House, phase: Phase) -> Int {
+fn model_share(house: House, phase: Phase) -> Int {
   phases = model_phases(house)
   var left = Int(house.watts)
   for at, taker in phases {
@@ -35,22 +46,30 @@ pub fn model_amps(built: Network, span: Size, phase: Phase) -> F64 {
   F64(model_watts(built, span, phase)) / F64(built.generator.volts)
 }
 
+pub fn model_heaviest_phase(built: Network, span: Size) -> Phase {
+  first_largest(Phase.all, phase => model_amps(built, span, phase)) else panic("no phase")
+}
+
+pub fn model_overloaded_phases(built: Network, span: Size) -> List<Phase> {
+  rating = F64(built.spans[span].wire.amps)
+  Phase.all.filter(phase => exceeds(model_amps(built, span, phase), rating))
+}
+
+// The amps that the weaker of a span's phase wire and neutral is rated for.
+pub fn model_rating(built: Network, span: Size) -> F64 {
+  min(F64(built.spans[span].wire.amps), F64(built.spans[span].neutral.amps))
+}
+
+pub fn model_generator_watts(built: Network, phase: Phase) -> F64 {
+  F64(built.houses.sum(house => model_share(house, phase)))
+}
+
 pub fn model_generator_amps(built: Network, phase: Phase) -> F64 {
-  F64(built.houses.sum(house => model_share(house, phase))) / F64(built.generator.volts)
+  model_generator_watts(built, phase) / F64(built.generator.volts)
 }
 
 pub fn model_short_amps(built: Network) -> F64 {
   F64(built.generator.volts) / F64(built.generator.ohms)
-}
-
-// The model works in floats, so it takes two figures that are this close to be equal.
-const noise = 1e-7
-
-pub fn exceeds(figure: F64, limit: F64) -> Bool { figure > limit + noise }
-
-pub fn first_largest<T: Copy>(items: [T], figure: fn(T) -> F64) -> T? {
-  most = figure(try items.max_by(figure))
-  items.first_where(item => not exceeds(most, figure(item)))
 }
 
 pub fn share_of_volts(built: Network, percent: Percent) -> F64 {
@@ -60,7 +79,7 @@ pub fn share_of_volts(built: Network, percent: Percent) -> F64 {
 fn model_ohms(span: Span, wire: Wire) -> F64 { F64(wire.ohms_per_km) * F64(span.metres) / 1000 }
 
 // The neutral's current, as the parts in step with `phase` and at right angles to it.
-pub fn model_neutral_amps(built: Network, span: Size, phase: Phase) -> (F64, F64) {
+fn model_neutral_amps(built: Network, span: Size, phase: Phase) -> (F64, F64) {
   var in_step = 0.0, across = 0.0
   for other in Phase.all {
     amps = model_amps(built, span, other)
@@ -84,6 +103,11 @@ pub fn model_span_drop(built: Network, at: Size, phase: Phase) -> F64 {
     + model_neutral_amps(built, at, phase).0 * model_ohms(span, span.neutral)
 }
 
+// Every `model_span_drop`, for the tests that look each one up many times.
+pub fn model_span_drops(built: Network) -> PerPhase<List<F64>> {
+  PerPhase(phase => List.filled_by(built.spans.size, at => model_span_drop(built, at, phase)))
+}
+
 pub fn model_drop(built: Network, end: Size, phase: Phase) -> F64 {
   route(built, end).sum(span => model_span_drop(built, span, phase))
 }
@@ -95,12 +119,10 @@ pub fn model_lowest_phase(built: Network, house: House) -> Phase {
 
 // For each house, the volts on its lowest phase and on its highest.
 pub fn model_volt_ranges(built: Network) -> List<(F64, F64)> {
-  drops = Phase.all.map(
-    phase => List.filled_by(built.spans.size, at => model_span_drop(built, at, phase))
-  )
+  drops = model_span_drops(built)
   built.houses.map(house => {
     spans = route(built, house.span)
-    lost = model_phases(house).map(phase => spans.sum(at => drops[Int(phase)][at]))
+    lost = model_phases(house).map(phase => spans.sum(at => drops.on(phase)[at]))
     volts = lost.map(drop => F64(built.generator.volts) - drop)
     (volts.min() else panic("a house has a phase"), volts.max() else panic("a house has a phase"))
   })
@@ -116,4 +138,8 @@ pub fn model_span_ohms(span: Span) -> F64 {
 
 pub fn model_loop_ohms(built: Network, end: Size) -> F64 {
   F64(built.generator.ohms) + route(built, end).sum(span => model_span_ohms(built.spans[span]))
+}
+
+pub fn model_fault_amps(built: Network, end: Size) -> F64 {
+  F64(built.generator.volts) / model_loop_ohms(built, end)
 }

@@ -1,4 +1,6 @@
-import ./electrical_model { exceeds, first_largest, model_amps, model_loop_ohms, route }
+import ./electrical_model {
+  exceeds, first_largest, model_amps, model_fault_amps, model_loop_ohms, model_rating, route,
+}
 import ./villages { Pole, Resident, Supply, plain_pole, village }
 
 const fused = Pole { ..plain_pole(0, []), wire: :thick, neutral: :thick, fuse: :matched }
@@ -33,10 +35,6 @@ fn model_fuse(built: Network, end: Size) -> Size? {
   route(built, end).last_where(span => built.spans[span].fuse is not none)
 }
 
-fn model_rating(built: Network, span: Size) -> F64 {
-  min(F64(built.spans[span].wire.amps), F64(built.spans[span].neutral.amps))
-}
-
 test "fuse problems match a model" (poles: List<Pole>, supply: Supply, limits: Limits) {
   built = village(poles, supply)
   spans = List.filled_by(built.spans.size, at => Size(at))
@@ -47,8 +45,7 @@ test "fuse problems match a model" (poles: List<Pole>, supply: Supply, limits: L
     amps = F64(built.spans[fuse].fuse else continue)
     guarded = spans.filter(span => model_fuse(built, span) == fuse)
     needed = F64(limits.fault) * amps
-    missed =
-      guarded.filter(span => exceeds(needed, F64(supply.volts) / model_loop_ohms(built, span)))
+    missed = guarded.filter(span => exceeds(needed, model_fault_amps(built, span)))
     if first_largest(missed, span => model_loop_ohms(built, span)) is some(farthest) {
       first =
         route(built, farthest).first_where(span => missed.has(span)) else panic("it has farthest")

@@ -1,4 +1,4 @@
-import ./electrical_model { exceeds, model_amps, model_neutral_amps }
+import ./electrical_model { exceeds, model_neutral_size, model_overloaded_phases }
 import ./villages { Pole, Resident, Supply, plain_pole, village }
 
 const cooker = Resident { phase: :a, demand: :cooker }
@@ -34,11 +34,9 @@ test "of two onward spans that are as busy, the earlier is named" {
 test "overloads match a model" (poles: List<Pole>, supply: Supply) {
   built = village(poles, supply)
   for at, overload in span_overloads(built) {
-    span = built.spans[at]
-    (in_step, across) = model_neutral_amps(built, at, :a)
     expect overload == Overload {
-      phases: Phase.all.filter(phase => exceeds(model_amps(built, at, phase), F64(span.wire.amps))),
-      neutral: exceeds((in_step * in_step + across * across).sqrt(), F64(span.neutral.amps)),
+      phases: model_overloaded_phases(built, at),
+      neutral: exceeds(model_neutral_size(built, at), F64(built.spans[at].neutral.amps)),
     }
   }
 }

@@ -3,8 +3,9 @@ import random
 import ./balance
 import ./dim
 import ./electrical_model {
-  exceeds, first_largest, model_amps, model_drop, model_generator_amps, model_loop_ohms,
-  model_lowest_phase, model_neutral_amps, model_share, model_short_amps, model_span_drop,
+  exceeds, first_largest, model_amps, model_drop, model_fault_amps, model_generator_amps,
+  model_generator_watts, model_heaviest_phase, model_loop_ohms, model_lowest_phase,
+  model_neutral_size, model_overloaded_phases, model_rating, model_short_amps, model_span_drop,
   model_span_ohms, model_watts, route,
 }
 import ./findings { all_findings }
@@ -87,13 +88,9 @@ fn volts_left(built: Network, end: Size, phase: Phase) -> List<Word> {
   if exceeds(0, left) { [] } else { [:down(left, 0.1)] }
 }
 
-fn fault_amps(built: Network, end: Size) -> F64 {
-  F64(built.generator.volts) / model_loop_ohms(built, end)
-}
-
 fn blind_words(built: Network, limits: Limits, blind: fuses.BlindFuse) -> List<Word> {
   amps = F64(blind.fuse.amps)
-  fault = fault_amps(built, blind.farthest)
+  fault = model_fault_amps(built, blind.farthest)
   most = model_span_ohms(built.spans[blind.route.largest])
   in_generator = F64(built.generator.ohms)
   var words: List<Word> = [:exactly(amps)]
@@ -106,15 +103,11 @@ fn blind_words(built: Network, limits: Limits, blind: fuses.BlindFuse) -> List<W
   words + smaller_fuse_words(built, blind.first, fault / F64(limits.fault))
 }
 
-fn heaviest(built: Network, span: Size) -> Phase {
-  first_largest(Phase.all, phase => model_amps(built, span, phase)) else panic("no phase")
-}
-
 fn smaller_fuse_words(built: Network, place: Size, most_amps: F64) -> List<Word> {
   var tenths = (most_amps * 10).round()
   if exceeds(tenths / 10, most_amps) { tenths -= 1 }
   if tenths == 0 { return [:exactly(0.1)] }
-  phase = heaviest(built, place)
+  phase = model_heaviest_phase(built, place)
   blows = exceeds(model_amps(built, place, phase), tenths / 10)
   [Word.exactly(tenths / 10)]
     + ends(built, place)
@@ -129,17 +122,16 @@ fn overloaded_span_words(built: Network, at: Size, overload: overloads.Overload)
   }
 
   if overload.neutral {
-    (in_step, across) = model_neutral_amps(built, at, :a)
-    words += [
-      :up((in_step * in_step + across * across).sqrt(), 0.1),
-      :exactly(F64(span.neutral.amps)),
-    ]
+    words += [:up(model_neutral_size(built, at), 0.1), :exactly(F64(span.neutral.amps))]
   }
 
   // Every phase that's above the rating is followed onward. For a neutral alone, the heaviest is.
-  over = Phase.all.filter(phase => exceeds(model_amps(built, at, phase), F64(span.wire.amps)))
+  over = model_overloaded_phases(built, at)
   for phase in over { words += onward_words(built, at, phase) }
-  if over.is_empty() { words += onward_words(built, at, heaviest(built, at)) }
+  if over.is_empty() {
+    words += onward_words(built, at, model_heaviest_phase(built, at))
+  }
+
   words
 }
 
@@ -192,15 +184,11 @@ fn uneven_phases_words(built: Network, line: balance.UnevenLine) -> List<Word> {
   words + [watts(built, cause, low), letter(low), watts(built, cause, high), letter(high)]
 }
 
-fn phase_watts(built: Network) -> List<F64> {
-  Phase.all.map(phase => F64(built.houses.sum(house => model_share(house, phase))))
-}
-
 fn overloaded_generator_words(built: Network) -> List<Word> {
   short = model_short_amps(built)
   Phase.all.flat_map(phase => {
     amps = model_generator_amps(built, phase)
-    drawn = Word.exactly(phase_watts(built)[Int(phase)])
+    drawn = Word.exactly(model_generator_watts(built, phase))
     if exceeds(amps, short) {
       [letter(phase), :up(amps, 0.1), drawn, :down(short, 0.1)]
     } else {
@@ -210,13 +198,13 @@ fn overloaded_generator_words(built: Network) -> List<Word> {
 }
 
 fn uneven_load_words(built: Network) -> List<Word> {
-  loads = phase_watts(built)
-  most = first_largest(Phase.all, phase => loads[Int(phase)]) else panic("no phase")
-  least = first_largest(Phase.all, phase => -loads[Int(phase)]) else panic("no phase")
-  average = loads.sum() / 3
-  furthest = max(loads[Int(most)] - average, average - loads[Int(least)])
+  loads = PerPhase(phase => model_generator_watts(built, phase))
+  most = first_largest(Phase.all, phase => loads.on(phase)) else panic("no phase")
+  least = first_largest(Phase.all, phase => -loads.on(phase)) else panic("no phase")
+  average = (loads.a + loads.b + loads.c) / 3
+  furthest = max(loads.on(most) - average, average - loads.on(least))
   [Word.up(furthest / average * 100, 0.1)]
-    + [most, least].flat_map(phase => [letter(phase), :exactly(loads[Int(phase)])])
+    + [most, least].flat_map(phase => [letter(phase), :exactly(loads.on(phase))])
 }
 
 fn expected_words(built: Network, limits: Limits, problem: Problem) -> List<Word> {
@@ -224,13 +212,10 @@ fn expected_words(built: Network, limits: Limits, problem: Problem) -> List<Word
     :overloaded_generator(_, _) => overloaded_generator_words(built)
     :unfused(span) => span_words(built, span)
     :blind(blind) => blind_words(built, limits, blind)
-    :oversized(found) => {
-      thinnest = built.spans[found.thinnest]
-      [Word.exactly(F64(found.fuse.amps))]
-        + ends(built, found.fuse.span)
-        + span_words(built, found.thinnest)
-        + [:exactly(min(F64(thinnest.wire.amps), F64(thinnest.neutral.amps)))]
-    }
+    :oversized(found) => [Word.exactly(F64(found.fuse.amps))]
+      + ends(built, found.fuse.span)
+      + span_words(built, found.thinnest)
+      + [:exactly(model_rating(built, found.thinnest))]
     :undersized(found) => [Word.exactly(F64(found.fuse.amps))]
       + ends(built, found.fuse.span)
       + current(built, found.fuse.span, found.phase)
@@ -278,7 +263,8 @@ test "the summary gives the limits that were used" (poles: Hamlet, supply: Suppl
   built = village(poles, supply)
   volts = F64(supply.volts)
   sizes = [volts, F64(built.spans.size), F64(built.houses.size)].map(figure => Word.exactly(figure))
-  loads = Phase.all.flat_map(phase => [Word.exactly(phase_watts(built)[Int(phase)]), letter(phase)])
+  loads =
+    Phase.all.flat_map(phase => [Word.exactly(model_generator_watts(built, phase)), letter(phase)])
   used = [
     volts * (1 - F64(limits.drop) / 100),
     F64(limits.fault),
@@ -297,7 +283,7 @@ test "each row of the table matches the model" (poles: Hamlet, supply: Supply) {
     expected = ends(built, at)
       + span.phases.map(phase => watts(built, at, phase))
       + span.phases.flat_map(phase => volts_left(built, at, phase))
-      + [:down(fault_amps(built, at), 0.1)]
+      + [:down(model_fault_amps(built, at), 0.1)]
     expect says(rows[at], expected)
   }
 }
