@@ -1,17 +1,7 @@
 #!/bin/sh
 # Runs the built program, $PROGRAM, on networks far larger than a village.
 set -eu
-
-# Checks a list that has findings, leaving the report in the file out.
-check() {
-  code=0
-  "$PROGRAM" --spans list > out || code=$?
-  [ "$code" = 1 ] || { echo "expected exit code 1, but got $code"; exit 1; }
-}
-
-expect_line() {
-  grep -qE -- "$1" out || { echo "expected '$1', but the report begins:"; head out; exit 1; }
-}
+. "$(dirname "$0")/helpers.sh"
 
 # One line of 100,000 poles, listed from the far end, with every number at the end of its range.
 awk 'BEGIN {
@@ -23,7 +13,7 @@ awk 'BEGIN {
     print "house h" i " pole=p" i " phase=A watts=10000000"
   }
 }' > list
-check
+check --spans list
 expect_line '^p0 -> p1 +1,000,000,000,000 W +0 W +0 W +no voltage '
 expect_line '^[0-9]+\. 100,000 dim houses, losing most in p0 -> p1 '
 
@@ -39,7 +29,7 @@ awk 'BEGIN {
     print "house h" i " pole=p" i " phase=" phase " watts=3001"
   }
 }' > list
-check
+check --spans list
 expect_line '^g -> hub +100,032,333 W +100,035,334 W +100,032,333 W '
 expect_line '^100,000 findings\.$'
 
@@ -52,7 +42,7 @@ awk 'BEGIN {
     print "house h" i " pole=p" i " phase=ABC watts=10000000"
   }
 }' > list
-check
+check --spans list
 expect_line '^p0 -> p1 +333,333,400,000 W +333,333,300,000 W +333,333,300,000 W '
 expect_line '^[0-9]+\. 100,000 dim houses, losing most in p0 -> p1 '
 expect_line '^ +h100000 \(pole p100000, phase A of ABC\) gets no voltage'
@@ -71,7 +61,7 @@ awk 'BEGIN {
     print "house h" i " pole=p" i " phase=A watts=1"
   }
 }' > list
-check
+check --spans list
 expect_line '^[0-9]+\. 200,000 dim houses, losing most in g -> p0 '
 expect_line '^ +Worst stretch for h4: p0 -> p4 \(200 m of thin\), losing 1043\.5 V\.$'
 expect_line '^ +Worst stretch for h200000: p0 -> p100000 \(5000000 m of thin\), losing '

@@ -1,18 +1,11 @@
 #!/bin/sh
 # Has the built program, $PROGRAM, plan moves in large villages.
 set -eu
+. "$(dirname "$0")/helpers.sh"
 
-# Checks a list that has findings. A release build has to take under ten seconds, but $PROGRAM may
-# be a development build, which is four times as slow.
-check() {
-  code=0
-  (ulimit -t 40; exec "$PROGRAM" "$@") || code=$?
-  [ "$code" = 1 ] || { echo "expected exit code 1, but got $code" >&2; exit 1; }
-}
-
-expect_line() {
-  grep -qE -- "$1" out || { echo "expected '$1', but the plan is:"; grep 'Move' out; exit 1; }
-}
+# This limits each run's seconds of CPU. A release build has to take under ten, but $PROGRAM may be a
+# development build, which is four times as slow.
+ulimit -t 40
 
 # Ten lines, with 1,000 poles and 1,000 houses. A fifth are on spurs, and every one of them can move.
 awk 'BEGIN {
@@ -27,7 +20,7 @@ awk 'BEGIN {
     print "house h" i " pole=p" i " phase=" phase " watts=" 50 + i * 37 % 350
   }
 }' > list
-check --spans --moves 20 list > out
+check --spans --moves 20 list
 expect_line '^20\. Move '
 expect_line '\. Move house '
 expect_line '\. Move branch '
@@ -39,17 +32,19 @@ sed -nE \
   -e 's|^[0-9]+\. Move branch .* -> (p[0-9]+) .* from (.) to (.),.*|/pole.\1 /s/=\2 /=\3 /|p' \
   out > edits
 sed -f edits list > moved
-check --spans moved > again
-sed '1,/^After 20 moves:$/d' out | cmp - again
+sed '1,/^After 20 moves:$/d' out > promised
+check --spans moved
+cmp promised out
 
 # The same village, with a tenth of the houses on each line wired to all three phases.
 sed -E '/^house h[0-9]*1[0-9] /s/phase=. /phase=ABC /' list > mills
-check --moves 5 mills > out
+check --moves 5 mills
 expect_line '^5\. Move '
 expect_line ' phase . of ABC\) '
 if grep -E 'Move house h[0-9]*1[0-9] ' out; then echo "a three-phase house was moved"; exit 1; fi
 
 # One line of 100,000 poles, with every number at the end of its range, and one house that can move.
+# All the load is on A, which lifts B and C too high for the house to move to either.
 awk 'BEGIN {
   print "generator p0 volts=1 ohms=1000"
   print "wire w ohms-per-km=1000 amps=0.1"
@@ -60,12 +55,13 @@ awk 'BEGIN {
     print "house h" i " pole=p" i " phase=A watts=10000000 fixed=yes"
   }
 }' > list
-check --moves 1000 list > out
+check --moves 1000 list
 expect_line '^No move helps\.$'
 
-# B and C were far too high for it there. A quarter of A's load brings B to the generator's voltage.
+# The same line, with a quarter of A's load added on B. That brings B down to the generator's
+# voltage, so the house can move there.
 awk 'BEGIN {
   for (i = 1; i <= 100000; i++) print "house b" i " pole=p" i " phase=B watts=2500000 fixed=yes"
 }' >> list
-check --moves 1000 list > out
+check --moves 1000 list
 expect_line '^1\. Move house free .* to B, leaving 100,000 dim houses\. Lowest: no voltage\.$'
