@@ -1,25 +1,54 @@
 # Dim Lights Down the Line
 
-Checks a village power network for low voltage, uneven phases and fuses too large to notice a fault
-at the far end.
+Dim Lights is a terminal command that checks a village's power network. It's for the technician of a
+small hydroelectric cooperative, whose lines branch along the hillsides and keep gaining houses.
+
+The technician lists the poles, wires, fuses and houses in a text file. The checker totals the
+evening loads and estimates the voltage and the fault current at each pole. It then reports dim
+houses, overloads, uneven phases and badly sized fuses, and names the wire that's most to blame. It
+can also plan which houses to move to another phase.
+
+## Checking a village
+In this folder, build the program and run it on [the example village](examples/hillside.txt):
 
     stet release -o out/dimlights
     out/dimlights examples/hillside.txt
-    out/dimlights --spans examples/hillside.txt
-    out/dimlights --moves 5 examples/hillside.txt
 
-`--spans` adds a table of every span's load, voltage and fault current, and `--moves` says which
-houses to move to another phase. A file name of `-` reads standard input. The exit code is 0 if all
-is well, 1 if there are findings, 2 if the list can't be used, and 3 if the report couldn't be
-written. Here's one finding from [the example's report](examples/hillside.report):
+The second command prints this report:
+
+    hydro: 230 V, 6 poles, 9 houses
+    Evening load: 2,000 W on A, 3,500 W on B, 1,600 W on C
+    Limits: at least 216.2 V at a house, a fault of 3 times the fuse,
+      each phase's load within 20% of the average, phases within 11.5 V at a pole
+
+    1. Fuse too large to notice a far fault: 63 A on hydro -> plaza
+       A fault at ridge2 draws 50.3 A, and this fuse needs 189 A. It would miss a fault at 2 poles.
+       Most resistance: school -> ridge1 (420 m of cu6), with 2.588 ohms of 4.564 ohms.
+       A fuse of at most 16.7 A on school -> ridge1 would notice that fault.
+
+    2. Fuse too large for its wire: 63 A on hydro -> plaza
+       The weakest wire that it guards is school -> ridge1 (420 m of cu6), rated 40 A.
 
     3. 3 dim houses, losing most in school -> ridge1 (420 m of cu6)
        Rosa Condori (pole ridge2, phase A) gets 204.3 V, losing 17.5 V of 25.7 V in that span.
        Juan Huanca (pole ridge2, phase A) gets 204.3 V, losing 17.5 V of 25.7 V in that span.
        Luis Mamani (pole ridge1, phase A) gets 208.1 V, losing 17.5 V of 21.9 V in that span.
 
+    4. Uneven load at the generator
+       One phase is 47.9% from the average.
+       Phase B carries 3,500 W, and phase C carries 1,600 W.
+
+    4 findings.
+
+A span is the length of line that feeds one pole, and is named by its ends, as in `school -> ridge1`.
+Add `--spans` for a table of every span's load, voltage and fault current. A file name of `-` reads
+standard input.
+
+The exit code is 0 if all is well, 1 if there are findings, 2 if the list can't be used, and 3 if the
+report couldn't be written. Before you act on a report, read [what it can't do](#what-it-cant-do).
+
 ## The list
-It's a text file, with its lines in any order. A word that starts with `#` begins a comment.
+The list is a text file, with its lines in any order. A word that starts with `#` begins a comment.
 
     generator hydro volts=230 ohms=0.3
     wire al25 ohms-per-km=1.2 amps=90
@@ -29,13 +58,13 @@ It's a text file, with its lines in any order. A word that starts with `#` begin
     house Grain Mill pole=p1 phase=ABC watts=6000
     limits drop=6 fault=3 imbalance=20 gap=5   # optional, and these are the defaults
 
-- **generator:** `volts` is from phase to neutral. `ohms` is its own impedance in a fault, which is
-  its volts divided by its sustained short-circuit current.
-- **wire:** the resistance of one conductor, and the current that it's rated for.
-- **pole:** a pole and the span that feeds it. `fuse` is in amps, and stands for a fuse on each
-  phase at the span's start. Add `neutral=WIRE` if the neutral is a different wire.
-- **house:** its evening load, in whole watts. Its name may have several words. Add `fixed=yes` if
-  it has to stay on its phase.
+- A **generator**'s `volts` is from phase to neutral. Its `ohms` is its own impedance in a fault,
+  which is its volts divided by its sustained short-circuit current.
+- A **wire** line gives the resistance of one conductor, and the current that it's rated for.
+- A **pole** line describes a pole and the span that feeds it. `fuse` is in amps, and stands for a
+  fuse on each phase at the span's start. Add `neutral=WIRE` if the neutral is a different wire.
+- A **house** line gives its evening load, in whole watts. Its name may have several words. Add
+  `fixed=yes` if it has to stay on its phase.
 
 A mill or a pump that's wired to all three phases is one house with `phase=ABC`, in any order of the
 letters. Its `watts` are its whole load, and each phase takes a third. If one or two watts are left
@@ -78,7 +107,11 @@ load. So put the new fuse in the list, and run the check again.
 ## Moving houses to another phase
 `--moves N` plans at most N moves, from 1 to 1000. After the usual report it lists them, and then
 gives the whole report on the changed village. The file isn't changed, and the exit code is still
-that of the village as listed.
+that of the village as listed. For the example village, run:
+
+    out/dimlights --moves 5 examples/hillside.txt
+
+It plans two moves:
 
     Moves, in order:
     1. Move house Ana Quispe (pole school, 450 W) from A to C, leaving 3 dim houses. Lowest: 206.1 V.
@@ -90,15 +123,16 @@ Nothing moves twice. A fixed house never moves, and nor does a branch that it's 
 house never moves either, whatever its `fixed` says. It counts like any other house below, and is
 dim by whichever phase is then its lowest.
 
-A move is barred if it makes a house dim, or leaves a dim house below the lowest voltage that any
-house had. It's also barred if it:
-- Raises a house's voltage, and leaves it more than `drop` percent above the generator's. For this, a
-  three-phase house goes by its highest phase, before and after.
-- Widens the gap between a three-phase house's highest and lowest phases, and leaves it over the
+A move is barred if any of these is true:
+- It makes a house dim.
+- It leaves a dim house below the lowest voltage that any house had.
+- It raises a house's voltage, and leaves it more than `drop` percent above the generator's. For
+  this, a three-phase house goes by its highest phase, before and after.
+- It widens the gap between a three-phase house's highest and lowest phases, and leaves it over the
   `gap` limit.
-- Adds current to a phase wire, a neutral or a fuse that's then above its rating. A branch's own
+- It adds current to a phase wire, a neutral or a fuse that's then above its rating. A branch's own
   wires and fuses carry the same as before.
-- Adds load to a phase of the generator that's then overloaded.
+- It adds load to a phase of the generator that's then overloaded.
 
 So make the moves in order, and stop wherever you like.
 
@@ -146,8 +180,9 @@ moves would help."
   over a hundred times as long.
 
 ## What's proved, and what's tested
-The proofs cover what the checker works out. The words and figures that it prints from that are only
-tested, as the last list here says.
+What's proved holds for every input, and `stet prove` checks it. What's only tested has been tried on
+examples and on random villages, by `stet test --scripts`. The proofs cover what the checker works
+out. The words and figures that it prints from that are only tested, as the last list here says.
 
 **Reading the list.** These are proved for every list that's accepted:
 - Every word of a line before its comment is used. Each `key=value` sets the value of that name.
@@ -199,26 +234,26 @@ tested, as the last list here says.
   There's then no report.
 
 **Where the proofs stop.** The rest is only tested:
-- Reading the file, splitting it into lines and words, and which spellings count as the same name.
-  The proofs that nothing in a list is dropped start from those lines and words.
-- That a good list is accepted, and what's said about a bad one.
-- The words and rounded figures of each finding, the summary and the `--spans` table. On random
-  villages, with four generators and any limits, each figure, name and phase is compared with a
-  model's.
-- That a dim house is given the worst stretch for its own pole and phase, just when that doesn't
-  include the finding's span.
-- Which of an overloaded span's phases get a "Busiest onward span" line.
-- The order of the findings, that a fuse or a span isn't reported twice for the same thing, how many
-  poles share an uneven span, and the advice on a fuse that would notice a far fault. A test fits
-  that fuse in random villages, and checks them again.
-- That each move is the best one, that none is barred without cause, and that the plan ends only when
-  it should. The proofs would allow a plan with no moves. On random villages, plans are compared with
-  those of a slow model, which makes each move in the list and reads it again.
-- That the printed plan has every move, in order, with the right names, phases and figures, and that
-  the whole report after it is the one that the edited list gives.
-- The formulas for a drop, a neutral's current and a fault, which the proofs take as given. They're
-  compared with a separate model that uses phase angles, and with cases worked out by hand, but not
-  with measurements.
+- Tests check how the file is read and split into lines and words, and which spellings count as the
+  same name. The proofs that nothing in a list is dropped start from those lines and words.
+- Tests check that a good list is accepted, and what's said about a bad one.
+- Tests check the words and rounded figures of each finding, the summary and the `--spans` table. On
+  random villages, with four generators and any limits, each figure, name and phase is compared with
+  a model's.
+- Tests check that a dim house is given the worst stretch for its own pole and phase, just when that
+  doesn't include the finding's span. They also check which of an overloaded span's phases get a
+  "Busiest onward span" line.
+- Tests check the order of the findings, that a fuse or a span isn't reported twice for the same
+  thing, and how many poles share an uneven span. To check the advice on a fuse that would notice a
+  far fault, a test fits that fuse in random villages, and checks them again.
+- Tests check that each move is the best one, that none is barred without cause, and that the plan
+  ends only when it should. The proofs would allow a plan with no moves. On random villages, plans
+  are compared with those of a slow model, which makes each move in the list and reads it again.
+- Tests check that the printed plan has every move, in order, with the right names, phases and
+  figures, and that the whole report after it is the one that the edited list gives.
+- The proofs take the formulas for a drop, a neutral's current and a fault as given. Tests compare
+  them with a separate model that uses phase angles, and with cases worked out by hand, but not with
+  measurements.
 
 The proofs are about runs that finish. Overflow and indexes are checked at run time, and a failed
 check stops the program with exit code 101.
