@@ -192,13 +192,9 @@ fn oversized_fuses(network: Network, limits: Limits) -> List<OversizedFuse> {
 
 // Whether a span starts at a fuse that the evening load on `phase` would blow.
 pub spec fn would_blow(network: Network, span: Int, phase: Phase) -> Bool {
-  0 <= span < network.spans.size
-    and network.spans[span].fuse is some(amps)
-    and exceeds_rating(
-      network.generator,
-      watts_beyond(network.spans, network.houses, span, phase),
-      amps,
-    )
+  if not 0 <= span < network.spans.size { return false }
+  watts = watts_beyond(network.spans, network.houses, span, phase)
+  network.spans[span].fuse is some(amps) and exceeds_rating(network.generator, watts, amps)
 }
 
 pub spec fn is_true_undersized(network: Network, undersized: UndersizedFuse) -> Bool {

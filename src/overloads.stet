@@ -48,7 +48,7 @@ pub spec fn neutral_strain(network: Network, span: Int) -> Int {
   (a - b) * (a - b) + (b - c) * (b - c) + (c - a) * (c - a)
 }
 
-// Both sides are twice a square, in tenths of a watt. So the strain is scaled by ten, twice over.
+// Compares the neutral's load with its rating, each in tenths of a watt, squared and doubled.
 pub spec fn is_neutral_overloaded(network: Network, span: Int) -> Bool {
   if not 0 <= span < network.spans.size { return false }
   rated_tenths = network.spans[span].neutral.amps.units * network.generator.volts
