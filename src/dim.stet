@@ -128,6 +128,10 @@ pub fn dim_houses_by_span(network: Network, limits: Limits) -> List<List<DimHous
   }
 
   found = dim_houses(network, limits)
+  prove every house in 0..network.houses.size {
+    if is_dim(network, limits, house) { found.any(dim => dim.house == house) }
+  }
+
   var groups = List.filled(network.spans.size, List<DimHouse>())
   for at, dim in found {
     invariant groups.size == network.spans.size
