@@ -87,6 +87,8 @@ fn dim_houses(network: Network, limits: Limits) -> List<DimHouse> {
   var found = List<DimHouse>()
   for at, house in network.houses {
     invariant every dim in found { dim.house < at }
+
+    // Each house so far is listed once if it's dim, and otherwise not at all.
     invariant every done in 0..at {
       found.count(dim => dim.house == done) == if is_dim(network, limits, done) { 1 } else { 0 }
     }

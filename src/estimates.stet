@@ -130,6 +130,7 @@ pub fn pole_drops(network: Network, loads: [Load]) -> List<Drops> {
 
   var drops = List<Drops>()
   for at, span in network.spans {
+    // A pole's drops extend those of the one before it, which are already right.
     invariant every end in 0..at { are_drops_at(network, drops[end], end) }
 
     prove every phase: Phase {
